@@ -1,0 +1,16 @@
+# Notes
+
+## Open questions
+- Do the glasses have to be empty when the last pot is poured? The spec doesn't say. Here they don't: the total time is what the clock shows at the last pour, counted from the start of the round.
+
+## Rules that must always hold
+1. Every round can be solved.
+2. The best time is honest: I can match it with the keys that I have, and I can never beat it.
+3. Sand is exact: a glass that I flip runs for just as long as the sand in its bottom allows.
+4. Time stands still until I let the sand fall, and then it stops the moment the next glass runs out.
+5. A round is won only if every pot was poured after exactly its time.
+6. Undo is free: it puts everything back as it was, the clock included.
+
+## Other rules
+- A round starts with all the sand in the bottom of every glass.
+- A glass is never laid on its side, so one with sand on top always runs when time passes.
