@@ -1,4 +1,5 @@
 import ./kitchen { Tea }
+import ./rounds { rounds }
 
 // A model that's written from the spec, and shares no code with the game. It drops the sand one
 // minute at a time, and notes each moment at which time stands still. A tea can be made if two of
@@ -28,7 +29,7 @@ fn can_serve(capacities: [Size], needs: [Size], tops: [Int], stops: [Int], deadl
   false
 }
 
-pub fn model_serves_by(start: Kitchen, deadline: Int) -> Bool {
+fn model_serves_by(start: Kitchen, deadline: Int) -> Bool {
   capacities = start.glasses.map(glass => glass.capacity)
   needs = start.pots.map(pot => pot.tea.minutes)
   can_serve(capacities, needs, List.filled(capacities.size, 0), [0], deadline)
@@ -58,4 +59,10 @@ test "the best time is the model's" (small: Capacity, large: Capacity, first: Te
       expect model_serves_by(start, best.clock) and not model_serves_by(start, best.clock - 1)
     none => expect not model_serves_by(start, 12)
   }
+}
+
+test "every round can be solved, in just the time that the model needs" {
+  start = each(rounds).kitchen()
+  best = fastest(start) else panic("this round has no solution")
+  expect model_serves_by(start, best.clock) and not model_serves_by(start, best.clock - 1)
 }
