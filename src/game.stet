@@ -1,0 +1,59 @@
+// One round in progress: what the player has done, and the best that could be done.
+import ./kitchen { Kitchen, Move }
+import ./play { Play }
+import ./solver { solves }
+
+pub type Game { pub readonly play: Play, solution: Play }
+  // The best time can be matched.
+  claim solves(@solution, @play.start())
+
+  // It can't be beaten.
+  claim every other: Play {
+    if solves(other, @play.start()) { other.clock >= @solution.clock }
+  }
+
+// Returns none if the round can't be solved.
+pub fn Game.new(start: Kitchen) -> Game? {
+  claim if result is some(game) { game.play == Play.new(start) }
+  claim every play: Play {
+    if solves(play, start) { result is not none }
+  }
+
+  Game { play: Play.new(start), solution: try solver.fastest(start) }
+}
+
+pub fn Game.is_won(self) -> Bool { @play.kitchen.is_served() }
+
+pub fn Game.best_time(self) -> Size {
+  claim any play: Play { solves(play, @play.start()) and play.clock == result }
+  claim every play: Play {
+    if solves(play, @play.start()) { play.clock >= result }
+  }
+
+  // Nobody ever finishes ahead of the time that they were told was the best.
+  claim if @is_won() { @play.clock >= result }
+
+  @solution.clock
+}
+
+// Returns false if the move isn't possible. A win stops the clock, so no move follows one.
+pub fn Game.make(edit self, move: Move) -> Bool {
+  claim result == ((old @play).kitchen.allows(move) and not (old self).is_won())
+  claim @play == if result { (old @play).after(move) } else { old @play }
+
+  if @is_won() or not @play.kitchen.allows(move) { return false }
+  @play = @play.after(move)
+  true
+}
+
+pub fn Game.undo(edit self) {
+  claim @play == (old @play).undone()
+
+  @play = @play.undone()
+}
+
+pub fn Game.restart(edit self) {
+  claim @play.kitchen == (old @play).start() and @play.clock == 0
+
+  while @play.last_step is not none { @undo() }
+}
