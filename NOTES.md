@@ -9,8 +9,12 @@
 3. Sand is exact: a glass that I flip runs for just as long as the sand in its bottom allows.
 4. Time stands still until I let the sand fall, and then it stops the moment the next glass runs out.
 5. A round is won only if every pot was poured after exactly its time.
-6. Undo is free: it puts everything back as it was, the clock included.
+6. Undo is free: it puts the glasses, the pots and the clock back as they were.
 
 ## Other rules
 - A round starts with all the sand in the bottom of every glass.
 - A glass is never laid on its side, so one with sand on top always runs when time passes.
+- A win stops the clock: no move follows it, though it can be undone.
+- Undo takes back one move. Restart takes back all of them, and can't itself be undone.
+- A round's mark shows the best result so far, and neither undo nor restart takes it away.
+- A round that's left is found as it was on coming back.

@@ -110,7 +110,7 @@ pub fn Kitchen.after(self, move: Move) -> Kitchen {
   require @allows(move)
   claim @leads_to(move, result)
 
-  var next = self
+  var next = copy self
   match move {
     :flip(at) => next.glasses[at] = @glasses[at].flipped()
     :steep(at) => next.pots[at].stage = :steeping

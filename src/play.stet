@@ -38,7 +38,7 @@ pub fn Play.after(self, move: Move) -> Play {
   Play {
     kitchen: @kitchen.after(move),
     clock: @clock + @kitchen.minutes_for(move),
-    last_step: Step { before: Frozen.of(self), move },
+    last_step: Step { before: Frozen.of(copy self), move },
   }
 }
 

@@ -1,0 +1,36 @@
+// The words that go with each glass and pot.
+import ./keys { glass_keys, pot_keys }
+import ./kitchen { Glass, Pot }
+import ./tone { Tone }
+
+pub data Caption { name: Text, state: Text, tone: Tone, key: Char, action: Text }
+
+pub fn of_glass(at: Size, glass: Glass) -> Caption {
+  Caption {
+    name: "{glass.capacity} min",
+    state: "▲{glass.top} ▼{glass.bottom()}",
+    tone: if glass.top > 0 { :active } else { :quiet },
+    key: glass_keys[at],
+    action: "flip",
+  }
+}
+
+pub fn of_pot(at: Size, pot: Pot) -> Caption {
+  need = pot.tea.minutes
+  (state, tone): (Text, Tone) = match pot.stage {
+    :dry => ("waiting", :quiet)
+    _ if pot.steeped > need => ("bitter at {pot.steeped}", :bad)
+    :steeping if pot.steeped == need => ("ready!", :good)
+    :steeping => ("steeped {pot.steeped}", :active)
+    :poured if pot.steeped == need => ("perfect", :good)
+    :poured => ("weak at {pot.steeped}", :bad)
+  }
+
+  action = match pot.stage {
+    :dry => "steep"
+    :steeping => "pour"
+    :poured => "poured"
+  }
+
+  Caption { name: "{pot.tea.title} {need} min", state, tone, key: pot_keys[at], action }
+}

@@ -1,0 +1,12 @@
+// The moods of the text on the screen. They use the terminal's own colors, so that they can be read
+// on a light background or a dark one.
+import extra/tui { Style }
+
+pub table Tone | style: Style {
+  plain        | Style {}
+  quiet        | Style { dim: true }
+  strong       | Style { bold: true }
+  active       | Style { color: :yellow }
+  good         | Style { color: :green, bold: true }
+  bad          | Style { color: :red, bold: true }
+}
