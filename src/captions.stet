@@ -3,7 +3,7 @@ import ./keys { glass_keys, pot_keys }
 import ./kitchen { Glass, Pot }
 import ./tone { Tone }
 
-pub data Caption { name: Text, state: Text, tone: Tone, key: Char, action: Text }
+pub data Caption { name: Text, state: Text, tone: Tone, key: Char, action: Text? }
 
 pub fn of_glass(at: Size, glass: Glass) -> Caption {
   Caption {
@@ -26,10 +26,10 @@ pub fn of_pot(at: Size, pot: Pot) -> Caption {
     :poured => ("weak at {pot.steeped}", :bad)
   }
 
-  action = match pot.stage {
+  action: Text? = match pot.stage {
     :dry => "steep"
     :steeping => "pour"
-    :poured => "poured"
+    :poured => none
   }
 
   Caption { name: "{pot.tea.title} {need} min", state, tone, key: pot_keys[at], action }

@@ -6,6 +6,7 @@ import ./captions { Caption }
 import ./keys { glass_keys, pot_keys }
 import ./kitchen { Kitchen }
 import ./rounds { rounds }
+import ./scene
 import ./tone { Tone }
 
 const shortcuts = [
@@ -29,7 +30,7 @@ fn run(text: Str, tone: Tone) -> Run { Run { text, style: tone.style } }
 pub fn show(edit app: App) {
   handle_keys(edit app)
   header(app)
-  kitchen_list(app.game.play.kitchen)
+  counter(app.game.play.kitchen)
   footer()
 }
 
@@ -81,6 +82,18 @@ fn header(app: App) {
     ],
     wraps: false,
   )
+}
+
+// A terminal that's too small for the pictures gets just their captions.
+fn counter(kitchen: Kitchen) {
+  ui.with_size((columns, rows) => {
+    if columns < scene.min_columns or rows < scene.min_rows { return kitchen_list(kitchen) }
+    ui.canvas(
+      width: :fixed(columns),
+      height: :fixed(rows),
+      (edit frame) => scene.draw(edit frame, kitchen),
+    )
+  })
 }
 
 fn kitchen_list(kitchen: Kitchen) {

@@ -83,3 +83,41 @@ test "a round is found as it was left" {
 test "the key of a glass or pot that isn't there does nothing" {
   expect screen_after("3bcd") == screen_after("")
 }
+
+test "a small terminal gets a list in place of the pictures" {
+  var sitting = Sitting { session: ui.Session.new((50, 14)) }
+  screen = sitting.press("12a ")
+  expect screen.contains("[2] 5 min          ▲2 ▼3") and not screen.contains("█")
+  expect screen_after("").contains("█")
+}
+
+test "no caption is cut off or overwritten on the narrowest counter" {
+  var sitting = Sitting { session: ui.Session.new((scene.min_columns, 24)) }
+  for round in rounds {
+    screen = sitting.press("")
+    for tea in round.teas {
+      expect "{screen} ".replace("\n", " ").contains(" {tea.title} {tea.minutes} min ")
+    }
+
+    for at, _ in round.capacities { expect screen.contains("[{at + 1}] flip") }
+    _ = sitting.press("n")
+  }
+}
+
+test "a screen of any size can be drawn" (columns: u8, rows: u8) {
+  var sitting = Sitting { session: ui.Session.new((Int(columns), Int(rows))) }
+  _ = sitting.press("{to_green_and_black}12 ab1 a")
+}
+
+test "every round can be drawn at the sizes where the pictures are smallest" {
+  var sitting = Sitting {}
+  for _ in rounds {
+    _ = sitting.press("n12ab a")
+    for columns in scene.min_columns - 1..=80 {
+      for rows in scene.min_rows..=24 {
+        sitting.session.resize((columns, rows))
+        _ = sitting.press("")
+      }
+    }
+  }
+}
