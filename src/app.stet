@@ -9,10 +9,14 @@ pub type RoundIndex = Size where it < rounds.size
 // The best that the player has done in a round, from worst to best.
 pub type Medal = unserved | served | matched_best
 
+// Something to tell the player about the last key, other than what it did to the kitchen.
+pub type Notice = refused(Move)
+
 pub type App {
   pub readonly round_index: RoundIndex = 0,
   pub readonly game: Game,
   pub readonly medals: List<Medal>,
+  pub readonly notice: Notice? = none,
   set_aside: Map<RoundIndex, Game> = Map(),
 }
 
@@ -27,7 +31,8 @@ pub fn App.new() -> App {
 pub fn App.round(self) -> Round { rounds[@round_index] }
 
 pub fn App.make(edit self, move: Move) {
-  if not @game.make(move) or not @game.is_won() { return }
+  @notice = if @game.make(move) { none } else { :refused(move) }
+  if not @game.is_won() { return }
   if @game.play.clock == @game.best_time() {
     @medals[@round_index] = :matched_best
   } else if @medals[@round_index] is :unserved {
@@ -40,12 +45,19 @@ pub fn App.tend_pot(edit self, at: Size) {
   @make(if @game.play.kitchen.allows(:steep(at)) { :steep(at) } else { :pour(at) })
 }
 
-pub fn App.undo(edit self) { @game.undo() }
+pub fn App.undo(edit self) {
+  @notice = none
+  @game.undo()
+}
 
-pub fn App.restart(edit self) { @game.restart() }
+pub fn App.restart(edit self) {
+  @notice = none
+  @game.restart()
+}
 
 // Moves through the rounds, which form a circle. The round that's left stays as it is.
 pub fn App.change_round(edit self, by: Int) {
+  @notice = none
   @set_aside[@round_index] = @game
   @round_index = (@round_index + by).floor_mod(rounds.size)
   @game = @set_aside.swap_remove(@round_index) else new_game(@round())

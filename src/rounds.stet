@@ -5,7 +5,7 @@ pub data Round {
   title: Text,
   capacities: List<Size>,
   teas: List<Tea>,
-  // This is shown until the first move.
+  // This is shown while there's nothing more urgent to say.
   intro: Text,
 }
 

@@ -5,6 +5,7 @@ import ./app { App, Medal }
 import ./captions { Caption }
 import ./keys { glass_keys, pot_keys }
 import ./kitchen { Kitchen }
+import ./remarks { Remark }
 import ./rounds { rounds }
 import ./scene
 import ./tone { Tone }
@@ -31,7 +32,7 @@ pub fn show(edit app: App) {
   handle_keys(edit app)
   header(app)
   counter(app.game.play.kitchen)
-  footer()
+  footer(remarks.of(app))
 }
 
 fn handle_keys(edit app: App) {
@@ -110,7 +111,13 @@ fn list_row(caption: Caption) {
   )
 }
 
-fn footer() {
+fn footer(remark: Remark) {
+  // The remark's height is fixed, so that the counter doesn't jump when it wraps.
+  ui.column(height: :fixed(3), padding: (2, 0), () => {
+    ui.spacer()
+    ui.text(remark.text, style: remark.tone.style, align: :center)
+  })
+
   runs = shortcuts.flat_map(((key, action)) => [run(key, :strong), run(" {action}  ", :quiet)])
   ui.styled_text(runs, align: :center)
 }

@@ -44,10 +44,33 @@ test "every round's best time can be matched from the keyboard" {
     screen = sitting.press(best.moves().map(move => "{key_for(move)}").join(""))
     expect screen.contains("Clock {best.clock} min   Best {best.clock} min")
     expect sitting.app.medals[index] == :matched_best
+    expect screen.contains("best time in every round") == (index == rounds.size - 1)
     _ = sitting.press("\r")
   }
 
   expect sitting.app.round_index == 0
+}
+
+test "the remark fits what has happened" {
+  for (keys, remark) in [
+    ("", "Flip the small glass"),
+    (" ", "No sand is running."),
+    ("aa", "The green tea never steeped."),
+    ("aaa", "That pot has been poured."),
+    ("12 a a", "The green tea is weak, 1 minute short."),
+    ("2a ", "The green tea is bitter, 2 minutes over."),
+    ("1a ", "The green tea is ready."),
+    ("2 ", "The best time has gone by"),
+    ("1a a1", "Served in 3 minutes, and nobody could do it faster."),
+    ("{to_green_and_black}12 a a", "Green, just right."),
+    ("{to_green_and_black}{in_twelve}", "Served in 12 minutes, but it can be done in 9."),
+  ] {
+    expect screen_after(keys).contains(remark)
+  }
+}
+
+test "a refusal is forgotten at the next key" {
+  expect not screen_after(each(" 1", " u", " r", " n")).contains("No sand is running")
 }
 
 test "a slow win earns less, and doesn't take a better medal away" {
@@ -116,7 +139,7 @@ test "every round can be drawn at the sizes where the pictures are smallest" {
     for columns in scene.min_columns - 1..=80 {
       for rows in scene.min_rows..=24 {
         sitting.session.resize((columns, rows))
-        _ = sitting.press("")
+        expect sitting.press("").contains("Clock")
       }
     }
   }
