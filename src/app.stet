@@ -9,6 +9,8 @@ pub type RoundIndex = Size where it < rounds.size
 // The best that the player has done in a round, from worst to best.
 pub type Medal = unserved | served | matched_best
 
+pub type Command = make(Move) | undo | restart | next_round | previous_round
+
 // Something to tell the player about the last key, other than what it did to the kitchen.
 pub type Notice = refused(Move)
 
@@ -30,34 +32,39 @@ pub fn App.new() -> App {
 
 pub fn App.round(self) -> Round { rounds[@round_index] }
 
-pub fn App.make(edit self, move: Move) {
-  @notice = if @game.make(move) { none } else { :refused(move) }
-  if not @game.is_won() { return }
-  if @game.play.clock == @game.best_time() {
-    @medals[@round_index] = :matched_best
-  } else if @medals[@round_index] is :unserved {
-    @medals[@round_index] = :served
+// Returns whether that made a move.
+pub fn App.obey(edit self, command: Command) -> Bool {
+  @notice = none
+  match command {
+    :make(move) => return @make(move)
+    :undo => @game.undo()
+    :restart => @game.restart()
+    :next_round => @change_round(1)
+    :previous_round => @change_round(-1)
   }
+
+  false
 }
 
-// One key both starts a pot and pours it.
-pub fn App.tend_pot(edit self, at: Size) {
-  @make(if @game.play.kitchen.allows(:steep(at)) { :steep(at) } else { :pour(at) })
-}
+fn App.make(edit self, move: Move) -> Bool {
+  if not @game.make(move) {
+    @notice = :refused(move)
+    return false
+  }
 
-pub fn App.undo(edit self) {
-  @notice = none
-  @game.undo()
-}
+  if @game.is_won() and @medals[@round_index] is not :matched_best {
+    @medals[@round_index] = if @game.play.clock == @game.best_time() {
+      :matched_best
+    } else {
+      :served
+    }
+  }
 
-pub fn App.restart(edit self) {
-  @notice = none
-  @game.restart()
+  true
 }
 
 // Moves through the rounds, which form a circle. The round that's left stays as it is.
-pub fn App.change_round(edit self, by: Int) {
-  @notice = none
+fn App.change_round(edit self, by: Int) {
   @set_aside[@round_index] = @game
   @round_index = (@round_index + by).floor_mod(rounds.size)
   @game = @set_aside.swap_remove(@round_index) else new_game(@round())

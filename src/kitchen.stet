@@ -80,6 +80,14 @@ pub fn Kitchen.minutes_for(self, move: Move) -> Size {
   @glasses.filter(glass => glass.top > 0).min_by(glass => glass.top)?.top else 0
 }
 
+// The player can't choose how long to wait, but the screen shows the minutes in between.
+pub fn Kitchen.minutes_later(self, minutes: Size) -> Kitchen {
+  Kitchen {
+    glasses: @glasses.map(glass => glass.drained(minutes)),
+    pots: @pots.map(pot => pot.aged(minutes)),
+  }
+}
+
 // Says what a move does to every glass and every pot, apart from the code that does it.
 pub spec fn Kitchen.leads_to(self, move: Move, next: Kitchen) -> Bool {
   minutes = @minutes_for(move)
@@ -115,11 +123,7 @@ pub fn Kitchen.after(self, move: Move) -> Kitchen {
     :flip(at) => next.glasses[at] = @glasses[at].flipped()
     :steep(at) => next.pots[at].stage = :steeping
     :pour(at) => next.pots[at].stage = :poured
-    :wait => {
-      minutes = @minutes_for(move)
-      next.glasses = @glasses.map(glass => glass.drained(minutes))
-      next.pots = @pots.map(pot => pot.aged(minutes))
-    }
+    :wait => next = @minutes_later(@minutes_for(move))
   }
 
   next

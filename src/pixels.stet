@@ -43,6 +43,20 @@ pub fn Picture.outline(
   within
 }
 
+// Shrinks the picture toward its middle row, to this fraction of its height.
+pub fn Picture.squashed(self, scale: F64) -> Picture {
+  var squashed = Picture.new(@width, @height)
+  middle = @height / 2
+  for y in 0..@height {
+    offset = (F64(y - middle) / scale).round().to_int(-@height, @height) else continue
+    for x in 0..@width {
+      if @get(x, middle + offset) is some(color) { squashed.set(x, y, color) }
+    }
+  }
+
+  squashed
+}
+
 // Draws the picture centered on a column, and resting on top of the row `floor`.
 pub fn Picture.stand(self, edit frame: Frame, middle: Int, floor: Int) {
   for row in 0..@height.ceil_div(2) {

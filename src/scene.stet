@@ -1,8 +1,8 @@
 // Lays the glasses and pots out along the counter, each above its caption.
 import extra/tui { Frame, Style }
+import ./animation { Snapshot }
 import ./captions { Caption }
 import ./glass_art
-import ./kitchen { Kitchen }
 import ./pot_art
 import ./tone { Tone }
 
@@ -19,9 +19,11 @@ const pot_share = 5
 
 fn odd_at_most(size: Int) -> Size { size - 1 + size % 2 }
 
-pub fn draw(edit frame: Frame, kitchen: Kitchen) {
+pub fn draw(edit frame: Frame, snapshot: Snapshot) {
   require frame.columns >= min_columns and frame.rows >= min_rows
 
+  kitchen = snapshot.kitchen
+  extra_time = if snapshot.motion is :falling(fraction) { fraction } else { 0.0 }
   counter = frame.rows - rows_below
   height = counter * 2
   shares = glass_share * kitchen.glasses.size + pot_share * kitchen.pots.size
@@ -35,7 +37,12 @@ pub fn draw(edit frame: Frame, kitchen: Kitchen) {
     // Even the smallest glass is half as tall as the largest, so that its sand can be seen.
     tall = odd_at_most(min(height - 1, glass_slot * 3) * (largest + glass.capacity) / (2 * largest))
     wide = odd_at_most(min(glass_slot - 1, tall * 3 / 5 + 1))
-    picture = glass_art.picture(wide, tall, F64(glass.top) / F64(glass.capacity), at)
+    on_top = max(F64(glass.top) - extra_time, 0.0)
+    var picture = glass_art.picture(wide, tall, on_top / F64(glass.capacity), at)
+    if snapshot.motion is :turning(turned, scale) and turned == at {
+      picture = picture.squashed(scale)
+    }
+
     picture.stand(edit frame, left + glass_slot / 2, counter)
     put_caption(edit frame, left + glass_slot / 2, counter + 1, captions.of_glass(at, glass))
     left += glass_slot
@@ -43,7 +50,7 @@ pub fn draw(edit frame: Frame, kitchen: Kitchen) {
 
   for at, pot in kitchen.pots {
     wide = odd_at_most(min(pot_slot * 9 / 10 + 1, height * 2 / 3))
-    steeped = F64(pot.steeped)
+    steeped = F64(pot.steeped) + if pot.stage is :steeping { extra_time } else { 0.0 }
     picture =
       pot_art.picture(wide, height, pot.tea, pot.stage, steeped / F64(pot.tea.minutes), steeped)
     picture.stand(edit frame, left + pot_slot / 2, counter)

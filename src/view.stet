@@ -1,7 +1,8 @@
 // What the screen shows, and what each key does.
 import extra/term_ui as ui
 import extra/tui { Run }
-import ./app { App, Medal }
+import ./animation { Snapshot }
+import ./app { App, Command, Medal }
 import ./captions { Caption }
 import ./keys { glass_keys, pot_keys }
 import ./kitchen { Kitchen }
@@ -9,6 +10,14 @@ import ./remarks { Remark }
 import ./rounds { rounds }
 import ./scene
 import ./tone { Tone }
+
+pub data State {
+  app: App = App.new(),
+  // When the last move was made, or none if another command has followed it.
+  moved_at: Duration? = none,
+}
+
+const frame_time = 33ms
 
 const shortcuts = [
   ("Space", "let sand fall"),
@@ -28,34 +37,64 @@ fn run(text: Str, tone: Tone) -> Run { Run { text, style: tone.style } }
 
 // This runs again after every key or timer, so change the state only inside a handler, such as
 // `if ui.is_pressed(…)` or `if ui.every(…)`.
-pub fn show(edit app: App) {
-  handle_keys(edit app)
-  header(app)
-  counter(app.game.play.kitchen)
-  footer(remarks.of(app))
+pub fn show(edit state: State) {
+  handle_keys(edit state)
+  snapshot = state.snapshot()
+  is_falling = snapshot.motion is :falling(_)
+
+  // The timer's only job is to make the view run again.
+  if snapshot.motion is not :still { _ = ui.every("animation", frame_time) }
+
+  // The remark waits until the sand stops, so that it doesn't give the ending away.
+  header(state.app, snapshot.clock)
+  counter(snapshot)
+  footer(
+    if is_falling {
+      Remark { text: "The sand falls…", tone: :quiet }
+    } else {
+      remarks.of(state.app)
+    }
+  )
 }
 
-fn handle_keys(edit app: App) {
-  for at in 0..app.game.play.kitchen.glasses.size {
-    if ui.is_pressed(:char(glass_keys[at])) { app.make(:flip(at)) }
-  }
+fn State.snapshot(self) -> Snapshot {
+  moved_at = @moved_at else return animation.at_rest(@app.game.play)
+  animation.snapshot(@app.game.play, ui.elapsed() - moved_at)
+}
 
-  for at in 0..app.game.play.kitchen.pots.size {
-    if ui.is_pressed(:char(pot_keys[at])) { app.tend_pot(at) }
-  }
-
-  if ui.is_pressed(:char(' ')) { app.make(:wait) }
-  if ui.is_pressed(:char('u')) or ui.is_pressed(:backspace) { app.undo() }
-  if ui.is_pressed(:char('r')) { app.restart() }
-  if ui.is_pressed(:char('n')) or (app.game.is_won() and ui.is_pressed(:enter)) {
-    app.change_round(1)
-  }
-
-  if ui.is_pressed(:char('p')) { app.change_round(-1) }
+// A key never has to wait for an animation. It cuts it short, and then does its job.
+fn handle_keys(edit state: State) {
   if ui.is_pressed(:char('q')) { ui.quit() }
+  command = pressed_command(state.app) else return
+  has_moved = state.app.obey(command)
+  state.moved_at = if has_moved { ui.elapsed() } else { none }
 }
 
-fn header(app: App) {
+fn pressed_command(app: App) -> Command? {
+  kitchen = app.game.play.kitchen
+  for at in 0..kitchen.glasses.size {
+    if ui.is_pressed(:char(glass_keys[at])) { return :make(:flip(at)) }
+  }
+
+  // One key both starts a pot and pours it.
+  for at, pot in kitchen.pots {
+    if ui.is_pressed(:char(pot_keys[at])) {
+      return :make(if pot.stage is :dry { :steep(at) } else { :pour(at) })
+    }
+  }
+
+  if ui.is_pressed(:char(' ')) { return :make(:wait) }
+  if ui.is_pressed(:char('u')) or ui.is_pressed(:backspace) { return :undo }
+  if ui.is_pressed(:char('r')) { return :restart }
+  if ui.is_pressed(:char('n')) or (app.game.is_won() and ui.is_pressed(:enter)) {
+    return :next_round
+  }
+
+  if ui.is_pressed(:char('p')) { return :previous_round }
+  none
+}
+
+fn header(app: App, clock: Size) {
   var marks = List<Run>()
   for at, medal in app.medals {
     (mark, tone) = medal_mark(medal)
@@ -77,7 +116,7 @@ fn header(app: App) {
   ui.styled_text(
     [
       run("Clock ", :quiet),
-      run("{app.game.play.clock} min", :strong),
+      run("{clock} min", :strong),
       run("   Best ", :quiet),
       run("{app.game.best_time()} min", :strong),
     ],
@@ -86,13 +125,16 @@ fn header(app: App) {
 }
 
 // A terminal that's too small for the pictures gets just their captions.
-fn counter(kitchen: Kitchen) {
+fn counter(snapshot: Snapshot) {
   ui.with_size((columns, rows) => {
-    if columns < scene.min_columns or rows < scene.min_rows { return kitchen_list(kitchen) }
+    if columns < scene.min_columns or rows < scene.min_rows {
+      return kitchen_list(snapshot.kitchen)
+    }
+
     ui.canvas(
       width: :fixed(columns),
       height: :fixed(rows),
-      (edit frame) => scene.draw(edit frame, kitchen),
+      (edit frame) => scene.draw(edit frame, snapshot),
     )
   })
 }

@@ -2,12 +2,19 @@
 import ./kitchen { Move }
 import ./solver
 
-type Sitting { app: App = App.new(), session: ui.Session = ui.Session.new((80, 24)) }
+type Sitting { state: State = State {}, session: ui.Session = ui.Session.new((80, 24)) }
 
-// Returns the text on the screen after these keys are typed.
+// Returns the text on the screen once this much more time has passed.
+fn Sitting.watch(edit self, time: Duration) -> Text {
+  @session.advance(time)
+  @session.render((edit provider) => with ui.View = edit provider { show(edit @state) }).text()
+}
+
+// Returns the text on the screen after these keys are typed, and everything has come to rest.
 fn Sitting.press(edit self, keys: Str) -> Text {
   @session.send_keys(keys)
-  @session.render((edit provider) => with ui.View = edit provider { show(edit @app) }).text()
+  _ = @watch(0s)
+  @watch(10s)
 }
 
 fn screen_after(keys: Str) -> Text {
@@ -43,12 +50,12 @@ test "every round's best time can be matched from the keyboard" {
     best = solver.fastest(round.kitchen()) else panic("it has a solution")
     screen = sitting.press(best.moves().map(move => "{key_for(move)}").join(""))
     expect screen.contains("Clock {best.clock} min   Best {best.clock} min")
-    expect sitting.app.medals[index] == :matched_best
+    expect sitting.state.app.medals[index] == :matched_best
     expect screen.contains("best time in every round") == (index == rounds.size - 1)
     _ = sitting.press("\r")
   }
 
-  expect sitting.app.round_index == 0
+  expect sitting.state.app.round_index == 0
 }
 
 test "the remark fits what has happened" {
@@ -143,4 +150,34 @@ test "every round can be drawn at the sizes where the pictures are smallest" {
       }
     }
   }
+}
+
+test "the sand is seen to fall a minute at a time, and then time stands still" {
+  var sitting = Sitting {}
+  sitting.session.send_keys("12a ")
+  start = sitting.watch(0s)
+  expect start.contains("Clock 0 min") and start.contains("The sand falls")
+  midway = sitting.watch(700ms)
+  expect midway.contains("Clock 2 min")
+    and midway.contains("▲1 ▼2")
+    and midway.contains("steeped 2")
+  end = sitting.watch(200ms)
+  expect end.contains("Clock 3 min") and end.contains("is ready")
+  expect sitting.watch(1h) == end and sitting.session.next_timeout() is none
+}
+
+test "a glass is seen to turn over" {
+  var sitting = Sitting {}
+  sitting.session.send_keys("1")
+  expect sitting.watch(0s).contains("▲0 ▼3")
+  expect sitting.watch(each(120ms, 121ms, 200ms)) != screen_after("1")
+  expect sitting.watch(120ms) == screen_after("1")
+}
+
+test "a key that's pressed while the sand falls acts where the sand stops" {
+  var sitting = Sitting {}
+  sitting.session.send_keys("1a ")
+  _ = sitting.watch(0s)
+  _ = sitting.watch(400ms)
+  expect sitting.press("a").contains("Served in 3 minutes")
 }
