@@ -9,10 +9,10 @@ pub type RoundIndex = Size where it < rounds.size
 // The best that the player has done in a round, from worst to best.
 pub type Medal = unserved | served | matched_best
 
-pub type Command = make(Move) | undo | restart | next_round | previous_round
+pub type Command = make(Move) | undo | restart | hint | next_round | previous_round
 
 // Something to tell the player about the last key, other than what it did to the kitchen.
-pub type Notice = refused(Move)
+pub type Notice = refused(Move) | hint(List<Move>) | best_out_of_reach
 
 pub type App {
   pub readonly round_index: RoundIndex = 0,
@@ -39,6 +39,7 @@ pub fn App.obey(edit self, command: Command) -> Bool {
     :make(move) => return @make(move)
     :undo => @game.undo()
     :restart => @game.restart()
+    :hint => @notice = if @game.hint() is some(moves) { :hint(moves) } else { :best_out_of_reach }
     :next_round => @change_round(1)
     :previous_round => @change_round(-1)
   }

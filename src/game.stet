@@ -57,3 +57,12 @@ pub fn Game.restart(edit self) {
 
   while @play.last_step is not none { @undo() }
 }
+
+// Returns the next moves toward the best time, up to and including a wait. Returns none if the best
+// time can no longer be matched from here.
+pub fn Game.hint(self) -> List<Move>? {
+  rest = try solver.fastest(@play.kitchen)
+  if @play.clock + rest.clock > @best_time() { return none }
+  moves = rest.moves()
+  if moves.find(:wait) is some(at) { copy moves[..at + 1] } else { moves }
+}

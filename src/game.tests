@@ -36,3 +36,22 @@ test "undo retraces any play, and restart goes back to its beginning" (moves: Li
     expect game == earlier
   }
 }
+
+test "a hint is given just when the best time can still be matched" {
+  var game = green_and_black()
+  expect game.hint() == [:flip(0), :flip(1), :wait]
+  for move in [Move.flip(0), Move.wait] { expect game.make(move) }
+  expect game.hint() is none
+}
+
+test "hints lead to the best time from wherever one is given" (moves: List<Move>) {
+  var game = green_and_black()
+  for move in moves { _ = game.make(move) }
+  while game.hint() is none { game.undo() }
+  while not game.is_won() {
+    hint = game.hint() else panic("the hints gave out")
+    for move in hint { expect game.make(move) }
+  }
+
+  expect game.play.clock == 9
+}

@@ -1,5 +1,6 @@
 // What the game says under the counter.
 import ./app { App }
+import ./keys
 import ./kitchen { Pot, Tea }
 import ./tone { Tone }
 
@@ -46,6 +47,14 @@ pub fn of(app: App) -> Remark {
   match app.notice {
     some(:refused(:wait)) => Remark { text: "No sand is running. Flip a glass first." }
     some(:refused(_)) => Remark { text: "That pot has been poured. Press u to undo." }
+    some(:hint(moves)) => Remark {
+      text: "Hint: press {moves.map(move => keys.name_for(move)).join(", then ")}.",
+      tone: :active,
+    }
+    some(:best_out_of_reach) => Remark {
+      text: "The best time can't be matched from here. Undo a move, and ask again.",
+      tone: :active,
+    }
     none => on_play(app)
   }
 }

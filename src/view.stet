@@ -23,6 +23,7 @@ const shortcuts = [
   ("Space", "let sand fall"),
   ("u", "undo"),
   ("r", "restart"),
+  ("h", "hint"),
   ("n/p", "round"),
   ("q", "quit"),
 ]
@@ -90,6 +91,7 @@ fn pressed_command(app: App) -> Command? {
     return :next_round
   }
 
+  if ui.is_pressed(:char('h')) { return :hint }
   if ui.is_pressed(:char('p')) { return :previous_round }
   none
 }

@@ -62,6 +62,9 @@ test "the remark fits what has happened" {
   for (keys, remark) in [
     ("", "Flip the small glass"),
     (" ", "No sand is running."),
+    ("{to_green_and_black}h", "Hint: press 1, then 2, then Space."),
+    ("1a h", "Hint: press a."),
+    ("aah", "The best time can't be matched from here."),
     ("aa", "The green tea never steeped."),
     ("aaa", "That pot has been poured."),
     ("12 a a", "The green tea is weak, 1 minute short."),
