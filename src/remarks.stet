@@ -52,7 +52,7 @@ pub fn of(app: App) -> Remark {
       tone: :active,
     }
     some(:best_out_of_reach) => Remark {
-      text: "The best time can't be matched from here. Undo a move, and ask again.",
+      text: "The best time can't be matched from here. Undo, and ask again.",
       tone: :active,
     }
     none => on_play(app)
@@ -67,7 +67,7 @@ fn on_win(app: App) -> Remark {
   } else if app.medals.all(medal => medal is :matched_best) {
     "{served}, and that's the best time in every round. Sit down and have a cup yourself."
   } else {
-    "{served}, and nobody could do it faster. Press Enter for the next round."
+    "{served}, and nobody could do it faster. Press Enter to go on."
   }
 
   Remark { text, tone: :good }

@@ -4,6 +4,7 @@ import extra/tui { Run }
 import ./animation { Snapshot }
 import ./app { App, Command, Medal }
 import ./captions { Caption }
+import ./help
 import ./keys { glass_keys, pot_keys }
 import ./kitchen { Kitchen }
 import ./remarks { Remark }
@@ -15,16 +16,18 @@ pub data State {
   app: App = App.new(),
   // When the last move was made, or none if another command has followed it.
   moved_at: Duration? = none,
+  is_help_open: Bool = false,
 }
 
 const frame_time = 33ms
 
 const shortcuts = [
-  ("Space", "let sand fall"),
+  ("Space", "let it fall"),
   ("u", "undo"),
   ("r", "restart"),
   ("h", "hint"),
   ("n/p", "round"),
+  ("?", "help"),
   ("q", "quit"),
 ]
 
@@ -56,6 +59,8 @@ pub fn show(edit state: State) {
       remarks.of(state.app)
     }
   )
+
+  if state.is_help_open and help.dialog() { state.is_help_open = false }
 }
 
 fn State.snapshot(self) -> Snapshot {
@@ -66,6 +71,7 @@ fn State.snapshot(self) -> Snapshot {
 // A key never has to wait for an animation. It cuts it short, and then does its job.
 fn handle_keys(edit state: State) {
   if ui.is_pressed(:char('q')) { ui.quit() }
+  if ui.is_pressed(:char('?')) { state.is_help_open = true }
   command = pressed_command(state.app) else return
   has_moved = state.app.obey(command)
   state.moved_at = if has_moved { ui.elapsed() } else { none }

@@ -184,3 +184,20 @@ test "a key that's pressed while the sand falls acts where the sand stops" {
   _ = sitting.watch(400ms)
   expect sitting.press("a").contains("Served in 3 minutes")
 }
+
+test "the help explains the rules, and the game waits behind it" {
+  expect screen_after("?").contains("even a half-drained one")
+  expect screen_after(each("1?2a\x1b", "1?2a ", "1?2a\r", "1?2a?")) == screen_after("1")
+}
+
+test "no keys break the game, or win it ahead of the best time" (choices: List<u8>) {
+  var sitting = Sitting {}
+  _ = sitting.press("")
+  for choice in choices.first_items(60) {
+    events = sitting.session.active_events()
+    sitting.session.send_event(events[choice % events.size])
+    _ = sitting.watch(Duration.from_ms(choice))
+    game = sitting.state.app.game
+    expect not game.is_won() or game.play.clock >= game.best_time()
+  }
+}

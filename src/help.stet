@@ -1,0 +1,43 @@
+// The rules and the keys, shown over the counter.
+import extra/term_ui as ui
+import extra/tui
+import ./tone { Tone }
+
+const rules = "Pour every pot after exactly its time, as early on the clock as you can. Time stands still at the start and whenever a glass runs out. ▲ is the minutes of sand on top of a glass and ▼ the minutes below, and a flip swaps them."
+
+const key_list = [
+  ("1 2 3", "flip a glass, even a half-drained one"),
+  ("a b c d", "start a pot steeping, or pour it"),
+  ("Space", "let the sand fall until a glass runs out"),
+  ("u", "undo a move (or Backspace)"),
+  ("r", "restart the round"),
+  ("h", "ask for a hint"),
+  ("n p", "go to the next or the previous round"),
+  ("q", "quit"),
+]
+
+// Returns true when the player closes it.
+pub fn dialog() -> Bool {
+  var is_closed = false
+  ui.dialog("help", "Tea by Sandglass", width: :at_most(62), gap: 1, () => {
+    ui.text(rules)
+    ui.column(
+      () => for (keys, action) in key_list {
+        ui.row(() => {
+          ui.label(keys, style: Tone.strong.style, width: :fixed(9))
+          ui.text(action, width: :fill)
+        })
+      }
+    )
+
+    ui.text("• marks a round that was served, and ★ a best time.")
+    ui.text("Press Esc to go back.", style: Tone.quiet.style)
+    if [tui.Key.escape, :enter, :char(' '), :char('?')].any(key => ui.is_pressed(key)) {
+      is_closed = true
+    }
+
+    if ui.is_pressed(:char('q')) { ui.quit() }
+  })
+
+  is_closed
+}
