@@ -1,6 +1,6 @@
 // Types into the built program, PROGRAM, on a terminal of its own, and checks what it draws.
 //
-// Keep this to starting, a key or two and quitting. Test whole screens with a ui.Session.
+// Whole screens are tested with a ui.Session, in src/view.tests.
 import exec
 import net
 import settings
@@ -31,6 +31,12 @@ fn main() {
   wait_for(terminal, edit screen, "Round 1 of")
   terminal.add("1a a".bytes)
   wait_for(terminal, edit screen, "perfect")
+
+  // Round 11 has the largest search, and a hint at its start runs all of it again.
+  terminal.add("ppph".bytes)
+  wait_for(terminal, edit screen, "Hint: press")
+  terminal.add("123 c1 b1 ac1 13 3 ab".bytes)
+  wait_for(terminal, edit screen, "Served in 17 minutes, and nobody could do it faster.")
   terminal.add("q".bytes)
 
   // Read to the end, since it can't end while the terminal's buffer is full.
