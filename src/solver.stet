@@ -58,6 +58,7 @@ spec fn is_filed(quickest: Quickest, start: Kitchen) -> Bool {
     and every kitchen, play in quickest { play.kitchen == kitchen and play.start() == start }
 }
 
+// A move leads to just one kitchen, so making it once covers all that it can do.
 proof fn one_outcome(before: Kitchen, move: Move, after: Kitchen) {
   require before.leads_to(move, after)
   claim every other: Kitchen {
@@ -82,10 +83,10 @@ proof fn nothing_is_missed(quickest: Quickest, best: Play?, other: Play) {
     before = step.before.value
     nothing_is_missed(quickest, best, before)
     if before.kitchen.is_spoiled() {
+      // This is why the search may leave spoiled kitchens out.
       spoiling_is_final(before.kitchen, step.move, other.kitchen)
     } else if not is_solved_by(best, before.clock) {
       prove is_explored(quickest, best, quickest[before.kitchen])
-      prove is_tried(quickest, quickest[before.kitchen], step.move)
     }
   }
 }

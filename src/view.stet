@@ -49,9 +49,10 @@ pub fn show(edit state: State) {
   // The timer's only job is to make the view run again.
   if snapshot.motion is not :still { _ = ui.every("animation", frame_time) }
 
-  // The remark waits until the sand stops, so that it doesn't give the ending away.
   header(state.app, snapshot.clock)
   counter(snapshot)
+
+  // The remark waits until the sand stops, so that it doesn't give the ending away.
   footer(
     if is_falling {
       Remark { text: "The sand falls…", tone: :quiet }
