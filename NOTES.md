@@ -18,3 +18,6 @@
 - Undo takes back one move. Restart takes back all of them, and can't itself be undone.
 - A round's mark shows the best result so far, and neither undo nor restart takes it away.
 - A round that's left is found as it was on coming back.
+- Every round is open from the start, and asking for a hint costs nothing.
+- A spoiled pot doesn't end the round. The game says so, and play goes on until the player undoes it.
+- A key that's pressed while the sand is seen falling acts at the moment when the sand stops.
