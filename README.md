@@ -5,7 +5,7 @@ A puzzle for the terminal. The green tea needs three minutes, the black needs fi
     stet build
     tmp/main
 
-It draws its pictures from 72 columns by 21 rows up, and shows a list on a smaller terminal. Nothing is saved.
+It draws its pictures from 78 columns by 21 rows up, and shows a list on a smaller terminal. Nothing is saved.
 
 Time stands still at the start and whenever a glass runs out. Under each glass, ▲ is the minutes of sand on top and ▼ the minutes below.
 

@@ -7,7 +7,7 @@ import ./pot_art
 import ./tone { Tone }
 
 // The pictures need this many cells.
-pub const min_columns = 72
+pub const min_columns = 78
 pub const min_rows = 15
 
 // The counter and a caption go below each picture.

@@ -132,7 +132,7 @@ test "no caption is cut off or overwritten on the narrowest counter" {
       expect "{screen} ".replace("\n", " ").contains(" {tea.title} {tea.minutes} min ")
     }
 
-    for at, _ in round.capacities { expect screen.contains("[{at + 1}] flip") }
+    for at, _ in round.capacities { expect screen.contains("[{at + 1}] flip ") }
     _ = sitting.press("n")
   }
 }
@@ -146,7 +146,7 @@ test "every round can be drawn at the sizes where the pictures are smallest" {
   var sitting = Sitting {}
   for _ in rounds {
     _ = sitting.press("n12ab a")
-    for columns in scene.min_columns - 1..=80 {
+    for columns in 71..=80 {
       for rows in scene.min_rows..=24 {
         sitting.session.resize((columns, rows))
         expect sitting.press("").contains("Clock")
