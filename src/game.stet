@@ -22,7 +22,12 @@ pub fn Game.new(start: Kitchen) -> Game? {
   Game { play: Play.new(start), solution: try solver.fastest(start) }
 }
 
-pub fn Game.is_won(self) -> Bool { @play.kitchen.is_served() }
+pub fn Game.is_won(self) -> Bool {
+  claim result
+    == every pot in @play.kitchen.pots { pot.stage is :poured and pot.steeped == pot.tea.minutes }
+
+  @play.kitchen.is_served()
+}
 
 pub fn Game.best_time(self) -> Size {
   claim any play: Play { solves(play, @play.start()) and play.clock == result }
@@ -39,7 +44,7 @@ pub fn Game.best_time(self) -> Size {
 // Returns false if the move isn't possible. A win stops the clock, so no move follows one.
 pub fn Game.make(edit self, move: Move) -> Bool {
   claim result == ((old @play).kitchen.allows(move) and not (old self).is_won())
-  claim @play == if result { (old @play).after(move) } else { old @play }
+  claim if result { @play.follows(old @play, move) } else { @play == old @play }
 
   if @is_won() or not @play.kitchen.allows(move) { return false }
   @play = @play.after(move)
@@ -53,7 +58,7 @@ pub fn Game.undo(edit self) {
 }
 
 pub fn Game.restart(edit self) {
-  claim @play.kitchen == (old @play).start() and @play.clock == 0
+  claim @play == Play.new((old @play).start())
 
   while @play.last_step is not none { @undo() }
 }

@@ -43,6 +43,12 @@ pub data Kitchen { glasses: List<Glass>, pots: List<Pot> }
 
 // Every glass starts with its sand in the bottom, and every pot starts dry.
 pub fn Kitchen.new(capacities: [Size], teas: [Tea]) -> Kitchen {
+  claim result.glasses.size == capacities.size and result.pots.size == teas.size
+  claim every at, glass in result.glasses { glass.capacity == capacities[at] and glass.top == 0 }
+  claim every at, pot in result.pots {
+    pot.tea == teas[at] and pot.stage is :dry and pot.steeped == 0
+  }
+
   Kitchen {
     glasses: capacities.map(capacity => Glass { capacity }),
     pots: teas.map(tea => Pot { tea }),
@@ -58,6 +64,18 @@ pub fn Kitchen.is_served(self) -> Bool {
 pub fn Kitchen.is_spoiled(self) -> Bool { @pots.any(pot => pot.is_spoiled()) }
 
 pub fn Kitchen.allows(self, move: Move) -> Bool {
+  // Any glass can be flipped, even a half-drained one.
+  claim if move is :flip(at) { result == (@glasses.get(at) is not none) }
+
+  // A pot is started once and poured once, whether or not it's the right moment.
+  claim if move is :steep(at) { result == (@pots.get(at)?.stage == :dry) }
+  claim if move is :pour(at) { result == (@pots.get(at)?.stage == :steeping) }
+
+  // Time can pass unless every glass has run out.
+  claim if move is :wait {
+    result == not every glass in @glasses { glass.top == 0 }
+  }
+
   match move {
     :flip(at) => at < @glasses.size
     :steep(at) => at < @pots.size and @pots[at].stage is :dry

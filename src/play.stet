@@ -23,8 +23,14 @@ pub spec fn Play.start(self) -> Kitchen {
   if @last_step is some(step) { step.before.start() } else { @kitchen }
 }
 
+// This is `before` with one more move.
+pub spec fn Play.follows(self, before: Play, move: Move) -> Bool {
+  @last_step is some(step) and step.before.value == before and step.move == move
+}
+
 pub fn Play.new(start: Kitchen) -> Play {
   claim result.kitchen == start and result.start() == start and result.clock == 0
+  claim result.last_step is none
 
   Play { kitchen: start }
 }
@@ -33,7 +39,7 @@ pub fn Play.after(self, move: Move) -> Play {
   require @kitchen.allows(move)
   claim @kitchen.leads_to(move, result.kitchen) and result.start() == @start()
   claim result.clock == @clock + @kitchen.minutes_for(move)
-  claim result.undone() == self
+  claim result.follows(self, move) and result.undone() == self
 
   Play {
     kitchen: @kitchen.after(move),
@@ -45,6 +51,7 @@ pub fn Play.after(self, move: Move) -> Play {
 // Returns the play without its last move, if it has one.
 pub fn Play.undone(self) -> Play {
   claim result.start() == @start()
+  claim if @last_step is some(step) { @follows(result, step.move) } else { result == self }
 
   if @last_step is some(step) { step.before.value } else { self }
 }

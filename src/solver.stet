@@ -95,7 +95,7 @@ proof fn nothing_is_missed(quickest: Quickest, best: Play?, other: Play) {
 pub fn fastest(start: Kitchen) -> Play? {
   claim if result is some(best) { solves(best, start) }
   claim every other: Play {
-    if solves(other, start) { is_solved_by(result, other.clock) }
+    if solves(other, start) { result is some(best) and best.clock <= other.clock }
   }
 
   var quickest = Quickest(), pending = Deque.of([start]), best: Play? = none
