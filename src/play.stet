@@ -2,7 +2,7 @@
 //
 // The type's claim makes every value a legal play. The game holds one and the solver searches
 // through them, so a claim about "every Play" covers whatever a player can do.
-import ./kitchen { Kitchen, Move }
+import ./kitchen { Kitchen, Move, Tea }
 
 // Plays share their past, so extending one or going back takes constant time.
 pub data Step { before: Frozen<Play>, move: Move }
@@ -64,4 +64,51 @@ pub fn Play.moves(self) -> List<Move> {
   }
 
   moves.reversed()
+}
+
+// The play as it stood when this move was last made, or none if it never was.
+pub spec fn Play.when(self, move: Move) -> Play? {
+  step = try @last_step
+  if step.move == move { step.before.value } else { step.before.when(move) }
+}
+
+// Whatever else is done meanwhile, a flipped glass runs out when the clock has moved on by the sand
+// that was in its bottom, and not before.
+pub proof fn sand_is_exact(play: Play, at: Size) {
+  claim if play.when(:flip(at)) is some(flip) {
+    flip.kitchen.glasses.get(at) is some(was)
+      and play.kitchen.glasses.get(at) is some(glass)
+      and glass.top == max(flip.clock + was.capacity - was.top - play.clock, 0)
+  }
+
+  if play.last_step is some(step) { sand_is_exact(step.before.value, at) }
+}
+
+// A pot that began dry has steeped for just the time that the clock shows since it was started.
+proof fn tea_keeps_time(play: Play, at: Size) {
+  require play.start().pots.get(at) is some(first) and first.stage is :dry and first.steeped == 0
+  claim play.kitchen.pots.get(at) is some(pot)
+    and pot.tea == play.start().pots[at].tea
+    and match pot.stage {
+      :dry => pot.steeped == 0
+      :steeping => play.when(:steep(at)) is some(steep) and pot.steeped == play.clock - steep.clock
+      :poured => play.is_poured_after(at, pot.steeped)
+    }
+
+  if play.last_step is some(step) { tea_keeps_time(step.before.value, at) }
+}
+
+// By the clock, this many minutes passed between starting the pot and pouring it.
+pub spec fn Play.is_poured_after(self, at: Size, minutes: Int) -> Bool {
+  @when(:steep(at)) is some(steep)
+    and @when(:pour(at)) is some(pour)
+    and pour.clock - steep.clock == minutes
+}
+
+// Nobody wins with weak or bitter tea, as judged by the clock and not by the pots' own counts.
+pub proof fn served_tea_is_on_time(play: Play, capacities: [Size], teas: [Tea]) {
+  require play.start() == Kitchen.new(capacities, teas), play.kitchen.is_served()
+  claim every at, tea in teas { play.is_poured_after(at, tea.minutes) } by {
+    tea_keeps_time(play, at)
+  }
 }
