@@ -5,7 +5,7 @@ import ./animation { Snapshot }
 import ./app { App, Command, Medal }
 import ./captions { Caption }
 import ./help
-import ./keys { glass_keys, pot_keys }
+import ./keys
 import ./kitchen { Kitchen }
 import ./remarks { Remark }
 import ./rounds { rounds }
@@ -80,18 +80,12 @@ fn handle_keys(edit state: State) {
 
 fn pressed_command(app: App) -> Command? {
   kitchen = app.game.play.kitchen
-  for at in 0..kitchen.glasses.size {
-    if ui.is_pressed(:char(glass_keys[at])) { return :make(:flip(at)) }
-  }
-
-  // One key both starts a pot and pours it.
-  for at, pot in kitchen.pots {
-    if ui.is_pressed(:char(pot_keys[at])) {
-      return :make(if pot.stage is :dry { :steep(at) } else { :pour(at) })
+  for key in keys.move_keys {
+    if keys.move_for(kitchen, key) is some(move) and ui.is_pressed(:char(key)) {
+      return :make(move)
     }
   }
 
-  if ui.is_pressed(:char(' ')) { return :make(:wait) }
   if ui.is_pressed(:char('u')) or ui.is_pressed(:backspace) { return :undo }
   if ui.is_pressed(:char('r')) { return :restart }
   if ui.is_pressed(:char('n')) or (app.game.is_won() and ui.is_pressed(:enter)) {
