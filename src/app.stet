@@ -1,10 +1,10 @@
 // A sitting: which round is on the table, and how the others were left. It knows nothing about
 // the screen.
 import ./game { Game }
-import ./kitchen { Move }
-import ./rounds { Round, rounds }
-
-pub type RoundIndex = Size where it < rounds.size
+import ./kitchen { Move, Pot }
+import ./play { Play }
+import ./rounds { Round, RoundIndex, rounds }
+import ./solvable { every_round_can_be_solved }
 
 // The best that the player has done in a round, from worst to best.
 pub type Medal = unserved | served | matched_best
@@ -22,12 +22,16 @@ pub type App {
   set_aside: Map<RoundIndex, Game> = Map(),
 }
 
-fn new_game(round: Round) -> Game {
-  Game.new(round.kitchen()) else panic("the tests solve every round")
+fn new_game(index: RoundIndex) -> Game {
+  // The two exceptions add up minutes, and nothing shows that those stay below 2^56.
+  claim never panics except [Play.after, Pot.aged]
+
+  proof every_round_can_be_solved(index)
+  Game.new(rounds[index].kitchen()) else never
 }
 
 pub fn App.new() -> App {
-  App { game: new_game(rounds[0]), medals: List.filled(rounds.size, Medal.unserved) }
+  App { game: new_game(0), medals: List.filled(rounds.size, Medal.unserved) }
 }
 
 pub fn App.round(self) -> Round { rounds[@round_index] }
@@ -68,5 +72,5 @@ fn App.make(edit self, move: Move) -> Bool {
 fn App.change_round(edit self, by: Int) {
   @set_aside[@round_index] = @game
   @round_index = (@round_index + by).floor_mod(rounds.size)
-  @game = @set_aside.swap_remove(@round_index) else new_game(@round())
+  @game = @set_aside.swap_remove(@round_index) else new_game(@round_index)
 }

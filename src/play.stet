@@ -66,6 +66,17 @@ pub fn Play.moves(self) -> List<Move> {
   moves.reversed()
 }
 
+// Every legal move has a Play, as long as its time fits on the clock.
+pub proof fn can_go_on(play: Play, move: Move, next: Kitchen, clock: Size) {
+  require play.kitchen.leads_to(move, next), clock == play.clock + play.kitchen.minutes_for(move)
+  claim any later: Play {
+    later.start() == play.start() and later.kitchen == next and later.clock == clock
+  }
+
+  witness = Play { kitchen: next, clock, last_step: Step { before: Frozen.of(copy play), move } }
+  prove witness.start() == play.start()
+}
+
 // The play as it stood when this move was last made, or none if it never was.
 pub spec fn Play.when(self, move: Move) -> Play? {
   step = try @last_step

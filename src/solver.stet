@@ -14,9 +14,7 @@ pub spec fn solves(play: Play, start: Kitchen) -> Bool {
 }
 
 fn allowed_moves(kitchen: Kitchen) -> List<Move> {
-  claim every move: Move {
-    if kitchen.allows(move) { result.has(move) }
-  }
+  claim every move: Move { kitchen.allows(move) == result.has(move) }
 
   var moves = List<Move>()
   for at in 0..max(kitchen.pots.size, kitchen.glasses.size) {
@@ -102,6 +100,7 @@ pub fn fastest(start: Kitchen) -> Play? {
   quickest[start] = Play.new(start)
   while pending.pop_front() is some(kitchen) {
     invariant is_filed(quickest, start)
+    invariant every waiting in pending { quickest.has(waiting) }
     invariant if best is some(found) { solves(found, start) }
     invariant every reached, way in quickest {
       pending.has(reached) or is_explored(quickest, best, way)
@@ -117,6 +116,7 @@ pub fn fastest(start: Kitchen) -> Play? {
     moves = allowed_moves(kitchen)
     for at, move in moves {
       invariant is_filed(quickest, start)
+      invariant every waiting in pending { quickest.has(waiting) }
       invariant quickest.get(kitchen) == play
       invariant every reached, way in quickest {
         reached == kitchen or pending.has(reached) or is_explored(quickest, best, way)
