@@ -5,6 +5,7 @@ import ./kitchen { Move, Pot }
 import ./play { Play }
 import ./rounds { Round, RoundIndex, rounds }
 import ./solvable { every_round_can_be_solved }
+import ./solver { solves }
 
 // The best that the player has done in a round, from worst to best.
 pub type Medal = unserved | served | matched_best
@@ -21,23 +22,71 @@ pub type App {
   pub readonly notice: Notice? = none,
   set_aside: Map<RoundIndex, Game> = Map(),
 }
+  // Each game is of its own round, so its best time is that round's.
+  claim @game.play.start() == rounds[@round_index].kitchen()
+  claim every index, left in @set_aside { left.play.start() == rounds[index].kitchen() }
+
+// Where the player has got to in any round, whether or not it's on the table.
+pub spec fn App.play_in(self, index: RoundIndex) -> Play {
+  if index == @round_index { return @game.play }
+  if @set_aside.get(index) is some(left) { left.play } else { Play.new(rounds[index].kitchen()) }
+}
 
 fn new_game(index: RoundIndex) -> Game {
   // The two exceptions add up minutes, and nothing shows that those stay below 2^56.
   claim never panics except [Play.after, Pot.aged]
+  claim result.play == Play.new(rounds[index].kitchen())
 
   proof every_round_can_be_solved(index)
   Game.new(rounds[index].kitchen()) else never
 }
 
 pub fn App.new() -> App {
+  claim result.round_index == 0
+  claim every index: RoundIndex { result.play_in(index) == Play.new(rounds[index].kitchen()) }
+
   App { game: new_game(0), medals: List.filled(rounds.size, Medal.unserved) }
 }
 
 pub fn App.round(self) -> Round { rounds[@round_index] }
 
+// The round on the table can be served in this time, and no sooner.
+pub fn App.best_time(self) -> Size {
+  claim any play: Play { solves(play, @round().kitchen()) and play.clock == result }
+  claim every play: Play {
+    if solves(play, @round().kitchen()) { play.clock >= result }
+  }
+
+  @game.best_time()
+}
+
 // Returns whether that made a move.
 pub fn App.obey(edit self, command: Command) -> Bool {
+  spec index = old @round_index
+  spec was = old @game.play
+
+  // A move is made whenever the rules allow it, until the round is won.
+  claim result
+    == (command is :make(move) and was.kitchen.allows(move) and not was.kitchen.is_served())
+
+  // Nothing but a move, undo or restart changes a round, so time stands still otherwise.
+  claim match command {
+    :make(move) if result => @game.play.follows(was, move)
+    :undo => @game.play == was.undone()
+    :restart => @game.play == Play.new(rounds[index].kitchen())
+    else => @play_in(index) == was
+  }
+
+  claim every other: RoundIndex {
+    other == index or @play_in(other) == (old self).play_in(other)
+  }
+
+  claim @round_index == match command {
+    :next_round => if index == rounds.size - 1 { 0 } else { index + 1 }
+    :previous_round => if index == 0 { rounds.size - 1 } else { index - 1 }
+    else => index
+  }
+
   @notice = none
   match command {
     :make(move) => return @make(move)

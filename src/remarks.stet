@@ -60,7 +60,7 @@ pub fn of(app: App) -> Remark {
 }
 
 fn on_win(app: App) -> Remark {
-  (clock, best) = (app.game.play.clock, app.game.best_time())
+  (clock, best) = (app.game.play.clock, app.best_time())
   served = "Served in {minutes(clock)}"
   text = if clock > best {
     "{served}, but it can be done in {best}. Press r to try again, or Enter to go on."
@@ -94,7 +94,7 @@ fn on_play(app: App) -> Remark {
     }
   }
 
-  if app.game.play.clock > app.game.best_time() {
+  if app.game.play.clock > app.best_time() {
     return Remark { text: "The best time has gone by, but you can still serve the tea." }
   }
 

@@ -121,7 +121,7 @@ fn header(app: App, clock: Size) {
       run("Clock ", :quiet),
       run("{clock} min", :strong),
       run("   Best ", :quiet),
-      run("{app.game.best_time()} min", :strong),
+      run("{app.best_time()} min", :strong),
     ],
     wraps: false,
   )
