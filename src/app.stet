@@ -26,6 +26,22 @@ pub type App {
   claim @game.play.start() == rounds[@round_index].kitchen()
   claim every index, left in @set_aside { left.play.start() == rounds[index].kitchen() }
 
+  // Each round has a medal, which nothing takes away.
+  claim @medals.size == rounds.size
+  claim every method {
+    every at, medal in old @medals { Int(@medals[at]) >= Int(medal) }
+  }
+
+// What a play deserves. A star is for a win that no other play could beat.
+pub spec fn medal_for(play: Play) -> Medal {
+  if not play.kitchen.is_served() { return :unserved }
+  is_unbeaten = every other: Play {
+    if solves(other, play.start()) { other.clock >= play.clock }
+  }
+
+  if is_unbeaten { :matched_best } else { :served }
+}
+
 // Where the player has got to in any round, whether or not it's on the table.
 pub spec fn App.play_in(self, index: RoundIndex) -> Play {
   if index == @round_index { return @game.play }
@@ -42,7 +58,7 @@ fn new_game(index: RoundIndex) -> Game {
 }
 
 pub fn App.new() -> App {
-  claim result.round_index == 0
+  claim result.round_index == 0 and every medal in result.medals { medal is :unserved }
   claim every index: RoundIndex { result.play_in(index) == Play.new(rounds[index].kitchen()) }
 
   App { game: new_game(0), medals: List.filled(rounds.size, Medal.unserved) }
@@ -85,6 +101,12 @@ pub fn App.obey(edit self, command: Command) -> Bool {
     :next_round => if index == rounds.size - 1 { 0 } else { index + 1 }
     :previous_round => if index == 0 { rounds.size - 1 } else { index - 1 }
     else => index
+  }
+
+  // A medal only changes when a move earns a better one in its round.
+  claim every at, medal in @medals {
+    earned = if result and at == index { medal_for(@game.play) } else { :unserved }
+    Int(medal) == max(Int((old @medals)[at]), Int(earned))
   }
 
   @notice = none

@@ -89,6 +89,16 @@ test "a slow win earns less, and doesn't take a better medal away" {
   expect screen_after("{to_green_and_black}{in_nine}r{in_twelve}").contains("···★·")
 }
 
+test "a win that's only a little slow earns no star" {
+  for (keys, served, marks) in [
+    ("n12 1 1a a", "Clock 7 min   Best 5 min", "·•···········"),
+    ("{to_green_and_black}12 1b 2a 12 1b a", "Clock 10 min   Best 9 min", "···•·········"),
+  ] {
+    screen = screen_after(keys)
+    expect screen.contains(served) and screen.contains(marks)
+  }
+}
+
 test "a weak or a bitter pot earns nothing" {
   expect screen_after("aa").contains("weak at 0") and screen_after("2a a").contains("bitter at 5")
   expect screen_after(each("aa\r", "2a a\r")).contains("·············")
