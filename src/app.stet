@@ -26,6 +26,10 @@ pub type App {
   claim @game.play.start() == rounds[@round_index].kitchen()
   claim every index, left in @set_aside { left.play.start() == rounds[index].kitchen() }
 
+  // What the player is told about the best time is true of the game as it stands.
+  claim if @notice is some(:hint(moves)) { @game.is_good_hint(moves) }
+  claim if @notice is some(:best_out_of_reach) { not @game.can_match_best() }
+
   // Each round has a medal, which nothing takes away.
   claim @medals.size == rounds.size
   claim every method {
@@ -103,6 +107,9 @@ pub fn App.obey(edit self, command: Command) -> Bool {
     else => index
   }
 
+  // Asking for a hint always gets an answer.
+  claim if command is :hint { @notice is some(:hint(_) | :best_out_of_reach) }
+
   // A medal only changes when a move earns a better one in its round.
   claim every at, medal in @medals {
     earned = if result and at == index { medal_for(@game.play) } else { :unserved }
@@ -123,6 +130,8 @@ pub fn App.obey(edit self, command: Command) -> Bool {
 }
 
 fn App.make(edit self, move: Move) -> Bool {
+  proved require @notice is none
+
   if not @game.make(move) {
     @notice = :refused(move)
     return false
@@ -141,6 +150,8 @@ fn App.make(edit self, move: Move) -> Bool {
 
 // Moves through the rounds, which form a circle. The round that's left stays as it is.
 fn App.change_round(edit self, by: Int) {
+  proved require @notice is none
+
   @set_aside[@round_index] = @game
   @round_index = (@round_index + by).floor_mod(rounds.size)
   @game = @set_aside.swap_remove(@round_index) else new_game(@round_index)

@@ -63,9 +63,30 @@ pub fn Game.restart(edit self) {
   while @play.last_step is not none { @undo() }
 }
 
+// Going on from here as `rest` does would serve the tea within the best time.
+pub spec fn Game.is_matched_by(self, rest: Play) -> Bool {
+  solves(rest, @play.kitchen) and @play.clock + rest.clock <= @solution.clock
+}
+
+pub spec fn Game.can_match_best(self) -> Bool {
+  any rest: Play { @is_matched_by(rest) }
+}
+
+// These moves begin a way to match the best time, and go as far as its next wait or its end.
+pub spec fn Game.is_good_hint(self, moves: [Move]) -> Bool {
+  any rest: Play {
+    @is_matched_by(rest)
+      and moves.is_prefix_of(rest.history())
+      and (moves.last() == :wait or moves == rest.history())
+  }
+}
+
 // Returns the next moves toward the best time, up to and including a wait. Returns none if the best
 // time can no longer be matched from here.
 pub fn Game.hint(self) -> List<Move>? {
+  claim (result is not none) == @can_match_best()
+  claim if result is some(moves) { @is_good_hint(moves) }
+
   rest = try solver.fastest(@play.kitchen)
   if @play.clock + rest.clock > @best_time() { return none }
   moves = rest.moves()

@@ -23,6 +23,11 @@ pub spec fn Play.start(self) -> Kitchen {
   if @last_step is some(step) { step.before.start() } else { @kitchen }
 }
 
+// The moves that led here, from the first.
+pub spec fn Play.history(self) -> [Move] {
+  if @last_step is some(step) { step.before.history() + [step.move] } else { [] }
+}
+
 // This is `before` with one more move.
 pub spec fn Play.follows(self, before: Play, move: Move) -> Bool {
   @last_step is some(step) and step.before.value == before and step.move == move
@@ -57,8 +62,12 @@ pub fn Play.undone(self) -> Play {
 }
 
 pub fn Play.moves(self) -> List<Move> {
+  claim result == @history()
+
   var moves = List<Move>(), rest = self
   while rest.last_step is some(step) {
+    invariant rest.history() + moves.reversed() == @history()
+
     moves.push(step.move)
     rest = step.before.value
   }

@@ -79,6 +79,12 @@ test "the remark fits what has happened" {
   }
 }
 
+test "there's no hint once the best time is even a minute out of reach" {
+  // From here the tea can be served in 10 minutes at the soonest, and the best is 9.
+  expect screen_after("{to_green_and_black}12 1b h").contains("The best time can't be matched")
+  expect screen_after("{to_green_and_black}12 1bh").contains("Hint: press a, then Space.")
+}
+
 test "a refusal is forgotten at the next key" {
   expect not screen_after(each(" 1", " u", " r", " n")).contains("No sand is running")
 }
