@@ -20,6 +20,14 @@ pub fn at_rest(play: Play) -> Snapshot { Snapshot { kitchen: play.kitchen, clock
 
 // `elapsed` is the time since the play's last move.
 pub fn snapshot(play: Play, elapsed: Duration) -> Snapshot {
+  // Once nothing is moving, what's seen is the game as it stands.
+  claim if result.motion is :still {
+    result.kitchen == play.kitchen and result.clock == play.clock
+  }
+
+  // The clock that's seen never runs ahead of the game, or back past the last move.
+  claim play.undone().clock <= result.clock <= play.clock
+
   step = play.last_step else return at_rest(play)
   before = step.before.value
   match step.move {

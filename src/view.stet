@@ -98,6 +98,11 @@ fn pressed_command(app: App) -> Command? {
 }
 
 fn header(app: App, clock: Size) {
+  // The time that's shown as best is the round's, whatever the clock says.
+  claim last ui.styled_text(runs) returned _
+    and runs.map(each_run => each_run.text)
+      == ["Clock ", "{clock} min", "   Best ", "{app.best_time()} min"]
+
   var marks = List<Run>()
   for at, medal in app.medals {
     (mark, tone) = medal_mark(medal)

@@ -44,6 +44,10 @@ test "the screen shows the clock, the best time, the sand and the tea" {
   }
 }
 
+test "the best time stays as it is when the clock goes past it" {
+  expect screen_after("2 ").contains("Clock 5 min   Best 3 min")
+}
+
 test "every round's best time can be matched from the keyboard" {
   var sitting = Sitting {}
   for index, round in rounds {
