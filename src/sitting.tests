@@ -1,0 +1,162 @@
+// Plays generated keys on the game and on a plain model, and compares the screens.
+//
+// The model is written from SPEC.md and NOTES.md, and shares only the list of rounds with the game.
+// It drops the sand a minute at a time, and times the pots by the clock.
+import extra/term_ui as ui
+import ./rounds { Round, rounds }
+import ./view
+
+// solver.tests checks the solver's times against another model.
+const best_times = [3, 5, 8, 9, 7, 11, 11, 11, 13, 14, 17, 19, 27]
+
+data Teapot { title: Text, needs: Int, started: Int? = none, poured: Int? = none }
+data Sandglass { above: Int = 0, below: Int }
+data Counter { glasses: List<Sandglass>, pots: List<Teapot>, clock: Int = 0 }
+
+fn Counter.new(round: Round) -> Counter {
+  Counter {
+    glasses: round.capacities.map(below => Sandglass { below }),
+    pots: round.teas.map(tea => Teapot { title: tea.title, needs: tea.minutes }),
+  }
+}
+
+fn Counter.is_won(self) -> Bool {
+  @pots.all(pot => pot.started is some(started) and pot.poured == started + pot.needs)
+}
+
+// Returns none if the key makes no move.
+fn Counter.after(self, key: Char) -> Counter? {
+  if @is_won() { return none }
+  var next = copy self
+  if "123".char_list().find(key) is some(at) {
+    glass = try @glasses.get(at)
+    next.glasses[at] = Sandglass { above: glass.below, below: glass.above }
+  } else if "abcd".char_list().find(key) is some(at) {
+    pot = try @pots.get(at)
+    if pot.poured is not none { return none }
+    if pot.started is none { next.pots[at].started = @clock } else { next.pots[at].poured = @clock }
+  } else {
+    running = @glasses.count(glass => glass.above > 0)
+    if key != ' ' or running == 0 { return none }
+    while next.glasses.count(glass => glass.above > 0) == running {
+      next.clock += 1
+      for edit glass in next.glasses {
+        if glass.above > 0 {
+          glass = Sandglass { above: glass.above - 1, below: glass.below + 1 }
+        }
+      }
+    }
+  }
+
+  next
+}
+
+fn Teapot.state(self, clock: Int) -> Text {
+  started = @started else return "waiting"
+  steeped = (@poured else clock) - started
+  if steeped > @needs { return "bitter at {steeped}" }
+  if steeped == @needs {
+    return if @poured is none { "ready!" } else { "perfect" }
+  }
+
+  if @poured is none { "steeped {steeped}" } else { "weak at {steeped}" }
+}
+
+// The name and the state of each glass and pot, from left to right.
+fn Counter.captions(self) -> List<(Text, Text)> {
+  @glasses.map(glass => ("{glass.above + glass.below} min", "▲{glass.above} ▼{glass.below}"))
+    + @pots.map(pot => ("{pot.title} {pot.needs} min", pot.state(@clock)))
+}
+
+// Each round has every counter since its start, with the present one last.
+data Model { round: Size = 0, pasts: List<List<Counter>>, marks: List<Text> }
+
+fn Model.new() -> Model {
+  Model { pasts: rounds.map(round => [Counter.new(round)]), marks: List.filled(rounds.size, "·") }
+}
+
+fn Model.counter(self) -> Counter { @pasts[@round][@pasts[@round].size - 1] }
+
+fn Model.press(edit self, key: Char) {
+  if key == 'n' or (key == '\r' and @counter().is_won()) {
+    @round = (@round + 1) % rounds.size
+  } else if key == 'p' {
+    @round = (@round + rounds.size - 1) % rounds.size
+  } else if key == 'u' {
+    if @pasts[@round].size > 1 { _ = @pasts[@round].pop() }
+  } else if key == 'r' {
+    @pasts[@round].truncate(1)
+  } else if @counter().after(key) is some(next) {
+    if next.is_won() and @marks[@round] != "★" {
+      @marks[@round] = if next.clock == best_times[@round] { "★" } else { "•" }
+    }
+
+    @pasts[@round].push(next)
+  }
+}
+
+fn expect_to_match(screen: Str, model: Model, has_pictures: Bool) {
+  lines = screen.lines().map(line => line.words().list().join(" "))
+  expect lines[0]
+    == "Round {model.round + 1} of 13: {rounds[model.round].title} {model.marks.join("")}"
+  expect lines[1] == "Clock {model.counter().clock} min Best {best_times[model.round]} min"
+  captions = model.counter().captions()
+  if has_pictures {
+    row = lines.find(captions.map(caption => caption.0).join(" "))
+      else panic("no names in {screen}")
+    expect lines[row + 1] == captions.map(caption => caption.1).join(" ")
+  } else {
+    for at, (name, state) in captions { expect lines[2 + at].ends_with("] {name} {state}") }
+  }
+}
+
+fn play_on_both(keys: Str, has_pictures: Bool) {
+  var model = Model.new(), state = view.State {}
+  var session = ui.Session.new(if has_pictures { (80, 24) } else { (60, 16) })
+  for key in keys.chars {
+    model.press(key)
+    session.send_keys("{key}")
+    _ = session.render((edit provider) => with ui.View = edit provider { view.show(edit state) })
+    session.advance(10s)
+    frame =
+      session.render((edit provider) => with ui.View = edit provider { view.show(edit state) })
+    expect_to_match(frame.text(), model, has_pictures)
+  }
+}
+
+// Single keys seldom win, so some choices are whole solutions to the first two rounds.
+table Choice    | keys: Str {
+  flip_first    | "1"
+  flip_second   | "2"
+  flip_third    | "3"
+  pot_a         | "a"
+  pot_b         | "b"
+  pot_c         | "c"
+  pot_d         | "d"
+  wait          | " "
+  flip_and_wait | "12 "
+  undo          | "u"
+  restart       | "r"
+  hint          | "h"
+  next          | "n"
+  previous      | "p"
+  enter         | "\r"
+  win_first     | "r1a a"
+  slow_first    | "r2 1a a"
+  win_second    | "r12 a a"
+  slow_second   | "r12 1 1a a"
+}
+
+type Choices = List<Choice> where it.size <= 30
+
+test "the screen agrees with the model after every key" (choices: Choices, has_pictures: Bool) {
+  set_time_limit(120s)
+  play_on_both(choices.map(choice => choice.keys).join(""), has_pictures)
+}
+
+// Generated keys seldom get far from the first round.
+test "every round agrees with the model as it's spoiled, left, won and undone" {
+  spoiled = "123abcd a 1b 2 cd".repeat(2) + "n"
+  won = rounds.map(round => "ur{round.solution}1u{round.solution.last_bytes(1)}\r")
+  play_on_both(spoiled.repeat(rounds.size) + won.join(""), each(true, false))
+}
