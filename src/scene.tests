@@ -57,6 +57,11 @@ fn Sight.sand_in(self, glass: Size) -> (Int, Int) {
   (above, below)
 }
 
+fn Sight.height_at(self, column: Int) -> Int {
+  rows = @pixels.keys().filter(((x, _)) => x == column).map(((_, y)) => y)
+  (rows.max() else 0) - (rows.min() else 0)
+}
+
 const smallest = (min_columns, min_rows)
 const large = (160, 44)
 
@@ -97,6 +102,14 @@ test "within a minute, sand is seen to fall in a running glass and in no other" 
   midway = sight_of(with_top(start, 1, 5), large, :falling(0.5))
   expect before.sand_in(1).0 > midway.sand_in(1).0 > after.sand_in(1).0
   expect midway.sand_in(0) == before.sand_in(0)
+}
+
+test "only the glass that's turning is drawn shorter" {
+  start = Kitchen.new([4, 7], [:green])
+  (still, turning) = (sight_of(start, large), sight_of(start, large, :turning(1, 0.5)))
+  (first, second) = (still.column_of("[1] flip"), still.column_of("[2] flip"))
+  expect turning.height_at(first) == still.height_at(first)
+  expect turning.height_at(second) < still.height_at(second)
 }
 
 // Returns the color that this pot adds most of to the picture of a kitchen whose pots are all dry.

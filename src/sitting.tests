@@ -62,10 +62,30 @@ fn Teapot.state(self, clock: Int) -> Text {
   if @poured is none { "steeped {steeped}" } else { "weak at {steeped}" }
 }
 
-// The name and the state of each glass and pot, from left to right.
-fn Counter.captions(self) -> List<(Text, Text)> {
-  @glasses.map(glass => ("{glass.above + glass.below} min", "▲{glass.above} ▼{glass.below}"))
-    + @pots.map(pot => ("{pot.title} {pot.needs} min", pot.state(@clock)))
+data Label { name: Text, state: Text, key: Char, action: Text? }
+
+// The words under each glass and pot, from left to right.
+fn Counter.labels(self) -> List<Label> {
+  var labels = List<Label>()
+  for at, glass in @glasses {
+    (name, state) = ("{glass.above + glass.below} min", "▲{glass.above} ▼{glass.below}")
+    labels.push(Label { name, state, key: "123".char_list()[at], action: "flip" })
+  }
+
+  for at, pot in @pots {
+    (name, state) = ("{pot.title} {pot.needs} min", pot.state(@clock))
+    action: Text? = if pot.started is none {
+      "steep"
+    } else if pot.poured is none {
+      "pour"
+    } else {
+      none
+    }
+
+    labels.push(Label { name, state, key: "abcd".char_list()[at], action })
+  }
+
+  labels
 }
 
 // Each round has every counter since its start, with the present one last.
@@ -100,13 +120,37 @@ fn expect_to_match(screen: Str, model: Model, has_pictures: Bool) {
   expect lines[0]
     == "Round {model.round + 1} of 13: {rounds[model.round].title} {model.marks.join("")}"
   expect lines[1] == "Clock {model.counter().clock} min Best {best_times[model.round]} min"
-  captions = model.counter().captions()
+  labels = model.counter().labels()
   if has_pictures {
-    row = lines.find(captions.map(caption => caption.0).join(" "))
-      else panic("no names in {screen}")
-    expect lines[row + 1] == captions.map(caption => caption.1).join(" ")
+    row = lines.find(labels.map(label => label.name).join(" ")) else panic("no names in {screen}")
+    expect lines[row + 1] == labels.map(label => label.state).join(" ")
+    expect lines[row + 2]
+      == labels.filter_map(label => "[{label.key}] {try label.action}").join(" ")
   } else {
-    for at, (name, state) in captions { expect lines[2 + at].ends_with("] {name} {state}") }
+    for at, label in labels {
+      expect lines[2 + at] == "[{label.key}] {label.name} {label.state}"
+    }
+  }
+}
+
+// Whatever the game chooses to say has to be true, and a win or a spoiled pot can't go unsaid.
+fn expect_true_remark(screen: Str, model: Model, has_just_moved: Bool) {
+  said = screen.replace("\n", " ").words().list().join(" ")
+  (counter, best) = (model.counter(), best_times[model.round])
+  states = counter.pots.map(pot => pot.state(counter.clock))
+  is_spoiled = states.any(state => state.starts_with("weak") or state.starts_with("bitter"))
+  is_best = counter.is_won() and counter.clock == best
+  has_every_star = model.marks.all(mark => mark == "★")
+
+  expect said.contains("Served in {counter.clock} minutes") == counter.is_won()
+  expect said.contains("but it can be done in {best}.") == (counter.is_won() and not is_best)
+  expect said.contains("nobody could do it faster") == (is_best and not has_every_star)
+  expect said.contains("the best time in every round") == (is_best and has_every_star)
+  if said.contains("The best time has gone by") { expect counter.clock > best }
+  if said.contains(" is ready.") { expect states.has("ready!") }
+  if has_just_moved {
+    expect [" is weak,", " is bitter,", " never steeped."].any(words => said.contains(words))
+      == is_spoiled
   }
 }
 
@@ -114,6 +158,7 @@ fn play_on_both(keys: Str, has_pictures: Bool) {
   var model = Model.new(), state = view.State {}
   var session = ui.Session.new(if has_pictures { (80, 24) } else { (60, 16) })
   for key in keys.chars {
+    is_move = model.counter().after(key) is not none
     model.press(key)
     session.send_keys("{key}")
     _ = session.render((edit provider) => with ui.View = edit provider { view.show(edit state) })
@@ -121,6 +166,7 @@ fn play_on_both(keys: Str, has_pictures: Bool) {
     frame =
       session.render((edit provider) => with ui.View = edit provider { view.show(edit state) })
     expect_to_match(frame.text(), model, has_pictures)
+    expect_true_remark(frame.text(), model, is_move)
   }
 }
 
@@ -160,3 +206,11 @@ test "every round agrees with the model as it's spoiled, left, won and undone" {
   won = rounds.map(round => "ur{round.solution}1u{round.solution.last_bytes(1)}\r")
   play_on_both(spoiled.repeat(rounds.size) + won.join(""), each(true, false))
 }
+
+test "a win that's a minute slow isn't called the best, and holds back the last remark" {
+  var solutions = rounds.map(round => round.solution)
+  solutions[3] = "12 1b 2a 12 1b a"
+  play_on_both(solutions.join("\r") + "nnnnr{rounds[3].solution}", true)
+}
+
+test "the best time hasn't gone by until the clock is past it" { play_on_both("1 2 ", true) }

@@ -4,10 +4,14 @@ import ./solver
 
 type Sitting { state: State = State {}, session: ui.Session = ui.Session.new((80, 24)) }
 
+fn Sitting.frame(edit self) -> tui.Frame {
+  @session.render((edit provider) => with ui.View = edit provider { show(edit @state) })
+}
+
 // Returns the text on the screen once this much more time has passed.
 fn Sitting.watch(edit self, time: Duration) -> Text {
   @session.advance(time)
-  @session.render((edit provider) => with ui.View = edit provider { show(edit @state) }).text()
+  @frame().text()
 }
 
 // Returns the text on the screen after these keys are typed, and everything has come to rest.
@@ -60,6 +64,35 @@ test "every round's best time can be matched from the keyboard" {
   }
 
   expect sitting.state.app.round_index == 0
+}
+
+test "typing what the hints say earns a star in every round" {
+  var sitting = Sitting {}
+  for _ in rounds {
+    var screen = sitting.press("h")
+    for _ in 0..20 {
+      hint = screen.cut_text("Hint: press ").1 else break
+      typed = hint.cut('.').0
+        .replace("\n", "")
+        .replace(" ", "")
+        .replace(",then", "")
+        .replace("Space", " ")
+      screen = sitting.press("{typed}h")
+    }
+
+    _ = sitting.press("n")
+  }
+
+  expect sitting.press("").contains("★".repeat(rounds.size))
+}
+
+test "the round on the table is the one that's highlighted" {
+  var sitting = Sitting {}
+  expect sitting.press("1a an12 1 1a a").contains("★•·")
+  for (keys, mark) in [("", "•"), ("p", "★"), ("p", "·")] {
+    _ = sitting.press(keys)
+    expect ui.highlighted_text(sitting.frame()) == mark
+  }
 }
 
 test "the remark fits what has happened" {
@@ -195,6 +228,20 @@ test "a glass is seen to turn over" {
   expect sitting.watch(0s).contains("▲0 ▼3")
   expect sitting.watch(each(120ms, 121ms, 200ms)) != screen_after("1")
   expect sitting.watch(120ms) == screen_after("1")
+}
+
+test "a turning glass shows its new sand once it's past halfway" {
+  var sitting = Sitting {}
+  sitting.session.send_keys("2")
+  _ = sitting.watch(0s)
+  expect sitting.watch(100ms).contains("▲0 ▼5") and sitting.watch(40ms).contains("▲5 ▼0")
+}
+
+test "no key but a move sets the sand falling again" {
+  keys = each("12 1u", "12 h", "12 np", "1  ")
+  var sitting = Sitting {}
+  sitting.session.send_keys(keys)
+  expect sitting.watch(0s) == screen_after(keys)
 }
 
 test "a key that's pressed while the sand falls acts where the sand stops" {
