@@ -34,3 +34,7 @@ pub fn of_pot(at: Size, pot: Pot) -> Caption {
 
   Caption { name: "{pot.tea.title} {need} min", state, tone, key: pot_keys[at], action }
 }
+
+test "a pot's caption is red just when the pot is spoiled" (pot: Pot) {
+  if pot.stage is not :dry { expect (of_pot(0, pot).tone is :bad) == pot.is_spoiled() }
+}

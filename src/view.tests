@@ -106,6 +106,7 @@ test "the remark fits what has happened" {
     ("aaa", "That pot has been poured."),
     ("12 a a", "The green tea is weak, 1 minute short."),
     ("2a ", "The green tea is bitter, 2 minutes over."),
+    ("{to_green_and_black}2b 1", "The black tea is bitter, 2 minutes over."),
     ("1a ", "The green tea is ready."),
     ("2 ", "The best time has gone by"),
     ("1a a1", "Served in 3 minutes, and nobody could do it faster."),
