@@ -10,6 +10,7 @@
 4. Time stands still until I let the sand fall, and then it stops the moment the next glass runs out.
 5. A round is won only if every pot was poured after exactly its time.
 6. Undo is free: it puts the glasses, the pots and the clock back as they were.
+7. The screen tells the truth: the pictures agree with their captions, a star is only for the best time, and a hint is given just when the best time can still be matched.
 
 ## Other rules
 - A round starts with all the sand in the bottom of every glass.

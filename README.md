@@ -23,13 +23,28 @@ Time stands still at the start and whenever a glass runs out. Under each glass, 
 To win the first round, press `1`, `a`, Space and `a`.
 
 ## What's proved
-These hold for any glasses and teas.
+**For any glasses and teas**
+- Any glass can be flipped, a pot is started once and poured once, and time can pass just when a glass is running (src/kitchen.stet).
+- Sand is exact. A flipped glass runs out when the clock has moved on by the sand that was in its bottom, unless it's flipped again. Time passes only in a wait, which lasts until the first running glass is empty (src/kitchen.stet, src/play.stet).
+- The tea counts as served just when every pot has been poured after exactly its time, and the clock agrees with that time.
 - The best time is honest: some sequence of allowed moves serves the tea in that time, and none serves it sooner (src/solver.stet, src/game.stet).
-- Sand is exact. A flip swaps the sand on top with the sand below. Time passes only in a wait, which lasts until the first running glass is empty, and which moves the clock, every running glass and every steeping pot on by the same amount (src/kitchen.stet, src/play.stet).
-- The tea counts as served just when every pot has been poured after exactly its time.
 - Undoing a move gives back the glasses, pots and clock from before it.
 
+**For the 13 rounds**
+- Every round can be solved, and has a key for every allowed move (src/solvable.stet, src/keys.stet).
+- The best time that the header writes is that of the round on the table (src/app.stet, src/view.stet).
+- An allowed move is always made, until the round is won. Only a move, undo or restart changes a round, and it changes no other. So a round is found as it was left.
+- A star is earned just by a win that nothing could beat, and a dot by any other win. Nothing takes a mark away.
+- A hint is given just when the best time can still be matched, and its moves begin a way to match it. Otherwise the answer is that the best time is out of reach. Neither answer is kept once it's untrue.
+- The animation's clock stays within the last move, and when nothing is moving it gives the game as it stands (src/animation.stet).
+
+## Where the proofs stop
+- They begin at the command that a key was turned into, and end at the state that the screen is drawn from. Of the screen itself they cover only the text of the line with the clock and the best time.
+- They're about calls that return. Nothing proves that the search for a best time or a hint ends.
+- Opening a round is proved not to panic, except in the two functions that add minutes to the clock and to a pot. Those sums are checked at run time, as are the indexes and sizes in the drawing.
+
 ## What's only tested
-- That each of the 13 rounds has a solution. Each is solved, checked against a separate minute-by-minute model, and played to its best time from the keyboard.
-- Which moves are allowed, how a round is set up, and which move each key makes.
-- That the search ends, the hints, the marks for finished rounds, and everything on the screen.
+- That the keys reach the game, and that the screen shows its state. Generated keys, and fixed ones in every round, are played on the game and on a separate model, and the header, marks, captions and remarks are compared after each (src/sitting.tests). That also covers how a round's glasses and teas get onto the counter.
+- The pictures. Their sand and tea are read back from the cells, for every glass and pot of every round (src/scene.tests).
+- That the search ends. Each round is solved, checked against a minute-by-minute model, and played to its best time from the keyboard, both by the solver's moves and by typing what the hints say.
+- The wording of hints and remarks, the rest of the animation, the help, small terminals, and putting the terminal back.
