@@ -123,6 +123,12 @@ test "there's no hint once the best time is even a minute out of reach" {
   expect screen_after("{to_green_and_black}12 1bh").contains("Hint: press a, then Space.")
 }
 
+test "the player isn't told that the tea can be served when it can't" {
+  // The sencha needs two minutes, and the next glass to run out would take three or five.
+  screen = screen_after("n2 2 a")
+  expect screen.contains("The best time has gone by") and not screen.contains("can still serve")
+}
+
 test "a refusal is forgotten at the next key" {
   expect not screen_after(each(" 1", " u", " r", " n")).contains("No sand is running")
 }
