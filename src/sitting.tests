@@ -1,9 +1,12 @@
 // Plays generated keys on the game and on a plain model, and compares the screens.
 //
-// The model is written from SPEC.md and NOTES.md, and shares only the list of rounds with the game.
-// It drops the sand a minute at a time, and times the pots by the clock.
+// The model is written from SPEC.md and NOTES.md, and its moves share only the list of rounds with
+// the game. It drops the sand a minute at a time, and times the pots by the clock. To judge what a
+// remark says is still possible, it asks the solver, which is proved.
 import extra/term_ui as ui
+import ./kitchen { Glass, Kitchen, Pot }
 import ./rounds { Round, rounds }
+import ./solver
 import ./view
 
 // solver.tests checks the solver's times against another model.
@@ -133,9 +136,100 @@ fn expect_to_match(screen: Str, model: Model, has_pictures: Bool) {
   }
 }
 
+// The clock at the earliest win that can follow, or none if none can.
+fn Counter.earliest_win(self, round: Round) -> Int? {
+  var kitchen = Kitchen {
+    glasses: @glasses.map(glass => Glass { capacity: glass.above + glass.below, top: glass.above }),
+    pots: round.teas.map(tea => Pot { tea }),
+  }
+
+  for at, pot in @pots {
+    started = pot.started else continue
+    kitchen.pots[at].stage = if pot.poured is none { :steeping } else { :poured }
+    kitchen.pots[at].steeped = (pot.poured else @clock) - started
+  }
+
+  @clock + (try solver.fastest(kitchen)).clock
+}
+
+// Returns none if one of the keys makes no move.
+fn Counter.after_hint(self, hint: Str) -> Counter? {
+  var next = copy self
+  for key in hint.replace(", then ", "").replace("Space", " ").chars { next = try next.after(key) }
+  next
+}
+
+fn minutes(count: Int) -> Text {
+  if count == 1 { "1 minute" } else { "{count} minutes" }
+}
+
+// One sentence about the taste may come between the two ends.
+fn is_tasting(said: Str, beginning: Str, end: Str) -> Bool {
+  said.strip_prefix(beginning)?.strip_suffix(end) is some(taste) and taste.count(".") == 1
+}
+
+fn Teapot.bears_out(self, said: Str, clock: Int) -> Bool {
+  started = @started else return false
+  extra = (@poured else clock) - started - @needs
+  name = if @title == "Chai" { "The chai" } else { "The {@title.lower_ascii()} tea" }
+  undo = " Press u to undo."
+  if extra > 0 {
+    return is_tasting(said, "{name} is bitter, {minutes(extra)} over. ", undo)
+  }
+
+  if @poured is none {
+    return extra == 0 and said == "{name} is ready. Pour it before any more sand falls."
+  }
+
+  if extra == 0 { return is_tasting(said, "{@title}, just right. ", "") }
+  if @poured == started {
+    return said == "{name} never steeped. That's a cup of hot water.{undo}"
+  }
+
+  is_tasting(said, "{name} is weak, {minutes(-extra)} short. ", undo)
+}
+
+// This judges the whole remark, and rejects one that it doesn't know. So a new or longer remark
+// needs a line here that says when it's true.
+fn Model.bears_out(self, said: Str) -> Bool {
+  (round, counter, best) = (rounds[@round], @counter(), best_times[@round])
+  if said.strip_prefix("Hint: press ")?.strip_suffix(".") is some(hint) {
+    return counter.after_hint(hint)?.earliest_win(round) == best
+  }
+
+  if said.strip_prefix("Served in {minutes(counter.clock)}, ") is some(verdict) {
+    return counter.is_won() and match verdict {
+      "and nobody could do it faster. Press Enter to go on." => counter.clock == best
+      "and that's the best time in every round. Sit down and have a cup yourself." =>
+        counter.clock == best and @marks.all(mark => mark == "★")
+      else => counter.clock > best
+        and verdict == "but it can be done in {best}. Press r to try again, or Enter to go on."
+    }
+  }
+
+  match said {
+    "No sand is running. Flip a glass first." => counter.glasses.all(glass => glass.above == 0)
+    "That pot has been poured. Press u to undo." => counter.pots.any(pot => pot.poured is not none)
+    "The best time can't be matched from here. Undo, and ask again." =>
+      counter.earliest_win(round) != best
+    "The best time has gone by, but you can still serve the tea." =>
+      counter.clock > best and counter.earliest_win(round) is not none
+    else => said == round.intro or counter.pots.any(pot => pot.bears_out(said, counter.clock))
+  }
+}
+
+// The remark has the three rows above the list of keys.
+fn remark_on(screen: Str) -> Text {
+  lines = screen.lines()
+  end = lines.find_where(line => line.contains("Space let it fall")) else panic("no list of keys")
+  lines[end - 3..end].join(" ").words().list().join(" ")
+}
+
 // Whatever the game chooses to say has to be true, and a win or a spoiled pot can't go unsaid.
 fn expect_true_remark(screen: Str, model: Model, has_just_moved: Bool) {
-  said = screen.replace("\n", " ").words().list().join(" ")
+  said = remark_on(screen)
+  expect model.bears_out(said)
+
   (counter, best) = (model.counter(), best_times[model.round])
   states = counter.pots.map(pot => pot.state(counter.clock))
   is_spoiled = states.any(state => state.starts_with("weak") or state.starts_with("bitter"))
@@ -146,8 +240,6 @@ fn expect_true_remark(screen: Str, model: Model, has_just_moved: Bool) {
   expect said.contains("but it can be done in {best}.") == (counter.is_won() and not is_best)
   expect said.contains("nobody could do it faster") == (is_best and not has_every_star)
   expect said.contains("the best time in every round") == (is_best and has_every_star)
-  if said.contains("The best time has gone by") { expect counter.clock > best }
-  if said.contains(" is ready.") { expect states.has("ready!") }
   if has_just_moved {
     expect [" is weak,", " is bitter,", " never steeped."].any(words => said.contains(words))
       == is_spoiled
