@@ -94,8 +94,9 @@ fn on_play(app: App) -> Remark {
     }
   }
 
+  // This mustn't promise a win, since a pot can be past saving before it's spoiled.
   if app.game.play.clock > app.best_time() {
-    return Remark { text: "The best time has gone by, but you can still serve the tea." }
+    return Remark { text: "The best time has gone by, but a slower win counts too." }
   }
 
   Remark { text: app.round().intro, tone: :quiet }

@@ -212,8 +212,7 @@ fn Model.bears_out(self, said: Str) -> Bool {
     "That pot has been poured. Press u to undo." => counter.pots.any(pot => pot.poured is not none)
     "The best time can't be matched from here. Undo, and ask again." =>
       counter.earliest_win(round) != best
-    "The best time has gone by, but you can still serve the tea." =>
-      counter.clock > best and counter.earliest_win(round) is not none
+    "The best time has gone by, but a slower win counts too." => counter.clock > best
     else => said == round.intro or counter.pots.any(pot => pot.bears_out(said, counter.clock))
   }
 }
