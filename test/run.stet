@@ -35,8 +35,13 @@ fn main() {
   // Round 11 has the largest search, and a hint at its start runs all of it again.
   terminal.add("ppph".bytes)
   wait_for(terminal, edit screen, "Hint: press")
+
+  // A key that's held for ten seconds repeats this often, and the game has to keep up.
+  held_at = Clock.monotonic()
+  terminal.add("h".repeat(300).bytes)
   terminal.add("123 c1 b1 ac1 13 3 ab".bytes)
   wait_for(terminal, edit screen, "Served in 17 minutes, and nobody could do it faster.")
+  if Clock.monotonic() - held_at > 10s { panic("it fell behind while h was held") }
   terminal.add("q".bytes)
 
   // Read to the end, since it can't end while the terminal's buffer is full.
