@@ -110,6 +110,16 @@ pub fn App.obey(edit self, command: Command) -> Bool {
   // Asking for a hint always gets an answer.
   claim if command is :hint { @notice is some(:hint(_) | :best_out_of_reach) }
 
+  // A search is slower than a held key repeats, so none is made for an answer that's known.
+  claim before solver.fastest(_) {
+    match command {
+      :hint => old @notice is not some(:hint(_) | :best_out_of_reach)
+      :next_round => not (old @set_aside).has((index + 1) % rounds.size)
+      :previous_round => not (old @set_aside).has((index - 1).floor_mod(rounds.size))
+      else => false
+    }
+  }
+
   // A medal only changes when a move earns a better one in its round.
   claim every at, medal in @medals {
     earned = if result and at == index { medal_for(@game.play) } else { :unserved }
