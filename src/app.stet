@@ -126,6 +126,9 @@ pub fn App.obey(edit self, command: Command) -> Bool {
     Int(medal) == max(Int((old @medals)[at]), Int(earned))
   }
 
+  // Any other command clears the answer, so one that's still here is still true.
+  if command is :hint and @notice is some(:hint(_) | :best_out_of_reach) { return false }
+
   @notice = none
   match command {
     :make(move) => return @make(move)
