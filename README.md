@@ -5,7 +5,7 @@ A puzzle for the terminal. The green tea needs three minutes, the black needs fi
     stet build
     tmp/main
 
-It draws its pictures from 78 columns by 21 rows up, and shows a list on a smaller terminal. Nothing is saved.
+It draws its pictures from 78 columns by 21 rows up, and shows a list on a smaller terminal. At 40 columns, the longest list needs 13 rows. Nothing is saved.
 
 Time stands still at the start and whenever a glass runs out. Under each glass, ▲ is the minutes of sand on top and ▼ the minutes below.
 
@@ -36,15 +36,16 @@ To win the first round, press `1`, `a`, Space and `a`.
 - An allowed move is always made, until the round is won. Only a move, undo or restart changes a round, and it changes no other. So a round is found as it was left.
 - A star is earned just by a win that nothing could beat, and a dot by any other win. Nothing takes a mark away.
 - A hint is given just when the best time can still be matched, and its moves begin a way to match it. Otherwise the answer is that the best time is out of reach. Neither answer is kept once it's untrue.
+- The game searches only when a round is first opened, or for a hint that isn't already showing. So holding a key never repeats a search.
 - The animation's clock stays within the last move, and when nothing is moving it gives the game as it stands (src/animation.stet).
 
 ## Where the proofs stop
-- They begin at the command that a key was turned into, and end at the state that the screen is drawn from. Of the screen itself they cover only the text of the line with the clock and the best time.
+- They begin at the command that a key was turned into, and end at the state that the screen is drawn from. Of the screen itself they cover only the best time in the header. The clock beside it, the marks, the keys that a hint names and every other remark are only tested.
 - They're about calls that return. Nothing proves that the search for a best time or a hint ends.
 - Opening a round is proved not to panic, except in the two functions that add minutes to the clock and to a pot. Those sums are checked at run time, as are the indexes and sizes in the drawing.
 
 ## What's only tested
-- That the keys reach the game, and that the screen shows its state. Generated keys, and fixed ones in every round, are played on the game and on a separate model, and the header, marks, captions and remarks are compared after each (src/sitting.tests). That also covers how a round's glasses and teas get onto the counter.
-- The pictures. Their sand and tea are read back from the cells, for every glass and pot of every round (src/scene.tests).
+- That the keys reach the game, and that the screen shows its state. Generated keys, and fixed ones in every round, are played on the game and on a separate model, and the header, marks, captions and remarks are compared after each (src/sitting.tests). A remark that the model can't confirm fails the test. That also covers how a round's glasses and teas get onto the counter.
+- The pictures. Their sand and tea are read back from the cells, for every glass and pot of every round (src/scene.tests). The sand is read to the minute on a large terminal, and only as full or empty on the smallest.
 - That the search ends. Each round is solved, checked against a minute-by-minute model, and played to its best time from the keyboard, both by the solver's moves and by typing what the hints say.
-- The wording of hints and remarks, the rest of the animation, the help, small terminals, and putting the terminal back.
+- The rest of the animation, the help, small terminals, and putting the terminal back.
