@@ -14,7 +14,7 @@ Time stands still at the start and whenever a glass runs out. Under each glass, 
 | `1` `2` `3` | Flips a glass, even a half-drained one |
 | `a` `b` `c` `d` | Starts a pot steeping, or pours it |
 | Space | Lets the sand fall until the next glass runs out |
-| `u` or Backspace | Undoes a move |
+| `u` or Backspace | Undoes a move or a restart |
 | `r` | Restarts the round |
 | `h` | Gives a hint, or says that the best time is out of reach |
 | `n` `p` | Goes to the next or the previous round. After a win, Enter goes on too |
@@ -28,12 +28,12 @@ To win the first round, press `1`, `a`, Space and `a`.
 - Sand is exact. A flipped glass runs out when the clock has moved on by the sand that was in its bottom, unless it's flipped again. Time passes only in a wait, which lasts until the first running glass is empty (src/kitchen.stet, src/play.stet).
 - The tea counts as served just when every pot has been poured after exactly its time, and the clock agrees with that time.
 - The best time is honest: some sequence of allowed moves serves the tea in that time, and none serves it sooner (src/solver.stet, src/game.stet).
-- Undoing a move gives back the glasses, pots and clock from before it.
+- Undo gives back the glasses, pots and clock from before each move and each restart, one at a time, all the way to the start of the round. A restart with no move to take back leaves no step (src/game.stet).
 
 **For the 13 rounds**
 - Every round can be solved, and has a key for every allowed move (src/solvable.stet, src/keys.stet).
 - The best time that the header writes is that of the round on the table (src/app.stet, src/view.stet).
-- An allowed move is always made, until the round is won. Only a move, undo or restart changes a round, and it changes no other. So a round is found as it was left.
+- An allowed move is always made, until the round is won. Only a move, undo or restart changes a round, and it changes no other. So a round is found as it was left, with all its steps to undo.
 - A star is earned just by a win that nothing could beat, and a dot by any other win. Nothing takes a mark away.
 - A hint is given just when the best time can still be matched, and its moves begin a way to match it. Otherwise the answer is that the best time is out of reach. Neither answer is kept once it's untrue.
 - The game searches only when a round is first opened, or for a hint that isn't already showing. So holding a key never repeats a search.

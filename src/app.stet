@@ -52,10 +52,16 @@ pub spec fn App.play_in(self, index: RoundIndex) -> Play {
   if @set_aside.get(index) is some(left) { left.play } else { Play.new(rounds[index].kitchen()) }
 }
 
+// What undo can go back to in any round.
+pub spec fn App.past_in(self, index: RoundIndex) -> [Play] {
+  if index == @round_index { return @game.past() }
+  if @set_aside.get(index) is some(left) { left.past() } else { [] }
+}
+
 fn new_game(index: RoundIndex) -> Game {
   // The two exceptions add up minutes, and nothing shows that those stay below 2^56.
   claim never panics except [Play.after, Pot.aged]
-  claim result.play == Play.new(rounds[index].kitchen())
+  claim result.play == Play.new(rounds[index].kitchen()) and result.past().is_empty()
 
   proof every_round_can_be_solved(index)
   Game.new(rounds[index].kitchen()) else never
@@ -63,7 +69,9 @@ fn new_game(index: RoundIndex) -> Game {
 
 pub fn App.new() -> App {
   claim result.round_index == 0 and every medal in result.medals { medal is :unserved }
-  claim every index: RoundIndex { result.play_in(index) == Play.new(rounds[index].kitchen()) }
+  claim every index: RoundIndex {
+    result.play_in(index) == Play.new(rounds[index].kitchen()) and result.past_in(index).is_empty()
+  }
 
   App { game: new_game(0), medals: List.filled(rounds.size, Medal.unserved) }
 }
@@ -84,6 +92,7 @@ pub fn App.best_time(self) -> Size {
 pub fn App.obey(edit self, command: Command) -> Bool {
   spec index = old @round_index
   spec was = old @game.play
+  spec past = (old @game).past()
 
   // A move is made whenever the rules allow it, until the round is won.
   claim result
@@ -92,13 +101,23 @@ pub fn App.obey(edit self, command: Command) -> Bool {
   // Nothing but a move, undo or restart changes a round, so time stands still otherwise.
   claim match command {
     :make(move) if result => @game.play.follows(was, move)
-    :undo => @game.play == was.undone()
+    :undo => @game.play == (past.last() else was)
     :restart => @game.play == Play.new(rounds[index].kitchen())
     else => @play_in(index) == was
   }
 
+  // No work is lost. A move or a restart adds one step to undo, and only undo takes one away.
+  claim @past_in(index) == match command {
+    :make(_) if result => past + [was]
+    :restart if was.last_step is not none => past + [was]
+    :undo if not past.is_empty() => past[..past.size - 1]
+    else => past
+  }
+
   claim every other: RoundIndex {
-    other == index or @play_in(other) == (old self).play_in(other)
+    other == index
+      or (@play_in(other) == (old self).play_in(other)
+        and @past_in(other) == (old self).past_in(other))
   }
 
   claim @round_index == match command {

@@ -3,7 +3,12 @@ import ./kitchen { Kitchen, Move }
 import ./play { Play }
 import ./solver { solves }
 
-pub type Game { pub readonly play: Play, solution: Play }
+pub type Game {
+  pub readonly play: Play,
+  solution: Play,
+  // The game as the last restart found it. It's shared, as a play's past is.
+  before_restart: Frozen<Game>? = none,
+}
   // The best time can be matched.
   claim solves(@solution, @play.start())
 
@@ -12,9 +17,23 @@ pub type Game { pub readonly play: Play, solution: Play }
     if solves(other, @play.start()) { other.clock >= @solution.clock }
   }
 
+  // Undoing a restart stays in the same round.
+  claim if @before_restart is some(earlier) { earlier.play.start() == @play.start() }
+
+// What undo can go back to: the play from before each move and each restart, from the first.
+pub spec fn Game.past(self) -> [Play] {
+  earlier = @before_restart else return @play.past()
+  earlier.past() + [earlier.play] + @play.past()
+}
+
+// This is `before` with one more step, so nothing that undo could go back to is lost.
+pub spec fn Game.is_one_step_after(self, before: Game) -> Bool {
+  @past() == before.past() + [before.play]
+}
+
 // Returns none if the round can't be solved.
 pub fn Game.new(start: Kitchen) -> Game? {
-  claim if result is some(game) { game.play == Play.new(start) }
+  claim if result is some(game) { game.play == Play.new(start) and game.past().is_empty() }
   claim every play: Play {
     if solves(play, start) { result is not none }
   }
@@ -44,23 +63,44 @@ pub fn Game.best_time(self) -> Size {
 // Returns false if the move isn't possible. A win stops the clock, so no move follows one.
 pub fn Game.make(edit self, move: Move) -> Bool {
   claim result == ((old @play).kitchen.allows(move) and not (old self).is_won())
-  claim if result { @play.follows(old @play, move) } else { @play == old @play }
+  claim if result {
+    @play.follows(old @play, move) and @is_one_step_after(old self)
+  } else {
+    self == old self
+  }
 
   if @is_won() or not @play.kitchen.allows(move) { return false }
   @play = @play.after(move)
   true
 }
 
+// Takes back the last move or restart.
 pub fn Game.undo(edit self) {
-  claim @play == (old @play).undone()
+  claim if (old self).past().is_empty() {
+    self == old self
+  } else {
+    (old self).is_one_step_after(self)
+  }
 
-  @play = @play.undone()
+  claim @play.start() == (old @play).start()
+
+  // The steps only run out at the start of the round.
+  claim if @past().is_empty() { @play == Play.new(@play.start()) }
+
+  if @play.last_step is none and @before_restart is some(earlier) {
+    self = copy earlier.value
+  } else {
+    @play = @play.undone()
+  }
 }
 
 pub fn Game.restart(edit self) {
   claim @play == Play.new((old @play).start())
+  claim if (old @play).last_step is none { self == old self } else { @is_one_step_after(old self) }
 
-  while @play.last_step is not none { @undo() }
+  if @play.last_step is none { return }
+  @before_restart = Frozen.of(copy self)
+  while @play.last_step is not none { @play = @play.undone() }
 }
 
 // Going on from here as `rest` does would serve the tea within the best time.

@@ -30,7 +30,9 @@ test "undo retraces any play, and restart goes back to its beginning" (moves: Li
 
   var restarted = copy game
   restarted.restart()
-  expect restarted == green_and_black()
+  expect restarted.play == green_and_black().play
+  restarted.undo()
+  expect restarted == game
   for earlier in past.reversed() {
     game.undo()
     expect game == earlier

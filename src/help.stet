@@ -9,8 +9,8 @@ const key_list = [
   ("1 2 3", "flip a glass, even a half-drained one"),
   ("a b c d", "start a pot steeping, or pour it"),
   ("Space", "let the sand fall until a glass runs out"),
-  ("u", "undo a move (or Backspace)"),
-  ("r", "restart the round"),
+  ("u", "undo a move or a restart (or Backspace)"),
+  ("r", "restart the round (a restart can be undone)"),
   ("h", "ask for a hint"),
   ("n p", "go to the next or the previous round"),
   ("q", "quit"),

@@ -28,6 +28,11 @@ pub spec fn Play.history(self) -> [Move] {
   if @last_step is some(step) { step.before.history() + [step.move] } else { [] }
 }
 
+// The plays that this one has passed through, from the first.
+pub spec fn Play.past(self) -> [Play] {
+  if @last_step is some(step) { step.before.past() + [step.before.value] } else { [] }
+}
+
 // This is `before` with one more move.
 pub spec fn Play.follows(self, before: Play, move: Move) -> Bool {
   @last_step is some(step) and step.before.value == before and step.move == move

@@ -91,14 +91,21 @@ fn Counter.labels(self) -> List<Label> {
   labels
 }
 
-// Each round has every counter since its start, with the present one last.
-data Model { round: Size = 0, pasts: List<List<Counter>>, marks: List<Text> }
+// A counter is fresh at the start of its round and just after a restart.
+data Step { counter: Counter, is_fresh: Bool }
+
+fn Step.fresh(round: Round) -> Step { Step { counter: Counter.new(round), is_fresh: true } }
+
+// Each round has every step since its start, with the present one last.
+data Model { round: Size = 0, pasts: List<List<Step>>, marks: List<Text> }
 
 fn Model.new() -> Model {
-  Model { pasts: rounds.map(round => [Counter.new(round)]), marks: List.filled(rounds.size, "·") }
+  Model { pasts: rounds.map(round => [Step.fresh(round)]), marks: List.filled(rounds.size, "·") }
 }
 
-fn Model.counter(self) -> Counter { @pasts[@round][@pasts[@round].size - 1] }
+fn Model.step(self) -> Step { @pasts[@round][@pasts[@round].size - 1] }
+
+fn Model.counter(self) -> Counter { @step().counter }
 
 fn Model.press(edit self, key: Char) {
   if key == 'n' or (key == '\r' and @counter().is_won()) {
@@ -108,13 +115,13 @@ fn Model.press(edit self, key: Char) {
   } else if key == 'u' {
     if @pasts[@round].size > 1 { _ = @pasts[@round].pop() }
   } else if key == 'r' {
-    @pasts[@round].truncate(1)
+    if not @step().is_fresh { @pasts[@round].push(Step.fresh(rounds[@round])) }
   } else if @counter().after(key) is some(next) {
     if next.is_won() and @marks[@round] != "★" {
       @marks[@round] = if next.clock == best_times[@round] { "★" } else { "•" }
     }
 
-    @pasts[@round].push(next)
+    @pasts[@round].push(Step { counter: next, is_fresh: false })
   }
 }
 
@@ -296,6 +303,15 @@ test "every round agrees with the model as it's spoiled, left, won and undone" {
   spoiled = "123abcd a 1b 2 cd".repeat(2) + "n"
   won = rounds.map(round => "ur{round.solution}1u{round.solution.last_bytes(1)}\r")
   play_on_both(spoiled.repeat(rounds.size) + won.join(""), each(true, false))
+}
+
+test "undo retraces every move and restart, back to the start of the round" (choices: Choices) {
+  set_time_limit(120s)
+  keys = choices
+    .filter(choice => choice is not :next | :previous | :enter)
+    .map(choice => choice.keys)
+    .join("")
+  play_on_both("{keys}np{"u".repeat(keys.size)}", false)
 }
 
 test "a win that's a minute slow isn't called the best, and holds back the last remark" {

@@ -164,6 +164,38 @@ test "undo and restart put the screen back" {
   expect screen_after("12a r") == screen_after("") and screen_after("u") == screen_after("")
 }
 
+// Each of these has to be on the screen.
+fn expect_to_show(screen: Str, texts: [Str]) {
+  for text in texts { expect screen.contains(text) }
+}
+
+test "undo takes a restart back, and then the moves before it" {
+  var sitting = Sitting {}
+  expect sitting.press("{to_green_and_black}12 ar").contains("Clock 0 min")
+  expect_to_show(sitting.press("u"), ["Clock 4 min", "▲0 ▼4", "▲3 ▼4", "steeped 0"])
+  screen = sitting.press("u")
+  expect screen.contains("Clock 4 min") and screen.count("waiting") == 2
+}
+
+test "undoing a restart gives a win back, even after the round was left" {
+  var sitting = Sitting {}
+  _ = sitting.press("1a a")
+  for key in "rr2npuu".chars { expect sitting.press("{key}").contains("★············") }
+  expect_to_show(sitting.press(""), ["Served in 3 minutes", "Clock 3 min", "perfect"])
+}
+
+test "undo goes through earlier moves and restarts one at a time" {
+  var sitting = Sitting {}
+  _ = sitting.press("1r2r")
+  for (small, large) in [(0, 5), (0, 0), (3, 0), (0, 0), (0, 0)] {
+    expect_to_show(sitting.press("u"), ["▲{small} ▼{3 - small}", "▲{large} ▼{5 - large}"])
+  }
+}
+
+test "a restart is a step even if the moves before it changed nothing" {
+  expect screen_after("11ruu") == screen_after("1")
+}
+
 test "a win can be undone too, and its medal stays" {
   expect screen_after("12a auu") == screen_after("12a").replace("·············", "★············")
 }
@@ -260,7 +292,7 @@ test "a key that's pressed while the sand falls acts where the sand stops" {
 }
 
 test "the help explains the rules, and the game waits behind it" {
-  expect screen_after("?").contains("even a half-drained one")
+  expect_to_show(screen_after("?"), ["even a half-drained one", "a restart can be undone"])
   expect screen_after(each("1?2a\x1b", "1?2a ", "1?2a\r", "1?2a?")) == screen_after("1")
 }
 
