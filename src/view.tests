@@ -261,6 +261,33 @@ test "the sand is seen to fall a minute at a time, and then time stands still" {
   expect sitting.watch(1h) == end and sitting.session.next_timeout() is none
 }
 
+// Returns what the first pot reads in the list, each time that changes over the next two seconds.
+fn Sitting.first_pot_readings(edit self, keys: Str) -> List<Text> {
+  var readings = List<Text>()
+  @session.send_keys(keys)
+  for frame in 0..60 {
+    screen = @watch(if frame == 0 { 0s } else { frame_time })
+    row = screen.cut_text("Green 3 min").1 else panic("the pot isn't listed")
+    readings.push(row.lines()[0].trim())
+  }
+
+  readings.dedup()
+  readings
+}
+
+test "a pot isn't called ready as its minute goes by" {
+  var sitting = Sitting { session: ui.Session.new((60, 16)) }
+  expect sitting.first_pot_readings("2a ")
+    == ["steeped 0", "steeped 1", "steeped 2", "steeped 3", "bitter at 4", "bitter at 5"]
+}
+
+test "a pot is ready while a glass turns, and not once the sand falls" {
+  var sitting = Sitting { session: ui.Session.new((60, 16)) }
+  expect sitting.first_pot_readings("1a ") == ["steeped 0", "steeped 1", "steeped 2", "ready!"]
+  expect sitting.first_pot_readings("2") == ["ready!"]
+  expect sitting.first_pot_readings(" ").first() == "steeped 3"
+}
+
 test "a glass is seen to turn over" {
   var sitting = Sitting {}
   sitting.session.send_keys("1")
