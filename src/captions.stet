@@ -1,6 +1,8 @@
 // The words that go with each glass and pot.
+import ./animation
 import ./keys { glass_keys, pot_keys }
 import ./kitchen { Glass, Pot }
+import ./play { Play }
 import ./tone { Tone }
 
 pub data Caption { name: Text, state: Text, tone: Tone, key: Char, action: Text? }
@@ -33,6 +35,16 @@ pub fn of_pot(at: Size, pot: Pot) -> Caption {
   }
 
   Caption { name: "{pot.tea.title} {need} min", state, tone, key: pot_keys[at], action }
+}
+
+// Whatever instant of the last move is seen, the key of a pot that says "ready!" pours perfect tea.
+pub proof fn ready_pot_pours_perfectly(play: Play, elapsed: Duration, at: Size) {
+  spec seen = animation.snapshot(play, elapsed)
+  claim if seen.kitchen.pots.get(at) is some(pot) and of_pot(at, pot).state == "ready!" {
+    keys.move_for(play.kitchen, pot_keys[at]) == :pour(at)
+      and play.kitchen.allows(:pour(at))
+      and play.after(:pour(at)).kitchen.pots[at].is_perfect()
+  }
 }
 
 test "a pot's caption is red just when the pot is spoiled" (pot: Pot) {

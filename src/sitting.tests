@@ -4,9 +4,11 @@
 // the game. It drops the sand a minute at a time, and times the pots by the clock. To judge what a
 // remark says is still possible, it asks the solver, which is proved.
 import extra/term_ui as ui
+import extra/tui
 import ./kitchen { Glass, Kitchen, Pot }
 import ./rounds { Round, rounds }
 import ./solver
+import ./tone { Tone }
 import ./view
 
 // solver.tests checks the solver's times against another model.
@@ -252,6 +254,27 @@ fn expect_true_remark(screen: Str, model: Model, has_just_moved: Bool) {
   }
 }
 
+// This is one frame of a move that's still being seen, and `counter` is where that move ends. A pot
+// is ready just when time stands still and pouring it would make it perfect.
+fn expect_true_readiness(frame: tui.Frame, counter: Counter) {
+  screen = frame.text()
+  is_falling = screen.contains("The sand falls")
+  ready = counter.pots.count(pot => {
+    pot.poured is none and Teapot { ..pot, poured: counter.clock }.state(counter.clock) == "perfect"
+  })
+
+  expect screen.count("ready!") == if is_falling { 0 } else { ready }
+  for runs in frame.runs() {
+    for run in runs {
+      if run.text.trim().starts_with("steeped") { expect run.style == Tone.active.style }
+    }
+  }
+}
+
+fn frame_of(edit session: ui.Session, edit state: view.State) -> tui.Frame {
+  session.render((edit provider) => with ui.View = edit provider { view.show(edit state) })
+}
+
 fn play_on_both(keys: Str, has_pictures: Bool) {
   var model = Model.new(), state = view.State {}
   var session = ui.Session.new(if has_pictures { (80, 24) } else { (60, 16) })
@@ -259,10 +282,17 @@ fn play_on_both(keys: Str, has_pictures: Bool) {
     is_move = model.counter().after(key) is not none
     model.press(key)
     session.send_keys("{key}")
-    _ = session.render((edit provider) => with ui.View = edit provider { view.show(edit state) })
+    var frame = frame_of(edit session, edit state)
+
+    // This is often enough to see every minute go by, and both halves of a turn.
+    while session.next_timeout() is not none {
+      expect_true_readiness(frame, model.counter())
+      session.advance(200ms)
+      frame = frame_of(edit session, edit state)
+    }
+
     session.advance(10s)
-    frame =
-      session.render((edit provider) => with ui.View = edit provider { view.show(edit state) })
+    frame = frame_of(edit session, edit state)
     expect_to_match(frame.text(), model, has_pictures)
     expect_true_remark(frame.text(), model, is_move)
   }
