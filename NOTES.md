@@ -28,4 +28,5 @@ None.
 - A pot that can no longer be poured on time isn't pointed out until it's spoiled.
 - Once a round is won, the remark about the win stays, even if the player asks for a hint.
 - A key that's pressed while the sand is seen falling acts at the moment when the sand stops.
+- A pot says "ready!" only while time stands still, which it does while a glass turns. While the sand falls it reads as any other steeping pot, in the same color.
 - `q` quits at once, without asking.

@@ -54,7 +54,8 @@ pub fn draw(edit frame: Frame, snapshot: Snapshot) {
     picture =
       pot_art.picture(wide, height, pot.tea, pot.stage, steeped / F64(pot.tea.minutes), steeped)
     picture.stand(edit frame, left + pot_slot / 2, counter)
-    put_caption(edit frame, left + pot_slot / 2, counter + 1, captions.of_pot(at, pot))
+    caption = captions.of_pot(at, pot, snapshot.motion)
+    put_caption(edit frame, left + pot_slot / 2, counter + 1, caption)
     left += pot_slot
   }
 }

@@ -6,7 +6,6 @@ import ./app { App, Command, Medal }
 import ./captions { Caption }
 import ./help
 import ./keys
-import ./kitchen { Kitchen }
 import ./remarks { Remark }
 import ./rounds { rounds }
 import ./scene
@@ -135,9 +134,7 @@ fn header(app: App, clock: Size) {
 // A terminal that's too small for the pictures gets just their captions.
 fn counter(snapshot: Snapshot) {
   ui.with_size((columns, rows) => {
-    if columns < scene.min_columns or rows < scene.min_rows {
-      return kitchen_list(snapshot.kitchen)
-    }
+    if columns < scene.min_columns or rows < scene.min_rows { return kitchen_list(snapshot) }
 
     ui.canvas(
       width: :fixed(columns),
@@ -147,10 +144,11 @@ fn counter(snapshot: Snapshot) {
   })
 }
 
-fn kitchen_list(kitchen: Kitchen) {
+fn kitchen_list(snapshot: Snapshot) {
+  kitchen = snapshot.kitchen
   ui.column(height: :fill, () => {
     for at, glass in kitchen.glasses { list_row(captions.of_glass(at, glass)) }
-    for at, pot in kitchen.pots { list_row(captions.of_pot(at, pot)) }
+    for at, pot in kitchen.pots { list_row(captions.of_pot(at, pot, snapshot.motion)) }
   })
 }
 
