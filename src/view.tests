@@ -216,6 +216,27 @@ test "a small terminal gets a list in place of the pictures" {
   expect screen_after("").contains("█")
 }
 
+const last_round_list = [
+  "[1] 7 min", "[2] 11 min", "[a] Green", "[b] Black", "[c] Mint", "[d] Chai",
+]
+
+test "a short terminal lists every glass and pot" {
+  size = each((80, 10), (40, 12), (30, 8))
+  var sitting = Sitting { session: ui.Session.new(size) }
+  screen = sitting.press("p")
+  expect_to_show(screen, last_round_list)
+  if size == (80, 10) {
+    expect screen.contains("Four pots, two glasses, and a table full of experts.")
+  }
+}
+
+test "a terminal that's too short for the list says so, and the keys still work" {
+  var sitting = Sitting { session: ui.Session.new((30, 7)) }
+  screen = sitting.press("p")
+  expect screen.contains("Make the window taller") and not screen.contains("[")
+  expect_to_show(sitting.press("n"), ["[1] 3 min", "[2] 5 min", "[a] Green"])
+}
+
 test "no caption is cut off or overwritten on the narrowest counter" {
   var sitting = Sitting { session: ui.Session.new((scene.min_columns, 24)) }
   for round in rounds {
