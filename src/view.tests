@@ -237,6 +237,70 @@ test "a terminal that's too short for the list says so, and the keys still work"
   expect_to_show(sitting.press("n"), ["[1] 3 min", "[2] 5 min", "[a] Green"])
 }
 
+fn Sitting.lines_at(edit self, columns: Size, rows: Size) -> List<Text> {
+  @session.resize((columns, rows))
+  var lines = @frame().text().lines().map(line => "{line.trim()}")
+  lines.grow_to(rows, "")
+  lines
+}
+
+// Tries every height up to 24 rows. A screen has the header and the whole list, and then as much of
+// a tall screen's remark and keys as fits, from the top. Only the rows left over are blank.
+fn Sitting.expect_to_fit(edit self, columns: Size) {
+  round = @state.app.round()
+  list_keys = "123"[..round.capacities.size] + "abcd"[..round.teas.size]
+  list_end = 2 + list_keys.size
+  tall = @lines_at(columns, 60)
+  has_pictures = columns >= 78
+  below = tall[if has_pictures { 56 } else { list_end }..].filter(line => line != "")
+  for rows in 1..=24 {
+    lines = @lines_at(columns, rows)
+    screen = lines.join(" ")
+    if rows < list_end {
+      expect not screen.contains("[")
+      has_room = tui.wrap([Run { text: "Make the window taller" }], columns).size <= rows
+      if has_room { expect screen.contains("Make the window taller") }
+      continue
+    }
+
+    expect lines[..2] == tall[..2] and not screen.contains("taller")
+    if has_pictures and rows >= 21 {
+      expect lines[2..rows - 4].join(" ").count(" min") == list_keys.size
+      expect lines[rows - 4..] == tall[56..]
+      continue
+    }
+
+    for at, key in list_keys.char_list() { expect lines[2 + at].starts_with("[{key}]") }
+    blank = max(rows - list_end - below.size, 0)
+    for at, line in lines[list_end..] {
+      whole = if at < blank { "" } else { below[at - blank] }
+      expect line == whole
+        or (list_end + at == rows - 1
+          and line.strip_suffix("…") is some(cut)
+          and whole.starts_with(cut.trim()))
+    }
+  }
+}
+
+test "in every round, the list comes first, then the remark, the keys and blank rows" {
+  set_time_limit(120s)
+  var sitting = Sitting {}
+  for round in rounds {
+    for keys in ["", round.solution] {
+      _ = sitting.press(keys)
+      for columns in [12, 30, 40, 77, 80] { sitting.expect_to_fit(columns) }
+    }
+
+    _ = sitting.press("n")
+  }
+}
+
+test "the rows are shared out in that order at every width" {
+  set_time_limit(120s)
+  var sitting = Sitting {}
+  for columns in 6..=110 { sitting.expect_to_fit(columns) }
+}
+
 test "no caption is cut off or overwritten on the narrowest counter" {
   var sitting = Sitting { session: ui.Session.new((scene.min_columns, 24)) }
   for round in rounds {
