@@ -29,4 +29,7 @@ None.
 - Once a round is won, the remark about the win stays, even if the player asks for a hint.
 - A key that's pressed while the sand is seen falling acts at the moment when the sand stops.
 - A pot says "ready!" only while time stands still, which it does while a glass turns. While the sand falls it reads as any other steeping pot, in the same color.
+- On a short terminal, the two header lines and the whole list come first. Blank rows give way, then the line of keys, and then the remark, which never has more than three rows. Those two give way a row at a time, and end in "…" if they're cut.
+- With too few rows for the header and the whole list, the screen says "Make the window taller", under the header if that fits too. It shows nothing else, and the keys work as ever.
+- The help is drawn over the screen, and may cover the list until it's closed.
 - `q` quits at once, without asking.

@@ -5,7 +5,7 @@ A puzzle for the terminal. The green tea needs three minutes, the black needs fi
     stet build
     tmp/main
 
-It draws its pictures from 78 columns by 21 rows up, and shows a list on a smaller terminal. At 40 columns, the longest list needs 13 rows. Nothing is saved.
+It draws its pictures from 78 columns by 21 rows up, and shows a list on a smaller terminal. The longest list needs 8 rows, and with too few the game asks for a taller window. Nothing is saved.
 
 Time stands still at the start and whenever a glass runs out. Under each glass, ▲ is the minutes of sand on top and ▼ the minutes below.
 
@@ -49,4 +49,5 @@ To win the first round, press `1`, `a`, Space and `a`.
 - That the keys reach the game, and that the screen shows its state. Generated keys, and fixed ones in every round, are played on the game and on a separate model, and the header, marks, captions and remarks are compared after each (src/sitting.tests). A remark that the model can't confirm fails the test. "ready!" and the color of a steeping pot are checked during each move too. That also covers how a round's glasses and teas get onto the counter.
 - The pictures. Their sand and tea are read back from the cells, for every glass and pot of every round (src/scene.tests). The sand is read to the minute on a large terminal, and only as full or empty on the smallest.
 - That the search ends. Each round is solved, checked against a minute-by-minute model, and played to its best time from the keyboard, both by the solver's moves and by typing what the hints say.
-- The rest of the animation, the help, small terminals, and putting the terminal back.
+- That a list is whole. Every round is drawn at five widths and at every height up to 24 rows, and its list, remark and keys are read back (src/view.tests).
+- The rest of the animation, the help, and putting the terminal back.

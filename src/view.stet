@@ -19,6 +19,9 @@ pub data State {
 }
 
 const frame_time = 33ms
+const header_rows = 2
+const max_remark_rows = 3
+const remark_margin = 2
 
 const shortcuts = [
   ("Space", "let it fall"),
@@ -48,18 +51,14 @@ pub fn show(edit state: State) {
   // The timer's only job is to make the view run again.
   if snapshot.motion is not :still { _ = ui.every("animation", frame_time) }
 
-  header(state.app, snapshot.clock)
-  counter(snapshot)
-
   // The remark waits until the sand stops, so that it doesn't give the ending away.
-  footer(
-    if is_falling {
-      Remark { text: "The sand falls…", tone: :quiet }
-    } else {
-      remarks.of(state.app)
-    }
-  )
+  remark = if is_falling {
+    Remark { text: "The sand falls…", tone: :quiet }
+  } else {
+    remarks.of(state.app)
+  }
 
+  ui.with_size((columns, rows) => lay_out(state.app, snapshot, remark, columns, rows))
   if state.is_help_open and help.dialog() { state.is_help_open = false }
 }
 
@@ -94,6 +93,39 @@ fn pressed_command(app: App) -> Command? {
   if ui.is_pressed(:char('h')) { return :hint }
   if ui.is_pressed(:char('p')) { return :previous_round }
   none
+}
+
+// The header and the whole list come first. Of the rows that they leave, the remark takes what it
+// needs, and then the keys do. Only the rest are blank.
+fn lay_out(app: App, snapshot: Snapshot, remark: Remark, columns: Size, rows: Size) {
+  spare = rows - header_rows - list_rows(snapshot)
+  if spare < 0 { return ask_for_rows(app, snapshot.clock, columns, rows) }
+
+  words = [run(remark.text, remark.tone)]
+  word_rows = min(wrapped_rows(words, columns - 2 * remark_margin), min(max_remark_rows, spare))
+  key_line = shortcuts.flat_map(((key, action)) => [run(key, :strong), run(" {action}  ", :quiet)])
+  key_rows = min(wrapped_rows(key_line, columns), spare - word_rows)
+
+  // The remark keeps its full height if it can, so that the counter doesn't jump when it wraps.
+  remark_rows = min(max_remark_rows, spare - key_rows)
+
+  header(app, snapshot.clock)
+  counter(snapshot, columns, rows - header_rows - remark_rows - key_rows)
+  ui.column(height: :fixed(remark_rows), padding: (remark_margin, 0), () => {
+    ui.spacer()
+    ui.text(remark.text, style: remark.tone.style, align: :center)
+  })
+
+  ui.column(height: :fixed(key_rows), () => ui.styled_text(key_line, align: :center))
+}
+
+fn wrapped_rows(runs: [Run], columns: Int) -> Size { tui.wrap(runs, max(columns, 1)).size }
+
+// The request takes the list's place, and the header's too if there isn't room for both.
+fn ask_for_rows(app: App, clock: Size, columns: Size, rows: Size) {
+  request: List<Run> = [run("Make the window taller", :active)]
+  if rows >= header_rows + wrapped_rows(request, columns) { header(app, clock) }
+  ui.styled_text(request)
 }
 
 fn header(app: App, clock: Size) {
@@ -132,16 +164,19 @@ fn header(app: App, clock: Size) {
 }
 
 // A terminal that's too small for the pictures gets just their captions.
-fn counter(snapshot: Snapshot) {
-  ui.with_size((columns, rows) => {
-    if columns < scene.min_columns or rows < scene.min_rows { return kitchen_list(snapshot) }
+fn counter(snapshot: Snapshot, columns: Size, rows: Size) {
+  proved require rows >= list_rows(snapshot)
 
-    ui.canvas(
-      width: :fixed(columns),
-      height: :fixed(rows),
-      (edit frame) => scene.draw(edit frame, snapshot),
-    )
-  })
+  if columns < scene.min_columns or rows < scene.min_rows { return kitchen_list(snapshot) }
+  ui.canvas(
+    width: :fixed(columns),
+    height: :fixed(rows),
+    (edit frame) => scene.draw(edit frame, snapshot),
+  )
+}
+
+fn list_rows(snapshot: Snapshot) -> Size {
+  snapshot.kitchen.glasses.size + snapshot.kitchen.pots.size
 }
 
 fn kitchen_list(snapshot: Snapshot) {
@@ -157,15 +192,4 @@ fn list_row(caption: Caption) {
     [run("[{caption.key}] {caption.name.pad_end(15)}", :plain), run(caption.state, caption.tone)],
     wraps: false,
   )
-}
-
-fn footer(remark: Remark) {
-  // The remark's height is fixed, so that the counter doesn't jump when it wraps.
-  ui.column(height: :fixed(3), padding: (2, 0), () => {
-    ui.spacer()
-    ui.text(remark.text, style: remark.tone.style, align: :center)
-  })
-
-  runs = shortcuts.flat_map(((key, action)) => [run(key, :strong), run(" {action}  ", :quiet)])
-  ui.styled_text(runs, align: :center)
 }
