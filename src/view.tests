@@ -160,7 +160,7 @@ test "Enter moves on only after a win" {
 }
 
 test "undo and restart put the screen back" {
-  expect screen_after(each("12a u", "12a \x7f")) == screen_after("12a")
+  expect screen_after(each("12a u", "12a \x7f", "12a \x08")) == screen_after("12a")
   expect screen_after("12a r") == screen_after("") and screen_after("u") == screen_after("")
 }
 
@@ -406,6 +406,17 @@ test "a key that's pressed while the sand falls acts where the sand stops" {
 test "the help explains the rules, and the game waits behind it" {
   expect_to_show(screen_after("?"), ["even a half-drained one", "a restart can be undone"])
   expect screen_after(each("1?2a\x1b", "1?2a ", "1?2a\r", "1?2a?")) == screen_after("1")
+}
+
+test "the game can be played with Caps Lock on" {
+  var sitting = Sitting {}
+  expect sitting.press("1A A").contains("★············")
+  expect sitting.press("\x08").contains("ready!")
+  expect sitting.press("N").contains("Round 2 of")
+  expect sitting.press("H").contains("Hint: press")
+  expect sitting.press("?").contains("Press Esc to go back.")
+  _ = sitting.press("Q")
+  expect sitting.session.has_quit()
 }
 
 test "no keys break the game, or win it ahead of the best time" (choices: List<u8>) {
