@@ -419,6 +419,28 @@ test "the game can be played with Caps Lock on" {
   expect sitting.session.has_quit()
 }
 
+// Returns the screen after one more key, and whether that key quit.
+fn outcome(state: State, key: Char) -> (Text, Bool) {
+  var sitting = Sitting { state }
+  screen = sitting.press("{key}")
+  (screen, sitting.session.has_quit())
+}
+
+// This tries the whole alphabet, so it covers a key that's added later.
+test "a key does the same however the terminal sends it" {
+  var sitting = Sitting {}
+
+  // These lead to a round with a key for every pot, a spoiled pot, a win and the help.
+  for keys in ["p", "12ab a", "n1a a", "?"] {
+    _ = sitting.press(keys)
+    for letter in "abcdefghijklmnopqrstuvwxyz".chars {
+      expect outcome(sitting.state, letter.upper_ascii()) == outcome(sitting.state, letter)
+    }
+
+    expect outcome(sitting.state, '\x08') == outcome(sitting.state, '\x7f')
+  }
+}
+
 test "no keys break the game, or win it ahead of the best time" (choices: List<u8>) {
   var sitting = Sitting {}
   _ = sitting.press("")
