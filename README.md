@@ -20,6 +20,8 @@ Time stands still at the start and whenever a glass runs out. Under each glass, 
 | `n` `p` | Goes to the next or the previous round. After a win, Enter goes on too |
 | `?` `q` | Shows the help, and quits |
 
+A capital does what its small letter does, in the help too, and Ctrl-H is a Backspace.
+
 To win the first round, press `1`, `a`, Space and `a`.
 
 ## What's proved
@@ -50,4 +52,5 @@ To win the first round, press `1`, `a`, Space and `a`.
 - The pictures. Their sand and tea are read back from the cells, for every glass and pot of every round (src/scene.tests). The sand is read to the minute on a large terminal, and only as full or empty on the smallest.
 - That the search ends. Each round is solved, checked against a minute-by-minute model, and played to its best time from the keyboard, both by the solver's moves and by typing what the hints say.
 - That a list is whole. Every round is drawn at five widths and at every height up to 24 rows, and its list, remark and keys are read back (src/view.tests).
+- Capitals. Each is compared with its small letter in play, after a win and in the help.
 - The rest of the animation, the help, and putting the terminal back.

@@ -1,6 +1,7 @@
 // The rules and the keys, shown over the counter.
 import extra/term_ui as ui
 import extra/tui
+import ./keyboard
 import ./tone { Tone }
 
 const rules = "Pour every pot after exactly its time, as early on the clock as you can. Time stands still at the start and whenever a glass runs out. ▲ is the minutes of sand on top of a glass and ▼ the minutes below, and a flip swaps them."
@@ -36,7 +37,7 @@ pub fn dialog() -> Bool {
       is_closed = true
     }
 
-    if ui.is_pressed(:char('q')) { ui.quit() }
+    if keyboard.is_typed('q') { ui.quit() }
   })
 
   is_closed

@@ -5,6 +5,7 @@ import ./animation { Snapshot }
 import ./app { App, Command, Medal }
 import ./captions { Caption }
 import ./help
+import ./keyboard
 import ./keys
 import ./remarks { Remark }
 import ./rounds { rounds }
@@ -69,8 +70,8 @@ fn State.snapshot(self) -> Snapshot {
 
 // A key never has to wait for an animation. It cuts it short, and then does its job.
 fn handle_keys(edit state: State) {
-  if ui.is_pressed(:char('q')) { ui.quit() }
-  if ui.is_pressed(:char('?')) { state.is_help_open = true }
+  if keyboard.is_typed('q') { ui.quit() }
+  if keyboard.is_typed('?') { state.is_help_open = true }
   command = pressed_command(state.app) else return
   has_moved = state.app.obey(command)
   state.moved_at = if has_moved { ui.elapsed() } else { none }
@@ -79,19 +80,15 @@ fn handle_keys(edit state: State) {
 fn pressed_command(app: App) -> Command? {
   kitchen = app.game.play.kitchen
   for key in keys.move_keys {
-    if keys.move_for(kitchen, key) is some(move) and ui.is_pressed(:char(key)) {
-      return :make(move)
-    }
+    if keys.move_for(kitchen, key) is some(move) and keyboard.is_typed(key) { return :make(move) }
   }
 
-  if ui.is_pressed(:char('u')) or ui.is_pressed(:backspace) { return :undo }
-  if ui.is_pressed(:char('r')) { return :restart }
-  if ui.is_pressed(:char('n')) or (app.game.is_won() and ui.is_pressed(:enter)) {
-    return :next_round
-  }
+  if keyboard.is_typed('u') or keyboard.is_backspace() { return :undo }
+  if keyboard.is_typed('r') { return :restart }
+  if keyboard.is_typed('n') or (app.game.is_won() and ui.is_pressed(:enter)) { return :next_round }
 
-  if ui.is_pressed(:char('h')) { return :hint }
-  if ui.is_pressed(:char('p')) { return :previous_round }
+  if keyboard.is_typed('h') { return :hint }
+  if keyboard.is_typed('p') { return :previous_round }
   none
 }
 
