@@ -32,6 +32,11 @@ fn main() {
   terminal.add("1a a".bytes)
   wait_for(terminal, edit screen, "perfect")
 
+  // Hundreds of restarts are taken back by Ctrl-H, and so is the pour before them.
+  terminal.add("R1".repeat(500).bytes)
+  terminal.add("\x08".repeat(1001).bytes)
+  wait_for(terminal, edit screen, "ready!")
+
   // Round 11 has the largest search, and a hint at its start runs all of it again.
   terminal.add("ppph".bytes)
   wait_for(terminal, edit screen, "Hint: press")
