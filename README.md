@@ -40,15 +40,15 @@ To win the first round, press `1`, `a`, Space and `a`.
 - A hint is given just when the best time can still be matched, and its moves begin a way to match it. Otherwise the answer is that the best time is out of reach. Neither answer is kept once it's untrue.
 - The game searches only when a round is first opened, or for a hint that isn't already showing. So holding a key never repeats a search.
 - The animation's clock stays within the last move, and when nothing is moving it gives the game as it stands (src/animation.stet).
-- A pot's caption is "ready!" just when it has steeped for exactly its time and no sand is falling. At any such instant of the animation, its key pours it, and it's perfect (src/captions.stet).
+- A pot's caption is "ready!" just when it's still steeping, has had exactly its time, and no sand is seen falling. At any such instant of the animation, its key pours it, and it's perfect (src/captions.stet).
 
 ## Where the proofs stop
-- They begin at the command that a key was turned into, and end at the state that the screen is drawn from. Of the screen itself they cover only the best time in the header, and when a caption is "ready!". That the caption is drawn for the right pot and instant, the clock, the marks, the keys that a hint names and every other remark are only tested.
+- They begin at the command that a key was turned into, and end at the state that the screen is drawn from. Of the screen itself they cover only the best time in the header, and when a caption is "ready!". The clock, the marks, the keys that a hint names and every other remark are only tested. So is drawing each caption for the right pot and instant.
 - They're about calls that return. Nothing proves that the search for a best time or a hint ends.
 - Opening a round is proved not to panic, except in the two functions that add minutes to the clock and to a pot. Those sums are checked at run time, as are the indexes and sizes in the drawing.
 
 ## What's only tested
-- That the keys reach the game, and that the screen shows its state. Generated keys, and fixed ones in every round, are played on the game and on a separate model, and the header, marks, captions and remarks are compared after each (src/sitting.tests). A remark that the model can't confirm fails the test. "ready!" and the color of a steeping pot are checked during each move too. That also covers how a round's glasses and teas get onto the counter.
+- That the keys reach the game, and that the screen shows its state. Generated keys, and fixed ones in every round, are played on the game and on a separate model, and the header, marks, captions and remarks are compared after each (src/sitting.tests). A remark that the model can't confirm fails the test. That also covers how a round's glasses and teas get onto the counter. While a move is seen happening, "ready!" and the color of a steeping pot are checked too.
 - The pictures. Their sand and tea are read back from the cells, for every glass and pot of every round (src/scene.tests). The sand is read to the minute on a large terminal, and only as full or empty on the smallest.
 - That the search ends. Each round is solved, checked against a minute-by-minute model, and played to its best time from the keyboard, both by the solver's moves and by typing what the hints say.
 - That a list is whole. Every round is drawn at five widths and at every height up to 24 rows, and its list, remark and keys are read back (src/view.tests).
