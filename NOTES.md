@@ -13,6 +13,10 @@ None.
 7. The screen tells the truth: the pictures agree with their captions, every remark is true, a star is only for the best time, and a hint is given just when the best time can still be matched.
 8. If a pot says "ready!" and I pour it at that moment, it's perfect.
 9. I never see a list with some of a round's glasses or pots missing.
+10. Quitting and coming back loses nothing: moves, restarts and undos do just what they would have done.
+11. A saved mark or time never gets worse, whatever another window does, and whenever the game is killed.
+12. No save gives me impossible sand, or a time under the best.
+13. A save that would be refused is never overwritten.
 
 ## Other rules
 - A round starts with all the sand in the bottom of every glass.
@@ -21,7 +25,7 @@ None.
 - A win stops the clock: no move follows it, though it can be undone.
 - Undo takes back one step, which is a move or a restart. Undoing the restart of a won round gives the win back.
 - A restart with no move to take back, at the start or just after a restart, leaves no step to undo. Like an undo with nothing to take back, it only clears a hint or a refusal.
-- A round's mark shows the best result so far, and neither undo nor restart takes it away.
+- A round's mark and my time show its fastest win so far, and neither undo nor restart takes them away.
 - A round that's left is found as it was on coming back, with its own steps to undo.
 - Every round is open from the start, and asking for a hint costs nothing.
 - A spoiled pot doesn't end the round. The game says so, and play goes on until the player undoes it.
@@ -32,4 +36,13 @@ None.
 - On a short terminal, the two header lines and the whole list come first. Blank rows give way, then the line of keys, and then the remark, which never has more than three rows. Those two give way a row at a time, and end in "…" if they're cut.
 - With too few rows for the header and the whole list, the screen says "Make the window taller", under the header if that fits too. It shows nothing else, and the keys work as ever.
 - The help is drawn over the screen, and may cover the list until it's closed.
-- `q` quits at once, without asking.
+- The line of keys closes up to single spaces if that keeps it on one row.
+- Spare rows are shared evenly above the pictures and below their captions, and an odd one goes above.
+- The menu takes the place of everything under the header. On a short terminal its line of keys gives way, then it scrolls, and the header goes only if no round would show under it.
+- Closing the menu leaves a hint or a refusal showing. Enter clears it, and counts as going to that round, even if it's the one on the table.
+- A change is a move, an undo or a restart that does something, or going to a round. Starting the game, a hint and a refused move aren't changes, and nothing is written until there is one.
+- Which window changed a round last goes by the date when the key was pressed, however late it's saved. In case the date was set back, a change also replaces whatever its window had already seen in the save, and anything that's dated in the future.
+- If the save is moved away during play, the next change writes a new one, with all that the window knew of the old.
+- The folder of a `--save` file isn't made. While it's missing, saving fails.
+- With no `--save`, `$XDG_STATE_HOME` or `$HOME`, the header says "Not saved" from the start. Otherwise it says so once a save has failed.
+- `q` saves and quits, without asking. It exits with 1 only if a change is unsaved. Ctrl-C and signals say why too, but end with their usual codes.
