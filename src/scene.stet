@@ -24,18 +24,23 @@ pub fn draw(edit frame: Frame, snapshot: Snapshot) {
 
   kitchen = snapshot.kitchen
   extra_time = if snapshot.motion is :falling(fraction) { fraction } else { 0.0 }
-  counter = frame.rows - rows_below
-  height = counter * 2
+  picture_rows = frame.rows - rows_below
+  height = picture_rows * 2
   shares = glass_share * kitchen.glasses.size + pot_share * kitchen.pots.size
   (glass_slot, pot_slot) =
     (frame.columns * glass_share / shares, frame.columns * pot_share / shares)
   var left = (frame.columns - glass_slot * kitchen.glasses.size - pot_slot * kitchen.pots.size) / 2
+
+  // The largest glass is the tallest picture. The rows that it leaves are shared above and below.
+  tallest = min(height - 1, glass_slot * 3)
+  spare_rows = picture_rows - tallest.ceil_div(2)
+  counter = picture_rows - spare_rows / 2
   frame.put(0, counter, "▀".repeat(frame.columns), Style { color: :rgb(104, 72, 46) })
 
   largest = kitchen.glasses.max_by(glass => glass.capacity)?.capacity else panic("there's a glass")
   for at, glass in kitchen.glasses {
     // Even the smallest glass is half as tall as the largest, so that its sand can be seen.
-    tall = odd_at_most(min(height - 1, glass_slot * 3) * (largest + glass.capacity) / (2 * largest))
+    tall = odd_at_most(tallest * (largest + glass.capacity) / (2 * largest))
     wide = odd_at_most(min(glass_slot - 1, tall * 3 / 5 + 1))
     on_top = max(F64(glass.top) - extra_time, 0.0)
     var picture = glass_art.picture(wide, tall, on_top / F64(glass.capacity), at)

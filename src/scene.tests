@@ -173,3 +173,16 @@ test "within a minute, tea is seen to darken in the pot and not in the cup" {
     > brightness(tea_seen(start, 0, Pot { ..pot, steeped: 2 }, large))
   expect tea_seen(start, 0, cup, large, :falling(0.5)) == tea_seen(start, 0, cup, large)
 }
+
+test "spare rows are shared evenly above the pictures and below their captions" {
+  (columns, rows) = each(smallest, large, (160, 42), (min_columns, 30), (80, 61))
+  var kitchen = each(rounds).kitchen()
+
+  // Steam makes a pot as tall as it gets.
+  for edit pot in kitchen.pots { pot.stage = :steeping }
+  lines = sight_of(kitchen, (columns, rows)).lines
+  above = lines.find_where(line => not line.is_blank()) else panic("nothing is drawn")
+  last = lines.find_last_where(line => line.contains("[1] flip")) else panic("there's no caption")
+  below = rows - 1 - last
+  expect above == below or above == below + 1
+}
