@@ -1,6 +1,6 @@
 // A sitting: which round is on the table, and how the others were left. It knows nothing about
 // the screen.
-import ./game { Game }
+import ./game { Game, faster_of }
 import ./kitchen { Move, Pot }
 import ./play { Play }
 import ./rounds { Round, RoundIndex, rounds }
@@ -18,7 +18,6 @@ pub type Notice = refused(Move) | hint(List<Move>) | best_out_of_reach
 pub type App {
   pub readonly round_index: RoundIndex = 0,
   pub readonly game: Game,
-  pub readonly medals: List<Medal>,
   pub readonly notice: Notice? = none,
   set_aside: Map<RoundIndex, Game> = Map(),
 }
@@ -30,17 +29,18 @@ pub type App {
   claim if @notice is some(:hint(moves)) { @game.is_good_hint(moves) }
   claim if @notice is some(:best_out_of_reach) { not @game.can_match_best() }
 
-  // Each round has a medal, which nothing takes away.
-  claim @medals.size == rounds.size
+  // Nothing makes the player's time in a round worse, so nothing takes a medal away.
   claim every method {
-    every at, medal in old @medals { Int(@medals[at]) >= Int(medal) }
+    every index: RoundIndex {
+      @own_time(index) == faster_of(@own_time(index), (old self).own_time(index))
+    }
   }
 
-// What a play deserves. A star is for a win that no other play could beat.
-pub spec fn medal_for(play: Play) -> Medal {
-  if not play.kitchen.is_served() { return :unserved }
+// What a time deserves. A star is for one that no play could beat.
+pub spec fn medal_for(time: Size?, index: RoundIndex) -> Medal {
+  minutes = time else return :unserved
   is_unbeaten = every other: Play {
-    if solves(other, play.start()) { other.clock >= play.clock }
+    if solves(other, rounds[index].kitchen()) { other.clock >= minutes }
   }
 
   if is_unbeaten { :matched_best } else { :served }
@@ -62,18 +62,19 @@ fn new_game(index: RoundIndex) -> Game {
   // The two exceptions add up minutes, and nothing shows that those stay below 2^56.
   claim never panics except [Play.after, Pot.aged]
   claim result.play == Play.new(rounds[index].kitchen()) and result.past().is_empty()
+  claim result.own_time() is none
 
   proof every_round_can_be_solved(index)
   Game.new(rounds[index].kitchen()) else never
 }
 
 pub fn App.new() -> App {
-  claim result.round_index == 0 and every medal in result.medals { medal is :unserved }
+  claim result.round_index == 0 and every index: RoundIndex { result.own_time(index) is none }
   claim every index: RoundIndex {
     result.play_in(index) == Play.new(rounds[index].kitchen()) and result.past_in(index).is_empty()
   }
 
-  App { game: new_game(0), medals: List.filled(rounds.size, Medal.unserved) }
+  App { game: new_game(0) }
 }
 
 pub fn App.round(self) -> Round { rounds[@round_index] }
@@ -87,6 +88,31 @@ pub fn App.best_time(self) -> Size {
 
   @game.best_time()
 }
+
+// Returns none for a round that hasn't been opened.
+fn App.game_in(self, index: RoundIndex) -> read Game? {
+  if index == @round_index { @game } else { @set_aside.get(index) }
+}
+
+// Returns the time of the player's fastest win in any round.
+pub fn App.own_time(self, index: RoundIndex) -> Size? {
+  // Some play serves the round in just that time, so it's never under the best.
+  claim if result is some(time) {
+    any play: Play { solves(play, rounds[index].kitchen()) and play.clock == time }
+  }
+
+  (try @game_in(index)).own_time()
+}
+
+pub fn App.medal(self, index: RoundIndex) -> Medal {
+  claim result == medal_for(@own_time(index), index)
+
+  opened = @game_in(index) else return :unserved
+  time = opened.own_time() else return :unserved
+  if time == opened.best_time() { :matched_best } else { :served }
+}
+
+pub fn App.medals(self) -> List<Medal> { List.filled_by(rounds.size, index => @medal(index)) }
 
 // Returns whether that made a move.
 pub fn App.obey(edit self, command: Command) -> Bool {
@@ -139,10 +165,11 @@ pub fn App.obey(edit self, command: Command) -> Bool {
     }
   }
 
-  // A medal only changes when a move earns a better one in its round.
-  claim every at, medal in @medals {
-    earned = if result and at == index { medal_for(@game.play) } else { :unserved }
-    Int(medal) == max(Int((old @medals)[at]), Int(earned))
+  // The player's time only changes when a move wins its round faster.
+  claim every at: RoundIndex {
+    has_won = result and at == index and @game.is_won()
+    @own_time(at)
+      == faster_of((old self).own_time(at), if has_won { @game.play.clock } else { none })
   }
 
   // Any other command clears the answer, so one that's still here is still true.
@@ -167,14 +194,6 @@ fn App.make(edit self, move: Move) -> Bool {
   if not @game.make(move) {
     @notice = :refused(move)
     return false
-  }
-
-  if @game.is_won() and @medals[@round_index] is not :matched_best {
-    @medals[@round_index] = if @game.play.clock == @game.best_time() {
-      :matched_best
-    } else {
-      :served
-    }
   }
 
   true

@@ -6,6 +6,8 @@ import ./solver { solves }
 pub type Game {
   pub readonly play: Play,
   solution: Play,
+  // The player's own best, which neither undo nor restart takes away.
+  fastest_win: Play? = none,
   // The game as the last restart found it. It's shared, as a play's past is.
   before_restart: Frozen<Game>? = none,
 }
@@ -16,6 +18,9 @@ pub type Game {
   claim every other: Play {
     if solves(other, @play.start()) { other.clock >= @solution.clock }
   }
+
+  // The player's own time is that of a real win.
+  claim if @fastest_win is some(win) { solves(win, @play.start()) }
 
   // Undoing a restart stays in the same round.
   claim if @before_restart is some(earlier) { earlier.play.start() == @play.start() }
@@ -34,6 +39,7 @@ pub spec fn Game.is_one_step_after(self, before: Game) -> Bool {
 // Returns none if the round can't be solved.
 pub fn Game.new(start: Kitchen) -> Game? {
   claim if result is some(game) { game.play == Play.new(start) and game.past().is_empty() }
+  claim if result is some(game) { game.own_time() is none }
   claim every play: Play {
     if solves(play, start) { result is not none }
   }
@@ -60,6 +66,23 @@ pub fn Game.best_time(self) -> Size {
   @solution.clock
 }
 
+// Returns the time of the player's fastest win, or none before the first.
+pub fn Game.own_time(self) -> Size? {
+  claim if result is some(time) { time >= @best_time() }
+
+  @fastest_win?.clock
+}
+
+// Any time is faster than none.
+pub fn is_faster(time: Size?, other: Size?) -> Bool {
+  minutes = time else return false
+  other is not some(other_minutes) or minutes < other_minutes
+}
+
+pub spec fn faster_of(time: Size?, other: Size?) -> Size? {
+  if time is some(first) and other is some(second) { min(first, second) } else { time else other }
+}
+
 // Returns false if the move isn't possible. A win stops the clock, so no move follows one.
 pub fn Game.make(edit self, move: Move) -> Bool {
   claim result == ((old @play).kitchen.allows(move) and not (old self).is_won())
@@ -69,8 +92,12 @@ pub fn Game.make(edit self, move: Move) -> Bool {
     self == old self
   }
 
+  claim @own_time()
+    == faster_of((old self).own_time(), if result and @is_won() { @play.clock } else { none })
+
   if @is_won() or not @play.kitchen.allows(move) { return false }
   @play = @play.after(move)
+  if @is_won() and is_faster(@play.clock, @own_time()) { @fastest_win = @play }
   true
 }
 
@@ -82,20 +109,20 @@ pub fn Game.undo(edit self) {
     (old self).is_one_step_after(self)
   }
 
-  claim @play.start() == (old @play).start()
+  claim @play.start() == (old @play).start() and @own_time() == (old self).own_time()
 
   // The steps only run out at the start of the round.
   claim if @past().is_empty() { @play == Play.new(@play.start()) }
 
   if @play.last_step is none and @before_restart is some(earlier) {
-    self = copy earlier.value
+    (@play, @before_restart) = (earlier.play, earlier.before_restart)
   } else {
     @play = @play.undone()
   }
 }
 
 pub fn Game.restart(edit self) {
-  claim @play == Play.new((old @play).start())
+  claim @play == Play.new((old @play).start()) and @own_time() == (old self).own_time()
   claim if (old @play).last_step is none { self == old self } else { @is_one_step_after(old self) }
 
   if @play.last_step is none { return }

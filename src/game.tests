@@ -35,7 +35,7 @@ test "undo retraces any play, and restart goes back to its beginning" (moves: Li
   expect restarted == game
   for earlier in past.reversed() {
     game.undo()
-    expect game == earlier
+    expect game == Game { ..earlier, fastest_win: restarted.fastest_win }
   }
 }
 

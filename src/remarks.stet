@@ -64,7 +64,7 @@ fn on_win(app: App) -> Remark {
   served = "Served in {minutes(clock)}"
   text = if clock > best {
     "{served}, but it can be done in {best}. Press r to try again, or Enter to go on."
-  } else if app.medals.all(medal => medal is :matched_best) {
+  } else if app.medals().all(medal => medal is :matched_best) {
     "{served}, and that's the best time in every round. Sit down and have a cup yourself."
   } else {
     "{served}, and nobody could do it faster. Press Enter to go on."

@@ -99,10 +99,17 @@ data Step { counter: Counter, is_fresh: Bool }
 fn Step.fresh(round: Round) -> Step { Step { counter: Counter.new(round), is_fresh: true } }
 
 // Each round has every step since its start, with the present one last.
-data Model { round: Size = 0, pasts: List<List<Step>>, marks: List<Text> }
+data Model { round: Size = 0, pasts: List<List<Step>>, times: List<Int?> }
 
 fn Model.new() -> Model {
-  Model { pasts: rounds.map(round => [Step.fresh(round)]), marks: List.filled(rounds.size, "·") }
+  Model { pasts: rounds.map(round => [Step.fresh(round)]), times: List.filled(rounds.size, none) }
+}
+
+fn Model.marks(self) -> List<Text> {
+  List.filled_by(rounds.size, at => match @times[at] {
+    none => "·"
+    some(time) => if time == best_times[at] { "★" } else { "•" }
+  })
 }
 
 fn Model.step(self) -> Step { @pasts[@round][@pasts[@round].size - 1] }
@@ -119,8 +126,8 @@ fn Model.press(edit self, key: Char) {
   } else if key == 'r' {
     if not @step().is_fresh { @pasts[@round].push(Step.fresh(rounds[@round])) }
   } else if @counter().after(key) is some(next) {
-    if next.is_won() and @marks[@round] != "★" {
-      @marks[@round] = if next.clock == best_times[@round] { "★" } else { "•" }
+    if next.is_won() {
+      @times[@round] = min(next.clock, @times[@round] else next.clock)
     }
 
     @pasts[@round].push(Step { counter: next, is_fresh: false })
@@ -130,8 +137,9 @@ fn Model.press(edit self, key: Char) {
 fn expect_to_match(screen: Str, model: Model, has_pictures: Bool) {
   lines = screen.lines().map(line => line.words().list().join(" "))
   expect lines[0]
-    == "Round {model.round + 1} of 13: {rounds[model.round].title} {model.marks.join("")}"
-  expect lines[1] == "Clock {model.counter().clock} min Best {best_times[model.round]} min"
+    == "Round {model.round + 1} of 13: {rounds[model.round].title} {model.marks().join("")}"
+  yours = if model.times[model.round] is some(time) { " Yours {time} min" } else { "" }
+  expect lines[1] == "Clock {model.counter().clock} min Best {best_times[model.round]} min{yours}"
   labels = model.counter().labels()
   if has_pictures {
     row = lines.find(labels.map(label => label.name).join(" ")) else panic("no names in {screen}")
@@ -210,7 +218,7 @@ fn Model.bears_out(self, said: Str) -> Bool {
     return counter.is_won() and match verdict {
       "and nobody could do it faster. Press Enter to go on." => counter.clock == best
       "and that's the best time in every round. Sit down and have a cup yourself." =>
-        counter.clock == best and @marks.all(mark => mark == "★")
+        counter.clock == best and @marks().all(mark => mark == "★")
       else => counter.clock > best
         and verdict == "but it can be done in {best}. Press r to try again, or Enter to go on."
     }
@@ -242,7 +250,7 @@ fn expect_true_remark(screen: Str, model: Model, has_just_moved: Bool) {
   states = counter.pots.map(pot => pot.state(counter.clock))
   is_spoiled = states.any(state => state.starts_with("weak") or state.starts_with("bitter"))
   is_best = counter.is_won() and counter.clock == best
-  has_every_star = model.marks.all(mark => mark == "★")
+  has_every_star = model.marks().all(mark => mark == "★")
 
   expect said.contains("Served in {counter.clock} minutes") == counter.is_won()
   expect said.contains("but it can be done in {best}.") == (counter.is_won() and not is_best)

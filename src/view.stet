@@ -106,7 +106,7 @@ fn lay_out(app: App, snapshot: Snapshot, remark: Remark, columns: Size, rows: Si
   // The remark keeps its full height if it can, so that the counter doesn't jump when it wraps.
   remark_rows = min(max_remark_rows, spare - key_rows)
 
-  header(app, snapshot.clock)
+  header(app, snapshot.clock, columns)
   counter(snapshot, columns, rows - header_rows - remark_rows - key_rows)
   ui.column(height: :fixed(remark_rows), padding: (remark_margin, 0), () => {
     ui.spacer()
@@ -121,18 +121,24 @@ fn wrapped_rows(runs: [Run], columns: Int) -> Size { tui.wrap(runs, max(columns,
 // The request takes the list's place, and the header's too if there isn't room for both.
 fn ask_for_rows(app: App, clock: Size, columns: Size, rows: Size) {
   request: List<Run> = [run("Make the window taller", :active)]
-  if rows >= header_rows + wrapped_rows(request, columns) { header(app, clock) }
+  if rows >= header_rows + wrapped_rows(request, columns) { header(app, clock, columns) }
   ui.styled_text(request)
 }
 
-fn header(app: App, clock: Size) {
+fn header(app: App, clock: Size, columns: Size) {
   // The time that's shown as best is the round's, whatever the clock says.
   claim last ui.styled_text(runs) returned _
-    and runs.map(each_run => each_run.text)
+    and runs.first_items(4).map(each_run => each_run.text)
       == ["Clock ", "{clock} min", "   Best ", "{app.best_time()} min"]
 
+  // Nothing follows it but the whole of the player's own time.
+  claim last ui.styled_text(runs) returned _
+    and (runs.size == 4
+      or (app.game.own_time() is some(time)
+        and runs[4..].map(each_run => each_run.text) == ["   Yours ", "{time} min"]))
+
   var marks = List<Run>()
-  for at, medal in app.medals {
+  for at, medal in app.medals() {
     (mark, tone) = medal_mark(medal)
     marks.push(Run {
       text: mark,
@@ -149,16 +155,23 @@ fn header(app: App, clock: Size) {
     ui.styled_text(marks, wraps: false)
   })
 
-  ui.styled_text(
-    [
-      run("Clock ", :quiet),
-      run("{clock} min", :strong),
-      run("   Best ", :quiet),
-      run("{app.best_time()} min", :strong),
-    ],
-    wraps: false,
-  )
+  times: List<Run> = [
+    run("Clock ", :quiet),
+    run("{clock} min", :strong),
+    run("   Best ", :quiet),
+    run("{app.best_time()} min", :strong),
+  ]
+
+  yours: List<Run> = if app.game.own_time() is some(time) {
+    [run("   Yours ", :quiet), run("{time} min", :strong)]
+  } else {
+    []
+  }
+
+  ui.styled_text(if width(times + yours) <= columns { times + yours } else { times }, wraps: false)
 }
+
+fn width(runs: [Run]) -> Int { runs.sum(each_run => each_run.text.char_count()) }
 
 // A terminal that's too small for the pictures gets just their captions.
 fn counter(snapshot: Snapshot, columns: Size, rows: Size) {

@@ -58,7 +58,7 @@ test "every round's best time can be matched from the keyboard" {
     best = solver.fastest(round.kitchen()) else panic("it has a solution")
     screen = sitting.press(best.moves().map(move => "{key_for(move)}").join(""))
     expect screen.contains("Clock {best.clock} min   Best {best.clock} min")
-    expect sitting.state.app.medals[index] == :matched_best
+    expect sitting.state.app.medal(index) == :matched_best
     expect screen.contains("best time in every round") == (index == rounds.size - 1)
     _ = sitting.press("\r")
   }
@@ -196,8 +196,32 @@ test "a restart is a step even if the moves before it changed nothing" {
   expect screen_after("11ruu") == screen_after("1")
 }
 
-test "a win can be undone too, and its medal stays" {
-  expect screen_after("12a auu") == screen_after("12a").replace("·············", "★············")
+test "a win can be undone too, and its medal and time stay" {
+  expect screen_after("12a auu")
+    == screen_after("12a")
+      .replace("·············", "★············")
+      .replace("Best 3 min", "Best 3 min   Yours 3 min")
+}
+
+test "only a faster win changes my time" {
+  var sitting = Sitting {}
+  expect not sitting.press("1a ").contains("Yours")
+  for (keys, time, mark) in [
+    ("r1 1a a", 6, "•"),
+    ("r2 1a a", 6, "•"),
+    ("r1a a", 3, "★"),
+    ("uuuuu", 3, "★"),
+    ("r1 1a a", 3, "★"),
+  ] {
+    expect_to_show(sitting.press(keys), ["Best 3 min   Yours {time} min", "{mark}············"])
+  }
+}
+
+test "my time is left out unless it fits whole" {
+  var sitting = Sitting {}
+  _ = sitting.press("1 1a a")
+  expect sitting.lines_at(38, 24)[1] == "Clock 6 min   Best 3 min   Yours 6 min"
+  expect sitting.lines_at(37, 24)[1] == "Clock 6 min   Best 3 min"
 }
 
 test "a round is found as it was left" {
