@@ -3,14 +3,21 @@
 import ./game { Game, faster_of }
 import ./kitchen { Move, Pot }
 import ./play { Play }
-import ./rounds { Round, RoundIndex, rounds }
+import ./rounds { Round, RoundIndex, round_after, round_before, rounds }
 import ./solvable { every_round_can_be_solved }
 import ./solver { solves }
 
 // The best that the player has done in a round, from worst to best.
 pub type Medal = unserved | served | matched_best
 
-pub type Command = make(Move) | undo | restart | hint | next_round | previous_round
+pub type Command =
+  | make(Move)
+  | undo
+  | restart
+  | hint
+  | next_round
+  | previous_round
+  | go_to(RoundIndex)
 
 // Something to tell the player about the last key, other than what it did to the kitchen.
 pub type Notice = refused(Move) | hint(List<Move>) | best_out_of_reach
@@ -114,6 +121,11 @@ pub fn App.medal(self, index: RoundIndex) -> Medal {
 
 pub fn App.medals(self) -> List<Medal> { List.filled_by(rounds.size, index => @medal(index)) }
 
+// The round isn't won, and has a move standing since its start or its last restart.
+pub fn App.is_under_way(self, index: RoundIndex) -> Bool {
+  @game_in(index) is some(opened) and not opened.is_won() and opened.play.last_step is not none
+}
+
 // Returns whether that made a move.
 pub fn App.obey(edit self, command: Command) -> Bool {
   spec index = old @round_index
@@ -149,6 +161,7 @@ pub fn App.obey(edit self, command: Command) -> Bool {
   claim @round_index == match command {
     :next_round => if index == rounds.size - 1 { 0 } else { index + 1 }
     :previous_round => if index == 0 { rounds.size - 1 } else { index - 1 }
+    :go_to(chosen) => chosen
     else => index
   }
 
@@ -161,6 +174,7 @@ pub fn App.obey(edit self, command: Command) -> Bool {
       :hint => old @notice is not some(:hint(_) | :best_out_of_reach)
       :next_round => not (old @set_aside).has((index + 1) % rounds.size)
       :previous_round => not (old @set_aside).has((index - 1).floor_mod(rounds.size))
+      :go_to(chosen) => chosen != index and not (old @set_aside).has(chosen)
       else => false
     }
   }
@@ -181,8 +195,9 @@ pub fn App.obey(edit self, command: Command) -> Bool {
     :undo => @game.undo()
     :restart => @game.restart()
     :hint => @notice = if @game.hint() is some(moves) { :hint(moves) } else { :best_out_of_reach }
-    :next_round => @change_round(1)
-    :previous_round => @change_round(-1)
+    :next_round => @go_to(round_after(@round_index))
+    :previous_round => @go_to(round_before(@round_index))
+    :go_to(chosen) => @go_to(chosen)
   }
 
   false
@@ -199,11 +214,11 @@ fn App.make(edit self, move: Move) -> Bool {
   true
 }
 
-// Moves through the rounds, which form a circle. The round that's left stays as it is.
-fn App.change_round(edit self, by: Int) {
+// The round that's left stays as it is.
+fn App.go_to(edit self, index: RoundIndex) {
   proved require @notice is none
 
   @set_aside[@round_index] = @game
-  @round_index = (@round_index + by).floor_mod(rounds.size)
+  @round_index = index
   @game = @set_aside.swap_remove(@round_index) else new_game(@round_index)
 }

@@ -115,7 +115,7 @@ pub fn Game.undo(edit self) {
   claim if @past().is_empty() { @play == Play.new(@play.start()) }
 
   if @play.last_step is none and @before_restart is some(earlier) {
-    (@play, @before_restart) = (earlier.play, earlier.before_restart)
+    (@play, @before_restart) = (copy earlier.play, earlier.before_restart)
   } else {
     @play = @play.undone()
   }

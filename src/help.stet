@@ -14,6 +14,7 @@ const key_list = [
   ("r", "restart the round (a restart can be undone)"),
   ("h", "ask for a hint"),
   ("n p", "go to the next or the previous round"),
+  ("m", "choose a round from the menu, with ↑ ↓ and Enter"),
   ("q", "quit"),
 ]
 

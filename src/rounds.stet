@@ -15,6 +15,11 @@ pub fn Round.kitchen(self) -> Kitchen { Kitchen.new(@capacities, @teas) }
 
 pub type RoundIndex = Size where it < rounds.size
 
+// The rounds form a circle.
+pub fn round_after(index: RoundIndex) -> RoundIndex { (index + 1) % rounds.size }
+
+pub fn round_before(index: RoundIndex) -> RoundIndex { (index - 1).floor_mod(rounds.size) }
+
 pub const rounds: List<Round> = [
   Round {
     title: "First cup",

@@ -1,6 +1,6 @@
 // The moods of the text on the screen. They use the terminal's own colors, so that they can be read
 // on a light background or a dark one.
-import extra/tui { Style }
+import extra/tui { Run, Style }
 
 pub table Tone | style: Style {
   plain        | Style {}
@@ -10,3 +10,9 @@ pub table Tone | style: Style {
   good         | Style { color: :green, bold: true }
   bad          | Style { color: :red, bold: true }
 }
+
+pub fn run(text: Str, tone: Tone, is_selected: Bool = false) -> Run {
+  Run { text, style: Style { ..tone.style, reverse: is_selected } }
+}
+
+pub fn width(runs: [Run]) -> Int { runs.sum(each_run => each_run.text.char_count()) }

@@ -7,16 +7,20 @@ import ./captions { Caption }
 import ./help
 import ./keyboard
 import ./keys
+import ./marks
+import ./menu
 import ./remarks { Remark }
-import ./rounds { rounds }
+import ./rounds { RoundIndex, round_after, round_before, rounds }
 import ./scene
-import ./tone { Tone }
+import ./tone { Tone, run, width }
 
 pub data State {
   app: App = App.new(),
   // When the last move was made, or none if another command has followed it.
   moved_at: Duration? = none,
   is_help_open: Bool = false,
+  // The round that's selected in the menu, or none if the menu is closed.
+  selected: RoundIndex? = none,
 }
 
 const frame_time = 33ms
@@ -30,22 +34,21 @@ const shortcuts = [
   ("r", "restart"),
   ("h", "hint"),
   ("n/p", "round"),
+  ("m", "menu"),
   ("?", "help"),
   ("q", "quit"),
 ]
 
-table medal_mark(medal: Medal) -> (Str, Tone) {
-  :unserved     => ("·", :quiet)
-  :served       => ("•", :good)
-  :matched_best => ("★", :active)
-}
-
-fn run(text: Str, tone: Tone) -> Run { Run { text, style: tone.style } }
+const menu_shortcuts = [("↑/↓", "choose"), ("Enter", "open"), ("Esc", "back"), ("q", "quit")]
 
 // This runs again after every key or timer, so change the state only inside a handler, such as
 // `if ui.is_pressed(…)` or `if ui.every(…)`.
 pub fn show(edit state: State) {
   handle_keys(edit state)
+  if state.selected is some(selected) {
+    return ui.with_size((columns, rows) => lay_out_menu(state.app, selected, columns, rows))
+  }
+
   snapshot = state.snapshot()
   is_falling = snapshot.motion is :falling(_)
 
@@ -71,10 +74,28 @@ fn State.snapshot(self) -> Snapshot {
 // A key never has to wait for an animation. It cuts it short, and then does its job.
 fn handle_keys(edit state: State) {
   if keyboard.is_typed('q') { ui.quit() }
+  if state.selected is some(selected) { return handle_menu_keys(edit state, selected) }
   if keyboard.is_typed('?') { state.is_help_open = true }
-  command = pressed_command(state.app) else return
-  has_moved = state.app.obey(command)
-  state.moved_at = if has_moved { ui.elapsed() } else { none }
+  if keyboard.is_typed('m') {
+    (state.selected, state.moved_at) = (state.app.round_index, none)
+  }
+
+  if pressed_command(state.app) is some(command) { state.obey(command) }
+}
+
+fn handle_menu_keys(edit state: State, selected: RoundIndex) {
+  if ui.is_pressed(:up) or keyboard.is_typed('p') { state.selected = round_before(selected) }
+  if ui.is_pressed(:down) or keyboard.is_typed('n') { state.selected = round_after(selected) }
+  if ui.is_pressed(:escape) or keyboard.is_typed('m') { state.selected = none }
+  if ui.is_pressed(:enter) {
+    state.selected = none
+    state.obey(:go_to(selected))
+  }
+}
+
+fn State.obey(edit self, command: Command) {
+  has_moved = @app.obey(command)
+  @moved_at = if has_moved { ui.elapsed() } else { none }
 }
 
 fn pressed_command(app: App) -> Command? {
@@ -100,7 +121,7 @@ fn lay_out(app: App, snapshot: Snapshot, remark: Remark, columns: Size, rows: Si
 
   words = [run(remark.text, remark.tone)]
   word_rows = min(wrapped_rows(words, columns - 2 * remark_margin), min(max_remark_rows, spare))
-  key_line = shortcuts.flat_map(((key, action)) => [run(key, :strong), run(" {action}  ", :quiet)])
+  key_line = line_of_keys(shortcuts, columns)
   key_rows = min(wrapped_rows(key_line, columns), spare - word_rows)
 
   // The remark keeps its full height if it can, so that the counter doesn't jump when it wraps.
@@ -114,6 +135,25 @@ fn lay_out(app: App, snapshot: Snapshot, remark: Remark, columns: Size, rows: Si
   })
 
   ui.column(height: :fixed(key_rows), () => ui.styled_text(key_line, align: :center))
+}
+
+// The selected round comes first, then the header and the other rounds, and then the keys.
+fn lay_out_menu(app: App, selected: RoundIndex, columns: Size, rows: Size) {
+  if rows <= header_rows { return menu.show(app, selected, columns, rows) }
+  key_line = line_of_keys(menu_shortcuts, columns)
+  key_rows = min(wrapped_rows(key_line, columns), max(rows - header_rows - rounds.size, 0))
+
+  header(app, app.game.play.clock, columns)
+  menu.show(app, selected, columns, rows - header_rows - key_rows)
+  ui.column(height: :fixed(key_rows), () => ui.styled_text(key_line, align: :center))
+}
+
+// The keys close up if that keeps them on one row, which the smallest pictures depend on.
+fn line_of_keys(actions: [(Str, Str)], columns: Size) -> List<Run> {
+  entries: List<List<Run>> =
+    actions.map(((key, action)) => [run(key, :strong), run(" {action}", :quiet)])
+  (roomy, close) = (entries.join([run("  ", :quiet)]), entries.join([run(" ", :quiet)]))
+  if width(close) <= columns < width(roomy) { close } else { roomy }
 }
 
 fn wrapped_rows(runs: [Run], columns: Int) -> Size { tui.wrap(runs, max(columns, 1)).size }
@@ -137,13 +177,10 @@ fn header(app: App, clock: Size, columns: Size) {
       or (app.game.own_time() is some(time)
         and runs[4..].map(each_run => each_run.text) == ["   Yours ", "{time} min"]))
 
-  var marks = List<Run>()
+  var round_marks = List<Run>()
   for at, medal in app.medals() {
-    (mark, tone) = medal_mark(medal)
-    marks.push(Run {
-      text: mark,
-      style: tui.Style { ..tone.style, reverse: at == app.round_index },
-    })
+    (mark, tone) = marks.of(medal)
+    round_marks.push(run(mark, tone, is_selected: at == app.round_index))
   }
 
   ui.row(gap: 1, () => {
@@ -152,7 +189,7 @@ fn header(app: App, clock: Size, columns: Size) {
       style: Tone.strong.style,
       width: :fill,
     )
-    ui.styled_text(marks, wraps: false)
+    ui.styled_text(round_marks, wraps: false)
   })
 
   times: List<Run> = [
@@ -170,8 +207,6 @@ fn header(app: App, clock: Size, columns: Size) {
 
   ui.styled_text(if width(times + yours) <= columns { times + yours } else { times }, wraps: false)
 }
-
-fn width(runs: [Run]) -> Int { runs.sum(each_run => each_run.text.char_count()) }
 
 // A terminal that's too small for the pictures gets just their captions.
 fn counter(snapshot: Snapshot, columns: Size, rows: Size) {

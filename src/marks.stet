@@ -1,0 +1,9 @@
+// The mark that stands for a round's medal, in the header and in the menu.
+import ./app { Medal }
+import ./tone { Tone }
+
+pub table of(medal: Medal) -> (Str, Tone) {
+  :unserved     => ("·", :quiet)
+  :served       => ("•", :good)
+  :matched_best => ("★", :active)
+}

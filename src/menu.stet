@@ -1,0 +1,52 @@
+// The menu of rounds, which is shown in place of the counter.
+import extra/term_ui as ui
+import extra/tui { Run }
+import ./app { App }
+import ./marks
+import ./rounds { RoundIndex, rounds }
+import ./tone { run, width }
+
+// The longest row has room to spare in this many columns.
+const max_columns = 48
+
+// Returns the first round to show, which keeps the selected one as near the middle as it can be.
+fn first_shown(selected: RoundIndex, rows: Size) -> Size {
+  require rows <= rounds.size
+  claim result + rows <= rounds.size
+  claim rows == 0 or result <= selected < result + rows
+
+  (selected - rows / 2).clamp(0, rounds.size - rows)
+}
+
+pub fn show(app: App, selected: RoundIndex, columns: Size, rows: Size) {
+  count = min(rows, rounds.size)
+  first = first_shown(selected, count)
+  ui.column(height: :fixed(rows), () => {
+    for index in first..first + count {
+      show_row(app, index, index == selected, min(columns, max_columns))
+    }
+  })
+}
+
+// The title gets only the columns that the rest of its row leaves.
+fn show_row(app: App, index: RoundIndex, is_selected: Bool, columns: Size) {
+  (mark, tone) = marks.of(app.medal(index))
+  number = "{index + 1}".pad_start(2)
+  start: List<Run> = [run(mark, tone, is_selected), run(" {number}", :plain, is_selected)]
+  var end = List<Run>()
+  if app.own_time(index) is some(time) { end.push(run("  {time} min", :strong, is_selected)) }
+  if app.is_under_way(index) { end.push(run("  under way", :active, is_selected)) }
+
+  title = fitted(" {rounds[index].title}", columns - width(start + end))
+  ui.styled_text(start + [run(title, :plain, is_selected)] + end, wraps: false)
+}
+
+// Pads or cuts the text to take up just this many columns.
+fn fitted(text: Str, columns: Int) -> Text {
+  if columns <= 0 { return "" }
+  if text.char_count() <= columns {
+    text.pad_end(columns)
+  } else {
+    "{text.first_bytes(columns - 1)}…"
+  }
+}
