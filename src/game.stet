@@ -3,6 +3,9 @@ import ./kitchen { Kitchen, Move }
 import ./play { Play }
 import ./solver { solves }
 
+// One step that undo can take back.
+pub type Action = make(Move) | restart
+
 pub type Game {
   pub readonly play: Play,
   solution: Play,
@@ -129,6 +132,20 @@ pub fn Game.restart(edit self) {
   @before_restart = Frozen.of(copy self)
   while @play.last_step is not none { @play = @play.undone() }
 }
+
+// Returns the moves and restarts that led here, from the first.
+pub fn Game.actions(self) -> List<Action> {
+  var backward = List<Action>(), rest = self
+  loop {
+    backward.append(rest.play.moves().map(move => Action.make(move)).reversed())
+    earlier = rest.before_restart else return backward.reversed()
+    backward.push(:restart)
+    rest = earlier.value
+  }
+}
+
+// Returns the moves of the player's fastest win, if there's been one.
+pub fn Game.winning_moves(self) -> List<Move> { @fastest_win?.moves() else [] }
 
 // Going on from here as `rest` does would serve the tea within the best time.
 pub spec fn Game.is_matched_by(self, rest: Play) -> Bool {

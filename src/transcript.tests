@@ -1,0 +1,64 @@
+import ./kitchen { Kitchen }
+
+fn first_cup() -> Game {
+  Game.new(Kitchen.new([3, 5], [:green])) else panic("it has a solution")
+}
+
+const in_three: List<Move> = [:flip(0), :steep(0), :wait, :pour(0)]
+const in_six: List<Move> = [:flip(0), :wait, :flip(0), :steep(0), :wait, :pour(0)]
+
+// Single moves seldom win.
+type Choice = make(Move) | undo | restart | win_fast | win_slowly
+
+test "any game is played back with its position, its time and all its steps" (
+  choices: List<Choice>,
+) {
+  var played = first_cup()
+  for choice in choices {
+    match choice {
+      :make(move) => _ = played.make(move)
+      :undo => played.undo()
+      :restart => played.restart()
+      :win_fast | :win_slowly => {
+        played.restart()
+        for move in if choice is :win_fast { in_three } else { in_six } { expect played.make(move) }
+      }
+    }
+  }
+
+  var replay = of(played).replayed(first_cup()) else panic("it was refused")
+  for _ in 0..=(in_six.size + 1) * choices.size {
+    expect replay.play == played.play and replay.own_time() == played.own_time()
+    replay.undo()
+    played.undo()
+  }
+}
+
+test "what no play could reach is refused" {
+  for impossible in [
+    Transcript { actions: [:make(:flip(2))] },
+    Transcript { actions: [:make(:wait)] },
+    Transcript { actions: [:make(:pour(0))] },
+    Transcript { actions: [:restart] },
+    Transcript { actions: [:make(:flip(0)), :restart, :restart] },
+    Transcript { time: 3 },
+    Transcript { time: 2, winning_moves: in_three },
+    // Four minutes is over the best, but no win takes that long.
+    Transcript { time: 4, winning_moves: in_three },
+    Transcript { time: 3, winning_moves: in_three[..3] },
+  ] {
+    expect impossible.replayed(first_cup()) is none
+  }
+}
+
+test "steps that win need a time that's as fast, and can't go on" {
+  won = in_three.map(move => Action.make(move))
+  for impossible in [
+    Transcript { actions: won },
+    Transcript { actions: won, time: 3 },
+    Transcript { actions: won, time: 6, winning_moves: in_six },
+    Transcript { actions: won + [:make(:flip(0))], time: 3, winning_moves: in_three },
+  ] {
+    expect impossible.replayed(first_cup()) is none
+  }
+}
