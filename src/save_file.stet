@@ -1,0 +1,57 @@
+// Reads and writes the save, which other windows may be using too.
+import cli
+import io
+import settings
+import ./app { App }
+import ./progress { Progress }
+import ./save_format { Refusal }
+
+// The folder is given if it's the game's own, to be made when it's needed.
+pub data SaveFile { path: Path, folder: Path? = none }
+
+// Returns none if there's nowhere to save.
+pub fn find(chosen: cli.File?) -> SaveFile? {
+  if chosen is some(file) { return SaveFile { path: file.path() } }
+  folder = settings.path("XDG_STATE_HOME/tea-by-sandglass")
+    else try settings.path("HOME/.local/state/tea-by-sandglass")
+  SaveFile { path: "{folder}/progress", folder }
+}
+
+// Returns the sitting as it was left, and the progress that it came from.
+pub fn SaveFile.load(self) -> (App, Progress) {
+  contents = io.read(@path) catch io.Error { reason: :missing | :not_folder, .. } {
+    return (App.new(), Progress {})
+  }
+
+  saved = save_format.decode(contents)
+  (App.resumed(saved) else fail Refusal.impossible, saved)
+}
+
+// Adds a window's changes to the save, and returns all that it then holds. `known` is what it held
+// when this window last read or wrote it.
+pub fn SaveFile.add(self, changes: Progress, known: Progress) -> Progress {
+  if @folder is some(folder) and not io.exists(@path) { io.make_folders(folder) }
+
+  var written = Progress {}
+  io.update(@path, contents => {
+    // The date is read in this window's turn, so that no other's change seems to be in the future.
+    written = merged(contents, changes, known, Clock.now())
+    save_format.encode(written)
+  })
+
+  written
+}
+
+// Fails if the game would refuse to start on these contents, so that they're never overwritten.
+fn merged(contents: [u8]?, changes: Progress, known: Progress, now: Moment) -> Progress {
+  var saved = if contents is some(found) { save_format.decode(found) } else { Progress {} }
+  for index, entry in saved.entries {
+    // Playing a round back needs a search, which is too slow to repeat for one that's known.
+    if known.entries.get(index)?.transcript == entry.transcript { continue }
+    if app.replayed(index, entry.transcript) is none { fail Refusal.impossible }
+  }
+
+  saved.restore_from(known)
+  saved.add_changes(changes, now)
+  saved
+}
