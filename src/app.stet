@@ -21,6 +21,9 @@ pub type Command =
   | previous_round
   | go_to(RoundIndex)
 
+// What a command did. A round is rewound by an undo or a restart that has something to take back.
+pub type Effect = nothing | moved | rewound | went_to_round
+
 // Something to tell the player about the last key, other than what it did to the kitchen.
 pub type Notice = refused(Move) | hint(List<Move>) | best_out_of_reach
 
@@ -143,19 +146,22 @@ pub fn App.is_under_way(self, index: RoundIndex) -> Bool {
   @game_in(index) is some(opened) and not opened.is_won() and opened.play.last_step is not none
 }
 
-// Returns whether that made a move.
-pub fn App.obey(edit self, command: Command) -> Bool {
+pub fn App.obey(edit self, command: Command) -> Effect {
   spec index = old @round_index
   spec was = old @game.play
   spec past = (old @game).past()
 
   // A move is made whenever the rules allow it, until the round is won.
-  claim result
+  claim (result is :moved)
     == (command is :make(move) and was.kitchen.allows(move) and not was.kitchen.is_served())
+
+  // Every change is reported, so that it can be saved, and just looking at a round is no change.
+  claim (result is :moved | :rewound) == (@past_in(index) != past or @play_in(index) != was)
+  claim (result is :went_to_round) == (command is :next_round | :previous_round | :go_to(_))
 
   // Nothing but a move, undo or restart changes a round, so time stands still otherwise.
   claim match command {
-    :make(move) if result => @game.play.follows(was, move)
+    :make(move) if result is :moved => @game.play.follows(was, move)
     :undo => @game.play == (past.last() else was)
     :restart => @game.play == Play.new(rounds[index].kitchen())
     else => @play_in(index) == was
@@ -163,7 +169,7 @@ pub fn App.obey(edit self, command: Command) -> Bool {
 
   // No work is lost. A move or a restart adds one step to undo, and only undo takes one away.
   claim @past_in(index) == match command {
-    :make(_) if result => past + [was]
+    :make(_) if result is :moved => past + [was]
     :restart if was.last_step is not none => past + [was]
     :undo if not past.is_empty() => past[..past.size - 1]
     else => past
@@ -198,44 +204,53 @@ pub fn App.obey(edit self, command: Command) -> Bool {
 
   // The player's time only changes when a move wins its round faster.
   claim every at: RoundIndex {
-    has_won = result and at == index and @game.is_won()
+    has_won = result is :moved and at == index and @game.is_won()
     @own_time(at)
       == faster_of((old self).own_time(at), if has_won { @game.play.clock } else { none })
   }
 
   // Any other command clears the answer, so one that's still here is still true.
-  if command is :hint and @notice is some(:hint(_) | :best_out_of_reach) { return false }
+  if command is :hint and @notice is some(:hint(_) | :best_out_of_reach) { return :nothing }
 
   @notice = none
   match command {
-    :make(move) => return @make(move)
-    :undo => @game.undo()
-    :restart => @game.restart()
-    :hint => @notice = if @game.hint() is some(moves) { :hint(moves) } else { :best_out_of_reach }
+    :make(move) => @make(move)
+    :undo if @game.can_undo() => {
+      @game.undo()
+      :rewound
+    }
+    :restart if @game.play.last_step is not none => {
+      @game.restart()
+      :rewound
+    }
+    :undo | :restart => :nothing
+    :hint => {
+      @notice = if @game.hint() is some(moves) { :hint(moves) } else { :best_out_of_reach }
+      :nothing
+    }
     :next_round => @go_to(round_after(@round_index))
     :previous_round => @go_to(round_before(@round_index))
     :go_to(chosen) => @go_to(chosen)
   }
-
-  false
 }
 
-fn App.make(edit self, move: Move) -> Bool {
+fn App.make(edit self, move: Move) -> Effect {
   proved require @notice is none
 
   if not @game.make(move) {
     @notice = :refused(move)
-    return false
+    return :nothing
   }
 
-  true
+  :moved
 }
 
 // The round that's left stays as it is.
-fn App.go_to(edit self, index: RoundIndex) {
+fn App.go_to(edit self, index: RoundIndex) -> Effect {
   proved require @notice is none
 
   @set_aside[@round_index] = @game
   @round_index = index
   @game = @set_aside.swap_remove(@round_index) else new_game(@round_index)
+  :went_to_round
 }

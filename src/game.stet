@@ -104,6 +104,12 @@ pub fn Game.make(edit self, move: Move) -> Bool {
   true
 }
 
+pub fn Game.can_undo(self) -> Bool {
+  claim result == not @past().is_empty()
+
+  @play.last_step is not none or @before_restart is not none
+}
+
 // Takes back the last move or restart.
 pub fn Game.undo(edit self) {
   claim if (old self).past().is_empty() {

@@ -4,12 +4,22 @@
 import cli
 import io
 import screen_io { ScreenIo }
+import system
 import terminal
 import extra/term_ui as ui
+import ./app { App }
+import ./autosave { Autosave, Ledger }
+import ./progress { Progress }
+import ./save_file { SaveFile }
+import ./save_format { Refusal }
 import ./view
 
 // Tea by Sandglass: steep each pot for exactly the right time, with mismatched sandglasses.
-data Options is cli.Cli {}
+data Options {
+  save: cli.File?,  // keep progress in FILE, in place of the usual save
+}
+
+Options is cli.Cli { save as "--save FILE" }
 
 // How long the program has to finish after a signal such as SIGTERM.
 const time_to_stop = 5s
@@ -29,15 +39,39 @@ fn run_on_screen(edit state: view.State) -> ui.Ending {
   ending
 }
 
-fn main() -> u8 {
-  _ = cli.read<Options>("tea") catch e { return cli.report(e) }
-  var state = view.State {}
-  ending = run_on_screen(edit state) catch e {
-    return io.report(1, "tea: can't use the terminal: {e}")
-  }
+fn complain(message: Str) { Log.line("tea: {system.unquoted_line(message)}") }
 
-  match ending {
+// Returns none if the save is refused, once it has said why.
+fn load(place: SaveFile?) -> (App, Progress)? {
+  file = place else return (App.new(), Progress {})
+  file.load() catch e {
+    complain(file.refusal(match e {
+      io.Error(error) => "it can't be read ({error.reason})"
+      Refusal(refusal) => refusal.why
+    }))
+
+    return none
+  }
+}
+
+// Returns the exit code. The progress is saved however the game ends.
+fn play(take sitting: App, place: SaveFile?) -> u8 {
+  var state = view.State { app: sitting }
+  code: u8 = match run_on_screen(edit state) {
     :quit => 0
     :interrupted => 130  // as a shell reports Ctrl-C
+  } catch e {
+    io.report(1, "tea: can't use the terminal: {e}")
   }
+
+  why = autosave.save(place) else return code
+  complain("progress wasn't saved: {why}")
+  if code == 0 { 1 } else { code }
+}
+
+fn main() -> u8 {
+  options = cli.read<Options>("tea") catch e { return cli.report(e) }
+  place = save_file.find(options.save)
+  (sitting, known) = load(place) else return 1
+  with Autosave = Ledger.new(known) { play(sitting, place) }
 }

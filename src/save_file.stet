@@ -27,6 +27,10 @@ pub fn SaveFile.load(self) -> (App, Progress) {
   (App.resumed(saved) else fail Refusal.impossible, saved)
 }
 
+pub fn SaveFile.refusal(self, why: Str) -> Text {
+  "can't use the save {@path.display()}: {why}. Moving it away starts a new game."
+}
+
 // Adds a window's changes to the save, and returns all that it then holds. `known` is what it held
 // when this window last read or wrote it.
 pub fn SaveFile.add(self, changes: Progress, known: Progress) -> Progress {

@@ -3,6 +3,7 @@ import extra/term_ui as ui
 import extra/tui { Run }
 import ./animation { Snapshot }
 import ./app { App, Command, Medal }
+import ./autosave { Autosave }
 import ./captions { Caption }
 import ./help
 import ./keyboard
@@ -94,8 +95,13 @@ fn handle_menu_keys(edit state: State, selected: RoundIndex) {
 }
 
 fn State.obey(edit self, command: Command) {
-  has_moved = @app.obey(command)
-  @moved_at = if has_moved { ui.elapsed() } else { none }
+  effect = @app.obey(command)
+  @moved_at = if effect is :moved { ui.elapsed() } else { none }
+  match effect {
+    :moved | :rewound => Autosave.note(@app.round_index, @app.game, Clock.now())
+    :went_to_round => Autosave.note(@app.round_index, none, Clock.now())
+    :nothing => {}
+  }
 }
 
 fn pressed_command(app: App) -> Command? {

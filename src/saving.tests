@@ -1,0 +1,197 @@
+// These tests run the real main on a simulated machine, with a terminal for each window.
+import extra/tui
+import server/scenarios { HostProcess, read_file_bytes, start_command, wait, write_file }
+import ./main
+
+const usual_save = "/home/me/.local/state/tea-by-sandglass/progress"
+const star = "1a a"
+const in_six = "1 1a a"
+
+fn at_home(scene: fn()) {
+  scenarios.run(main.main, autostart: false, settings: ["HOME=/home/me"], scene)
+}
+
+fn screen(window: HostProcess) -> Text {
+  var pane = tui.Pane.new(80, 24, 0)
+  _ = pane.push(window.terminal_output().bytes)
+  pane.frame(0).text()
+}
+
+fn press(window: HostProcess, keys: Str) {
+  window.type_text(keys)
+  wait(10ms)
+}
+
+fn open(arguments: Str = "") -> HostProcess {
+  window = start_command(arguments, has_terminal: true)
+  wait(10ms)
+  window
+}
+
+fn quit(window: HostProcess) {
+  window.type_text("q")
+  expect window.wait_for_exit(1s) == 0
+}
+
+fn come_back(window: HostProcess, arguments: Str = "") -> HostProcess {
+  quit(window)
+  open(arguments)
+}
+
+fn expect_to_show(window: HostProcess, texts: [Str]) {
+  shown = screen(window)
+  for text in texts { expect shown.contains(text) }
+}
+
+test "coming back finds the round, the marks and every step to undo" with scenarios {
+  at_home(() => {
+    var window = open()
+    press(window, "{star}nnn12 ar2")
+    window = come_back(window)
+    expect_to_show(window, ["Round 4 of", "Clock 0 min", "▲0 ▼4", "▲7 ▼0", "★············"])
+    press(window, "uu")
+    expect_to_show(window, ["Clock 4 min", "▲0 ▼4", "▲3 ▼4", "steeped 0"])
+    press(window, "uuu")
+    expect_to_show(window, ["Clock 0 min", "▲4 ▼0", "▲0 ▼7"])
+    press(window, "u")
+    expect_to_show(window, ["▲0 ▼4", "▲0 ▼7"])
+    quit(window)
+  })
+}
+
+test "my time is kept, and only a faster win changes it" with scenarios {
+  at_home(() => {
+    var window = open()
+    press(window, in_six)
+    expect_to_show(window, ["Best 3 min   Yours 6 min", "•············"])
+    before = screen(window)
+    window = come_back(window)
+    expect screen(window) == before
+    press(window, "r{star}")
+    expect_to_show(window, ["Yours 3 min", "★············"])
+    press(window, "r{in_six}u")
+    window = come_back(window)
+    expect_to_show(window, ["ready!", "Clock 6 min", "Yours 3 min", "★············"])
+    quit(window)
+  })
+}
+
+test "the game opens with no hint, refusal, help or menu" with scenarios {
+  at_home(() => {
+    var window = open()
+    press(window, "a")
+    before = screen(window)
+    for key in ["h", " ", "?", "mn"] {
+      press(window, key)
+      expect screen(window) != before
+      window = come_back(window)
+      expect screen(window) == before
+    }
+
+    quit(window)
+  })
+}
+
+test "the last keys are saved when the terminal closes or a signal comes" with scenarios {
+  ending = each(0..3)
+  at_home(() => {
+    var window = open()
+    press(window, "1a")
+    press(window, " a")
+    if ending == 0 {
+      window.close_input()
+    } else {
+      window.signal(if ending == 1 { :hup } else { :term })
+    }
+
+    expect window.wait_for_exit(1s) is not none
+    window = open()
+    expect_to_show(window, ["perfect", "★············"])
+    quit(window)
+  })
+}
+
+test "two windows keep the faster time, and the steps from the later change" with scenarios {
+  at_home(() => {
+    (first, second) = (open(), open())
+    press(first, "{star}n12 a a")
+    quit(first)
+    press(second, "{in_six}n")
+    window = come_back(second)
+    expect_to_show(window, ["Round 2 of", "Served in 5 minutes", "Yours 5 min", "★★···········"])
+    press(window, "p")
+    expect_to_show(window, ["Served in 6 minutes", "Clock 6 min", "Yours 3 min"])
+    quit(window)
+  })
+}
+
+test "a window whose keys change nothing leaves the save alone" with scenarios {
+  at_home(() => {
+    (first, second) = (open(), open())
+    press(first, "1an")
+    quit(first)
+    saved = read_file_bytes(usual_save) else panic("nothing was saved")
+    press(second, "ur h3mnm")
+    quit(second)
+    expect read_file_bytes(usual_save) == saved
+  })
+}
+
+fn expect_refusal(arguments: Str, path: Str, why: Str) {
+  window = open(arguments)
+  expect window.wait_for_exit(1s) == 1
+  expect window.terminal_output().trim()
+    == "tea: can't use the save {path}: {why}. Moving it away starts a new game."
+}
+
+test "a bad save is refused and left as it is" with scenarios {
+  at_home(() => {
+    window = open()
+    press(window, star)
+    quit(window)
+    saved = read_file_bytes(usual_save) else panic("nothing was saved")
+    cases: List<(Text, Text, List<u8>, Text)> = [
+      ("", usual_save, saved[..saved.size - 1], "it's cut short or damaged"),
+      ("", usual_save, [], "it's empty"),
+      ("--save list", "list", "milk\neggs\n".bytes, "it isn't a save of this game"),
+    ]
+
+    for (arguments, path, contents, why) in cases {
+      write_file(path, contents)
+      expect_refusal(arguments, path, why)
+      expect read_file_bytes(path) == contents
+    }
+
+    expect_refusal("--save /home", "/home", "it can't be read (it's a folder)")
+  })
+}
+
+test "--save with a new name starts a new game, and leaves the usual save alone" with scenarios {
+  at_home(() => {
+    var window = open()
+    press(window, star)
+    window = come_back(window, "--save other")
+    saved = read_file_bytes(usual_save) else panic("nothing was saved")
+    expect_to_show(window, ["·············"])
+    press(window, "n")
+    window = come_back(window, "--save other")
+    expect_to_show(window, ["Round 2 of"])
+    quit(window)
+    expect read_file_bytes(usual_save) == saved
+  })
+}
+
+test "the save is under XDG_STATE_HOME, unless that's empty" with scenarios {
+  (state, path) = each(("/state/new", "/state/new/tea-by-sandglass/progress"), ("", usual_save))
+  scenarios.run(
+    main.main,
+    autostart: false,
+    settings: ["HOME=/home/me", "XDG_STATE_HOME={state}"],
+    () => {
+      window = open()
+      press(window, "n")
+      quit(window)
+      expect read_file_bytes(path) is not none
+    },
+  )
+}
