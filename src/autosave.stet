@@ -1,4 +1,4 @@
-// Keeps track of this window's changes until they're saved.
+// Keeps track of this window's changes, and saves them in a task beside the view.
 import cores
 import io
 import tasks
@@ -12,7 +12,23 @@ import ./transcript
 // A save has failed if the disk or another window holds it up for this long.
 const time_to_save = 10s
 
-pub shared port Autosave = Ledger { note, unsaved, mark_saved }
+// The changes of a held key are saved together, and still well within a second.
+const time_between_saves = 200ms
+
+const noted = tasks.Notify.new()
+
+// This is woken after each try at saving, which may have raised the warning or cleared it.
+pub const tried = tasks.Notify.new()
+
+pub shared port Autosave = Ledger {
+  note,
+  change_count,
+  unsaved,
+  mark_saved,
+  mark_failed,
+  is_failing,
+  why_unsaved,
+}
 
 // A view that's run with no save, as in a test, just collects its changes.
 default Autosave = Ledger.new(Progress {})
@@ -28,6 +44,8 @@ pub type Ledger {
   changes: Map<RoundIndex, Change> = Map(),
   // Changes are numbered, to tell which of them came while a save was being written.
   last_number: Size = 0,
+  // Why the last try at saving failed, if it did.
+  failure: Text? = none,
 }
 
 data Unsaved { changes: Progress, known: Progress, last_number: Size }
@@ -44,7 +62,11 @@ fn Ledger.note(edit self, round: RoundIndex, changed: Game?, now: Moment) {
     previous = @changes.get(round)?.at else @known.entries.get(round)?.changed_at else now
     @changes[round] = Change { game: played, at: max(now, previous), number: @last_number }
   }
+
+  noted.wake_all()
 }
+
+fn Ledger.change_count(self) -> Size { @last_number }
 
 fn Ledger.unsaved(self) -> Unsaved? {
   var changes = Progress { visit: try @visit }
@@ -56,27 +78,56 @@ fn Ledger.unsaved(self) -> Unsaved? {
 }
 
 fn Ledger.mark_saved(edit self, number: Size, take written: Progress) {
-  @known = written
+  (@known, @failure) = (written, none)
   @changes.retain((_, change) => change.number > number)
   if number == @last_number { @visit = none }
 }
 
-// Saves whatever is unsaved. If that fails, it returns why.
-pub fn save(place: SaveFile?) -> Text? {
-  unsaved = try Autosave.unsaved()
-  file = place else return "there's nowhere to save it, so set HOME or use --save FILE"
+fn Ledger.mark_failed(edit self, take why: Text) { @failure = why }
+
+fn Ledger.is_failing(self) -> Bool { @failure is not none }
+
+// Returns none if the failure has left nothing unsaved, or there's been none.
+fn Ledger.why_unsaved(self) -> Text? {
+  if @visit is none { none } else { @failure }
+}
+
+// Runs `play`, and saves its changes as they come and once more when it ends.
+pub fn during<R>(place: SaveFile?, play: fn() -> R) -> R {
+  file = place else {
+    Autosave.mark_failed("there's nowhere to save it, so set HOME or use --save FILE")
+    return play()
+  }
+
+  ending = tasks.cancel_when(play, () => save_each_change(file))
+  save(file)
+  ending
+}
+
+// A save that fails is tried again at the next change.
+fn save_each_change(file: SaveFile) {
+  var seen = 0
+  while noted.wait_until(forever, () => Autosave.change_count() > seen) {
+    seen = Autosave.change_count()
+    save(file)
+    tried.wake_all()
+    if tasks.sleep(time_between_saves) is not :woke { return }
+  }
+}
+
+fn save(file: SaveFile) {
+  unsaved = Autosave.unsaved() else return
 
   // A signal doesn't stop the save, and a disk that hangs doesn't stop the game.
   written = tasks.uncanceled(time_to_save, () => {
     cores.without_blocking(() => file.add(unsaved.changes, unsaved.known))
   }) catch e {
-    return match e {
+    return Autosave.mark_failed(match e {
       io.Error(error) => error.unquoted()
       Refusal(refusal) => file.refusal(refusal.why)
       cores.Interrupted(_) => "{file.path.display()}: it took over {time_to_save} to write"
-    }
+    })
   }
 
   Autosave.mark_saved(unsaved.last_number, written)
-  none
 }

@@ -25,12 +25,15 @@ Options is cli.Cli { save as "--save FILE" }
 const time_to_stop = 5s
 
 // Takes over the terminal, runs the view until it ends, and then puts the terminal back.
-fn run_on_screen(edit state: view.State) -> ui.Ending {
+fn run_on_screen(edit state: view.State, place: SaveFile?) -> ui.Ending {
   (ending, received) = terminal.full_screen(time_to_stop, screen => with ScreenIo = screen.io() {
-    ui.run(
-      edit state,
-      ui.Options { uses_mouse: false },
-      (edit draft, edit provider) => with ui.View = edit provider { view.show(edit draft) },
+    autosave.during(
+      place,
+      () => ui.run(
+        edit state,
+        ui.Options { uses_mouse: false, redraw_on: autosave.tried },
+        (edit draft, edit provider) => with ui.View = edit provider { view.show(edit draft) },
+      ),
     )
   })
 
@@ -54,17 +57,17 @@ fn load(place: SaveFile?) -> (App, Progress)? {
   }
 }
 
-// Returns the exit code. The progress is saved however the game ends.
+// Returns the exit code.
 fn play(take sitting: App, place: SaveFile?) -> u8 {
   var state = view.State { app: sitting }
-  code: u8 = match run_on_screen(edit state) {
+  code: u8 = match run_on_screen(edit state, place) {
     :quit => 0
     :interrupted => 130  // as a shell reports Ctrl-C
   } catch e {
     io.report(1, "tea: can't use the terminal: {e}")
   }
 
-  why = autosave.save(place) else return code
+  why = Autosave.why_unsaved() else return code
   complain("progress wasn't saved: {why}")
   if code == 0 { 1 } else { code }
 }

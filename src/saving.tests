@@ -1,6 +1,10 @@
 // These tests run the real main on a simulated machine, with a terminal for each window.
+import system
 import extra/tui
-import server/scenarios { HostProcess, read_file_bytes, start_command, wait, write_file }
+import server/scenarios {
+  HostProcess, main_host, move_clock, read_file_bytes, remove_file, set_disk_fault, start_command,
+  wait, write_file,
+}
 import ./main
 
 const usual_save = "/home/me/.local/state/tea-by-sandglass/progress"
@@ -17,9 +21,10 @@ fn screen(window: HostProcess) -> Text {
   pane.frame(0).text()
 }
 
+// This waits for the frame after the keys too, which is the first that can show how a save went.
 fn press(window: HostProcess, keys: Str) {
   window.type_text(keys)
-  wait(10ms)
+  wait(20ms)
 }
 
 fn open(arguments: Str = "") -> HostProcess {
@@ -194,4 +199,154 @@ test "the save is under XDG_STATE_HOME, unless that's empty" with scenarios {
       expect read_file_bytes(path) is not none
     },
   )
+}
+
+test "Ctrl-C saves while the sand falls, and a kill loses nothing that's a second old"
+    with scenarios {
+  loses_power = each(false, true)
+  at_home(() => {
+    var window = open()
+    press(window, "2a")
+    press(window, " ")
+    expect_to_show(window, ["The sand falls"])
+    window.type_text("\x03")
+    expect window.wait_for_exit(1s) == 130
+    window = open()
+    expect_to_show(window, ["Clock 5 min", "bitter at 5", "The green tea is bitter"])
+    press(window, "1")
+    window.type_text("uu")
+    wait(1s)
+    if loses_power { cut_power() } else { window.signal(:kill) }
+    window = open()
+    expect_to_show(window, ["Clock 0 min", "steeped 0"])
+    quit(window)
+  })
+}
+
+fn cut_power() {
+  main_host().power_loss()
+  main_host().start()
+}
+
+fn is_warning(window: HostProcess) -> Bool { screen(window).starts_with("Not saved") }
+
+test "play goes on while saving fails, and everything is saved once it works" with scenarios {
+  keys = each("n", "")
+  at_home(() => {
+    var window = open("--save tea")
+    set_disk_fault(:full)
+    press(window, star)
+    expect is_warning(window)
+    wait(1s)
+    set_disk_fault(:ok)
+    press(window, keys)
+    expect is_warning(window) == keys.is_empty()
+    window = come_back(window, "--save tea")
+    expect_to_show(window, ["Round {1 + keys.size} of", "★············"])
+    quit(window)
+  })
+}
+
+fn expect_unsaved_at_quit(window: HostProcess, why: Str) {
+  window.type_text("q")
+  expect window.wait_for_exit(30s) == 1
+  expect window.terminal_output().trim().ends_with("tea: progress wasn't saved: {why}")
+}
+
+test "q says why progress is still unsaved, and exits with 1" with scenarios {
+  at_home(() => {
+    window = open("--save tea")
+    set_disk_fault(:full)
+    press(window, star)
+    expect_unsaved_at_quit(window, "tea: {system.FsError.full}")
+  })
+}
+
+test "with nowhere to save, the game warns from the start" with scenarios {
+  scenarios.run(main.main, autostart: false, () => {
+    var window = open()
+    expect is_warning(window)
+    window = come_back(window)
+    press(window, "{star}m")
+    expect is_warning(window)
+    expect_unsaved_at_quit(window, "there's nowhere to save it, so set HOME or use --save FILE")
+  })
+}
+
+test "a save that goes bad during play is left alone until it's moved away" with scenarios {
+  is_moved = each(false, true)
+  at_home(() => {
+    var window = open()
+    press(window, star)
+    wait(1s)
+    write_file(usual_save, "milk")
+    press(window, "n1")
+    wait(1s)
+    expect is_warning(window)
+    if is_moved {
+      remove_file(usual_save)
+      window = come_back(window)
+      expect_to_show(window, ["Round 2 of", "▲3 ▼0", "★············"])
+      quit(window)
+    } else {
+      expect_unsaved_at_quit(
+        window,
+        "can't use the save {usual_save}: it isn't a save of this game. Moving it away starts a new game.",
+      )
+      expect read_file_bytes(usual_save) == "milk".bytes
+    }
+  })
+}
+
+test "keys work while the disk hangs, and those pressed during a save are saved too"
+    with scenarios {
+  delay = each(2s, 15s)
+  at_home(() => {
+    var window = open()
+    press(window, "1")
+    wait(1s)
+    set_disk_fault(:stalled("/home"))
+    press(window, "a")
+    press(window, " a")
+    expect_to_show(window, ["perfect"])
+    wait(delay)
+    expect is_warning(window) == (delay > 10s)
+    set_disk_fault(:ok)
+    wait(1s)
+    expect not is_warning(window)
+    window.signal(:kill)
+    window = open()
+    expect_to_show(window, ["perfect"])
+    quit(window)
+  })
+}
+
+test "a change that's saved late doesn't replace a later one, but its time counts" with scenarios {
+  at_home(() => {
+    (first, second) = (open(), open())
+    set_disk_fault(:full)
+    press(first, "{star}n")
+    wait(1s)
+    set_disk_fault(:ok)
+    press(second, "2")
+    quit(second)
+    window = come_back(first)
+    expect_to_show(window, ["Round 1 of", "▲5 ▼0", "waiting", "Yours 3 min"])
+    quit(window)
+  })
+}
+
+test "setting the date back loses nothing" with scenarios {
+  by = each(50ms, 24h)
+  at_home(() => {
+    var window = open()
+    press(window, "1")
+    move_clock(0s - by)
+    press(window, "2n")
+    wait(1s)
+    window = come_back(window)
+    press(window, "p")
+    expect_to_show(window, ["Round 1 of", "▲3 ▼0", "▲5 ▼0"])
+    quit(window)
+  })
 }

@@ -190,6 +190,7 @@ fn header(app: App, clock: Size, columns: Size) {
   }
 
   ui.row(gap: 1, () => {
+    if Autosave.is_failing() { ui.label("Not saved", style: Tone.bad.style) }
     ui.label(
       "Round {app.round_index + 1} of {rounds.size}: {app.round().title}",
       style: Tone.strong.style,
