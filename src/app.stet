@@ -7,7 +7,6 @@ import ./progress { Progress }
 import ./rounds { Round, RoundIndex, round_after, round_before, rounds }
 import ./solvable { every_round_can_be_solved }
 import ./solver { solves }
-import ./transcript { Transcript }
 
 // The best that the player has done in a round, from worst to best.
 pub type Medal = unserved | served | matched_best
@@ -89,15 +88,13 @@ pub fn App.new() -> App {
   App { game: new_game(0) }
 }
 
-// Returns none if the transcript can't have been played in this round.
-pub fn replayed(index: RoundIndex, written: Transcript) -> Game? {
-  written.replayed(new_game(index))
-}
-
 // Returns the sitting that was saved, or none if no play could reach it.
 pub fn App.resumed(saved: Progress) -> App? {
   var set_aside = Map<RoundIndex, Game>()
-  for index, entry in saved.entries { set_aside[index] = try replayed(index, entry.transcript) }
+  for index, entry in saved.entries {
+    if not entry.transcript.is_possible(rounds[index].kitchen()) { return none }
+    set_aside[index] = entry.transcript.replayed(new_game(index))
+  }
 
   round_index = saved.visit.round
   on_table = set_aside.swap_remove(round_index) else new_game(round_index)

@@ -4,6 +4,7 @@ import io
 import settings
 import ./app { App }
 import ./progress { Progress }
+import ./rounds { rounds }
 import ./save_format { Refusal }
 
 // The folder is given if it's the game's own, to be made when it's needed.
@@ -50,9 +51,9 @@ pub fn SaveFile.add(self, changes: Progress, known: Progress) -> Progress {
 fn merged(contents: [u8]?, changes: Progress, known: Progress, now: Moment) -> Progress {
   var saved = if contents is some(found) { save_format.decode(found) } else { Progress {} }
   for index, entry in saved.entries {
-    // Playing a round back needs a search, which is too slow to repeat for one that's known.
+    // A long round isn't checked again at every save.
     if known.entries.get(index)?.transcript == entry.transcript { continue }
-    if app.replayed(index, entry.transcript) is none { fail Refusal.impossible }
+    if not entry.transcript.is_possible(rounds[index].kitchen()) { fail Refusal.impossible }
   }
 
   saved.restore_from(known)

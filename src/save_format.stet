@@ -19,7 +19,7 @@ pub fn encode(saved: Progress) -> List<u8> {
   contents
 }
 
-// This only reads the bytes. To find whether the progress is possible, play its transcripts back.
+// This only reads the bytes. It doesn't check that the transcripts are possible.
 pub fn decode(contents: [u8]) -> Progress {
   if contents.is_empty() { fail Refusal.empty }
   if not first_line.bytes.starts_with(contents.first_items(first_line.size)) {

@@ -1,8 +1,6 @@
-import ./kitchen { Kitchen }
+const start = Kitchen.new([3, 5], [:green])
 
-fn first_cup() -> Game {
-  Game.new(Kitchen.new([3, 5], [:green])) else panic("it has a solution")
-}
+fn first_cup() -> Game { Game.new(start) else panic("it has a solution") }
 
 const in_three: List<Move> = [:flip(0), :steep(0), :wait, :pour(0)]
 const in_six: List<Move> = [:flip(0), :wait, :flip(0), :steep(0), :wait, :pour(0)]
@@ -26,7 +24,8 @@ test "any game is played back with its position, its time and all its steps" (
     }
   }
 
-  var replay = of(played).replayed(first_cup()) else panic("it was refused")
+  expect of(played).is_possible(start)
+  var replay = of(played).replayed(first_cup())
   for _ in 0..=(in_six.size + 1) * choices.size {
     expect replay.play == played.play and replay.own_time() == played.own_time()
     replay.undo()
@@ -47,7 +46,7 @@ test "what no play could reach is refused" {
     Transcript { time: 4, winning_moves: in_three },
     Transcript { time: 3, winning_moves: in_three[..3] },
   ] {
-    expect impossible.replayed(first_cup()) is none
+    expect not impossible.is_possible(start)
   }
 }
 
@@ -59,6 +58,6 @@ test "steps that win need a time that's as fast, and can't go on" {
     Transcript { actions: won, time: 6, winning_moves: in_six },
     Transcript { actions: won + [:make(:flip(0))], time: 3, winning_moves: in_three },
   ] {
-    expect impossible.replayed(first_cup()) is none
+    expect not impossible.is_possible(start)
   }
 }
