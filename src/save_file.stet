@@ -20,11 +20,12 @@ pub fn find(chosen: cli.File?) -> SaveFile? {
 
 // Returns the sitting as it was left, and the progress that it came from.
 pub fn SaveFile.load(self) -> (App, Progress) {
-  contents = io.read(@path) catch io.Error { reason: :missing | :not_folder, .. } {
-    return (App.new(), Progress {})
-  }
+  found = io.stat(@path) else return (App.new(), Progress {})
 
-  saved = save_format.decode(contents)
+  // Reading a pipe or a device might never end.
+  if found.kind is not :file { fail Refusal.not_a_save }
+
+  saved = save_format.decode(io.read(@path))
   (App.resumed(saved) else fail Refusal.impossible, saved)
 }
 

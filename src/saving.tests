@@ -167,7 +167,9 @@ test "a bad save is refused and left as it is" with scenarios {
       expect read_file_bytes(path) == contents
     }
 
-    expect_refusal("--save /home", "/home", "it can't be read (it's a folder)")
+    expect_refusal("--save /home", "/home", "it isn't a save of this game")
+    main_host().edit_disk((edit disk) => disk.denied = ["list"])
+    expect_refusal("--save list", "list", "it can't be read (access is denied)")
   })
 }
 
