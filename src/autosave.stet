@@ -48,7 +48,7 @@ pub type Ledger {
   failure: Text? = none,
 }
 
-data Unsaved { changes: Progress, known: Progress, last_number: Size }
+pub data Unsaved { changes: Progress, known: Progress, last_number: Size }
 
 pub fn Ledger.new(known: Progress) -> Ledger { Ledger { known } }
 

@@ -352,3 +352,46 @@ test "setting the date back loses nothing" with scenarios {
     quit(window)
   })
 }
+
+test "two windows that save at the same moment lose nothing" with scenarios {
+  at_home(() => {
+    (first, second) = (open(), open())
+    simulate(only: [], () => {
+      first.type_text("{star}nn1q")
+      second.type_text("{in_six}n12 a aq")
+      expect first.wait_for_exit(1m) == 0 and second.wait_for_exit(1m) == 0
+    })
+
+    window = open()
+    press(window, "m")
+    rows = screen(window).lines()[2..5].map(line => line.words().list().join(" "))
+    expect rows == ["★ 1 First cup 3 min", "★ 2 Mind the gap 5 min", "· 3 Three guests under way"]
+    quit(window)
+  })
+}
+
+test "no kill, power cut or disk fault takes a saved star away, with two windows open"
+    with scenarios {
+  set_time_limit(120s)
+  at_home(() => {
+    (first, second) = (open(), open())
+    press(first, star)
+    wait(1s)
+    simulate(() => {
+      first.type_text("r{in_six}q")
+      second.type_text("{in_six}q")
+      _ = (first.wait_for_exit(1m), second.wait_for_exit(1m))
+    })
+
+    cut_power()
+    window = open()
+    expect_to_show(window, ["Yours 3 min", "★············"])
+
+    // A window that was killed or couldn't save may have lost its last keys.
+    if first.exit_code() == 0 and second.exit_code() == 0 {
+      expect_to_show(window, ["Served in 6 minutes"])
+    }
+
+    quit(window)
+  })
+}

@@ -5,8 +5,12 @@
 // remark says is still possible, it asks the solver, which is proved.
 import extra/term_ui as ui
 import extra/tui
+import ./app { App }
+import ./autosave { Autosave }
 import ./kitchen { Glass, Kitchen, Pot }
+import ./progress { Progress }
 import ./rounds { Round, rounds }
+import ./save_format
 import ./solver
 import ./tone { Tone }
 import ./view
@@ -283,13 +287,25 @@ fn frame_of(edit session: ui.Session, edit state: view.State) -> tui.Frame {
   session.render((edit provider) => with ui.View = edit provider { view.show(edit state) })
 }
 
+// Returns the sitting that a new game would open with, once the changes so far had been saved.
+fn after_coming_back() -> App {
+  changes = Autosave.unsaved()?.changes else Progress {}
+  App.resumed(save_format.decode(save_format.encode(changes))) else panic("the save was refused")
+}
+
+// A q quits and comes back, which makes no difference to the model.
 fn play_on_both(keys: Str, has_pictures: Bool) {
   var model = Model.new(), state = view.State {}
   var session = ui.Session.new(if has_pictures { (80, 24) } else { (60, 16) })
   for key in keys.chars {
     is_move = model.counter().after(key) is not none
     model.press(key)
-    session.send_keys("{key}")
+    if key == 'q' {
+      state = view.State { app: after_coming_back() }
+    } else {
+      session.send_keys("{key}")
+    }
+
     var frame = frame_of(edit session, edit state)
 
     // This is often enough to see every minute go by, and both halves of a turn.
@@ -323,6 +339,7 @@ table Choice    | keys: Str {
   next          | "n"
   previous      | "p"
   enter         | "\r"
+  come_back     | "q"
   win_first     | "r1a a"
   slow_first    | "r2 1a a"
   win_second    | "r12 a a"
@@ -359,3 +376,9 @@ test "a win that's a minute slow isn't called the best, and holds back the last 
 }
 
 test "the best time hasn't gone by until the clock is past it" { play_on_both("1 2 ", true) }
+
+test "every round is the same after coming back, with its win and its restart to undo" {
+  set_time_limit(120s)
+  played = rounds.map(round => "{round.solution}r12a n").join("")
+  play_on_both("{played}q{"uuuuuun".repeat(rounds.size)}", false)
+}

@@ -15,19 +15,67 @@ fn wait_for(terminal: net.Conn, edit screen: tui.Pane, text: Str) {
   }
 }
 
-fn main() {
+// Starts the game, plays it, and quits. Every sitting uses the same save.
+fn sit<E>(play: fn(net.Conn, edit tui.Pane) fails E) {
   program = settings.program("PROGRAM") else panic("PROGRAM isn't set")
   options = exec.Start {
     input: :terminal,
     output: :terminal,
     rows: 24,
     columns: 80,
+    // This keeps the save in the script's own empty folder.
+    settings: [exec.EnvVar { name: "XDG_STATE_HOME", value: "state" }],
     input_permit: exec.any_input(),
   }
 
+  started_at = Clock.monotonic()
   :started(child) = exec.start(program, options) else panic("it didn't start")
   terminal = Exec.stream(child, :input) else panic("it has no terminal")
   var screen = tui.Pane.new(80, 24, 0)
+  wait_for(terminal, edit screen, "q quit")
+  if Clock.monotonic() - started_at > 2s { panic("it took over two seconds to open") }
+  play(terminal, edit screen)
+  terminal.add("q".bytes)
+
+  // Read to the end, since it can't end while the terminal's buffer is full.
+  while tasks.limit_waits(10s, () => terminal.next()) is not none {}
+  if not exec.wait_for_end(child) is :exited(0) { panic("it didn't end cleanly") }
+}
+
+// Presses a key many times. The menu is opened after each thousand, to see that they've been taken.
+fn hold(terminal: net.Conn, edit screen: tui.Pane, key: Str, thousands: Size) {
+  for _ in 0..thousands {
+    terminal.add("{key.repeat(1000)}m".bytes)
+    wait_for(terminal, edit screen, "Esc back")
+    terminal.add("m".bytes)
+    wait_for(terminal, edit screen, "m menu")
+  }
+}
+
+fn main() {
+  sit((terminal, edit screen) => {
+    hold(terminal, edit screen, "1", 20)
+    terminal.add("1".bytes)
+  })
+
+  sit((terminal, edit screen) => {
+    wait_for(terminal, edit screen, "▲3 ▼0")
+    hold(terminal, edit screen, "u", 20)
+    wait_for(terminal, edit screen, "▲3 ▼0")
+    terminal.add("u".bytes)
+    wait_for(terminal, edit screen, "▲0 ▼3")
+
+    // One more undo changes nothing, which shows once the key after it has been taken.
+    terminal.add("u2".bytes)
+    wait_for(terminal, edit screen, "▲5 ▼0")
+    wait_for(terminal, edit screen, "▲0 ▼3")
+    terminal.add("u".bytes)
+  })
+
+  sit(play_with_held_keys)
+}
+
+fn play_with_held_keys(terminal: net.Conn, edit screen: tui.Pane) {
   wait_for(terminal, edit screen, "Round 1 of")
   terminal.add("1a a".bytes)
   wait_for(terminal, edit screen, "perfect")
@@ -47,9 +95,4 @@ fn main() {
   terminal.add("123 c1 b1 ac1 13 3 ab".bytes)
   wait_for(terminal, edit screen, "Served in 17 minutes, and nobody could do it faster.")
   if Clock.monotonic() - held_at > 10s { panic("it fell behind while h was held") }
-  terminal.add("q".bytes)
-
-  // Read to the end, since it can't end while the terminal's buffer is full.
-  while tasks.limit_waits(10s, () => terminal.next()) is not none {}
-  if not exec.wait_for_end(child) is :exited(0) { panic("it didn't end cleanly") }
 }
