@@ -6,6 +6,8 @@ import ./tone { Tone }
 
 const rules = "Pour every pot after exactly its time, as early on the clock as you can. Time stands still at the start and whenever a glass runs out. ▲ is the minutes of sand on top of a glass and ▼ the minutes below, and a flip swaps them."
 
+const saving = `• marks a round that was served, and ★ a best time. "Yours" is your fastest. Every change is saved in tea-by-sandglass/progress, under $XDG_STATE_HOME or ~/.local/state, or where --save FILE says. With two windows, each round keeps its faster time and latest steps. After "Not saved", each change tries again. A damaged save is refused: move it away to start a new game.`
+
 const key_list = [
   ("1 2 3", "flip a glass, even a half-drained one"),
   ("a b c d", "start a pot steeping, or pour it"),
@@ -14,14 +16,14 @@ const key_list = [
   ("r", "restart the round (a restart can be undone)"),
   ("h", "ask for a hint"),
   ("n p", "go to the next or the previous round"),
-  ("m", "choose a round from the menu, with ↑ ↓ and Enter"),
-  ("q", "quit"),
+  ("m", "open the menu of rounds (↑ ↓ choose, Enter opens, Esc closes)"),
+  ("q", "save and quit"),
 ]
 
 // Returns true when the player closes it.
 pub fn dialog() -> Bool {
   var is_closed = false
-  ui.dialog("help", "Tea by Sandglass", width: :at_most(62), gap: 1, () => {
+  ui.dialog("help", "Tea by Sandglass", width: :at_most(80), gap: 1, () => {
     ui.text(rules)
     ui.column(
       () => for (keys, action) in key_list {
@@ -32,7 +34,7 @@ pub fn dialog() -> Bool {
       }
     )
 
-    ui.text("• marks a round that was served, and ★ a best time.")
+    ui.text(saving)
     ui.text("Press Esc to go back.", style: Tone.quiet.style)
     if [tui.Key.escape, :enter, :char(' '), :char('?')].any(key => ui.is_pressed(key)) {
       is_closed = true

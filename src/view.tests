@@ -432,6 +432,19 @@ test "the help explains the rules, and the game waits behind it" {
   expect screen_after(each("1?2a\x1b", "1?2a ", "1?2a\r", "1?2a?")) == screen_after("1")
 }
 
+test "the help explains saving, my time and the menu, and fits the usual terminal" {
+  expect_to_show(screen_after("?"), [
+    "Pour every pot",
+    "menu of rounds",
+    "Yours",
+    "--save FILE",
+    "two windows",
+    "Not saved",
+    "new game.",
+    "Press Esc to go back.",
+  ])
+}
+
 test "the game can be played with Caps Lock on" {
   var sitting = Sitting {}
   expect sitting.press("1A A").contains("★············")
