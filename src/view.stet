@@ -28,6 +28,7 @@ const frame_time = 33ms
 const header_rows = 2
 const max_remark_rows = 3
 const remark_margin = 2
+const warning = "Not saved"
 
 const shortcuts = [
   ("Space", "let it fall"),
@@ -183,22 +184,7 @@ fn header(app: App, clock: Size, columns: Size) {
       or (app.game.own_time() is some(time)
         and runs[4..].map(each_run => each_run.text) == ["   Yours ", "{time} min"]))
 
-  var round_marks = List<Run>()
-  for at, medal in app.medals() {
-    (mark, tone) = marks.of(medal)
-    round_marks.push(run(mark, tone, is_selected: at == app.round_index))
-  }
-
-  ui.row(gap: 1, () => {
-    if Autosave.is_failing() { ui.label("Not saved", style: Tone.bad.style) }
-    ui.label(
-      "Round {app.round_index + 1} of {rounds.size}: {app.round().title}",
-      style: Tone.strong.style,
-      width: :fill,
-    )
-    ui.styled_text(round_marks, wraps: false)
-  })
-
+  title_row(app, columns)
   times: List<Run> = [
     run("Clock ", :quiet),
     run("{clock} min", :strong),
@@ -213,6 +199,29 @@ fn header(app: App, clock: Size, columns: Size) {
   }
 
   ui.styled_text(if width(times + yours) <= columns { times + yours } else { times }, wraps: false)
+}
+
+fn title_row(app: App, columns: Size) {
+  // The warning has the row to itself if the marks would crowd it.
+  if Autosave.is_failing() and columns <= warning.size + rounds.size + 2 {
+    return ui.label(warning, style: Tone.bad.style)
+  }
+
+  var round_marks = List<Run>()
+  for at, medal in app.medals() {
+    (mark, tone) = marks.of(medal)
+    round_marks.push(run(mark, tone, is_selected: at == app.round_index))
+  }
+
+  ui.row(gap: 1, () => {
+    if Autosave.is_failing() { ui.label(warning, style: Tone.bad.style) }
+    ui.label(
+      "Round {app.round_index + 1} of {rounds.size}: {app.round().title}",
+      style: Tone.strong.style,
+      width: :fill,
+    )
+    ui.styled_text(round_marks, wraps: false)
+  })
 }
 
 // A terminal that's too small for the pictures gets just their captions.

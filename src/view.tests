@@ -217,6 +217,15 @@ test "only a faster win changes my time" {
   }
 }
 
+test "the warning begins the header at any width that it fits, in the menu too" {
+  var sitting = Sitting {}
+  _ = sitting.press(each("", "m"))
+  Autosave.mark_failed("the disk is full")
+  for columns in 9..=80 {
+    expect sitting.lines_at(columns, 24)[0].starts_with("Not saved")
+  }
+}
+
 test "my time is left out unless it fits whole" {
   var sitting = Sitting {}
   _ = sitting.press("1 1a a")
