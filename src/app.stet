@@ -92,6 +92,8 @@ pub fn App.new() -> App {
 pub fn App.resumed(saved: Progress) -> App? {
   var set_aside = Map<RoundIndex, Game>()
   for index, entry in saved.entries {
+    invariant every at, left in set_aside { left.play.start() == rounds[at].kitchen() }
+
     if not entry.transcript.is_possible(rounds[index].kitchen()) { return none }
     set_aside[index] = entry.transcript.replayed(new_game(index))
   }

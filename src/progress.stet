@@ -1,6 +1,6 @@
 // What a save holds, and how one window's changes are added to it.
 import bytes { Bytes }
-import ./game { is_faster }
+import ./game { Action, faster_of, is_faster }
 import ./rounds { RoundIndex }
 import ./transcript { Transcript }
 
@@ -14,14 +14,53 @@ pub data Progress { visit: Visit = Visit {}, entries: Map<RoundIndex, Entry> = M
 
 pub Progress is Bytes { is_saved = true }
 
+pub spec fn Progress.time_in(self, index: RoundIndex) -> Size? {
+  (try @entries.get(index)).transcript.time
+}
+
+pub spec fn Progress.actions_in(self, index: RoundIndex) -> [Action] {
+  if @entries.get(index) is some(entry) { entry.transcript.actions } else { [] }
+}
+
+pub spec fn latest_actions(
+  saved: Progress,
+  changes: Progress,
+  index: RoundIndex,
+  now: Moment,
+) -> [Action] {
+  change = changes.entries.get(index) else return saved.actions_in(index)
+  if saved.entries.get(index) is some(entry) and change.changed_at < entry.changed_at <= now {
+    entry.transcript.actions
+  } else {
+    change.transcript.actions
+  }
+}
+
 // Adds a window's changes, except where another window has saved a later one. Each round keeps the
 // faster time either way.
 pub fn Progress.add_changes(edit self, changes: Progress, now: Moment) {
+  claim every index: RoundIndex {
+    @time_in(index) == faster_of((old self).time_in(index), changes.time_in(index))
+  }
+
+  // A round's steps come whole from one side, and stay as they were unless this window changed it.
+  claim every index: RoundIndex {
+    @actions_in(index) == latest_actions(old self, changes, index, now)
+  }
+
   if not is_overtaken(changes.visit.at, @visit.at, now) {
     @visit = Visit { ..changes.visit, at: min(changes.visit.at, now) }
   }
 
   for index, change in changes.entries {
+    invariant every other: RoundIndex {
+      if _rest.has(other) {
+        @entries.get(other) == (old @entries).get(other)
+      } else {
+        @actions_in(other) == latest_actions(old self, changes, other, now)
+      }
+    }
+
     dated = Entry { ..change, changed_at: min(change.changed_at, now) }
     @entries[index] = match @entries.get(index) {
       none => dated
@@ -40,7 +79,17 @@ fn is_overtaken(changed_at: Moment, saved_at: Moment, now: Moment) -> Bool {
 // Puts back the rounds and times of an earlier save that this one lacks, as it does if the file was
 // moved away or replaced.
 pub fn Progress.restore_from(edit self, earlier: Progress) {
+  claim every index: RoundIndex {
+    @time_in(index) == faster_of((old self).time_in(index), earlier.time_in(index))
+  }
+
+  claim every index, _ in old @entries { @actions_in(index) == (old self).actions_in(index) }
+
   for index, entry in earlier.entries {
+    invariant every kept, _ in old @entries {
+      @entries.has(kept) and @actions_in(kept) == (old self).actions_in(kept)
+    }
+
     @entries[index] = @entries.get(index)?.with_faster_win(entry) else entry
   }
 }

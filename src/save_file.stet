@@ -4,7 +4,7 @@ import io
 import settings
 import ./app { App }
 import ./progress { Progress }
-import ./rounds { rounds }
+import ./rounds { RoundIndex, rounds }
 import ./save_format { Refusal }
 
 // The folder is given if it's the game's own, to be made when it's needed.
@@ -40,23 +40,36 @@ pub fn SaveFile.add(self, changes: Progress, known: Progress) -> Progress {
 
   var written = Progress {}
   io.update(@path, contents => {
+    found = if contents is some(saved) { save_format.decode(saved) } else { Progress {} }
+
     // The date is read in this window's turn, so that no other's change seems to be in the future.
-    written = merged(contents, changes, known, Clock.now())
+    written = merged(found, changes, known, Clock.now())
     save_format.encode(written)
   })
 
   written
 }
 
-// Fails if the game would refuse to start on these contents, so that they're never overwritten.
-fn merged(contents: [u8]?, changes: Progress, known: Progress, now: Moment) -> Progress {
-  var saved = if contents is some(found) { save_format.decode(found) } else { Progress {} }
-  for index, entry in saved.entries {
+// Fails if the game would refuse to start on what was found, so that it's never overwritten.
+fn merged(found: Progress, changes: Progress, known: Progress, now: Moment) -> Progress {
+  // No time gets worse, whether it's in the file, was seen there earlier or is this window's own.
+  claim if succeeds {
+    every index: RoundIndex {
+      every source in [found, known, changes] {
+        if source.time_in(index) is some(time) {
+          result.time_in(index) is some(kept) and kept <= time
+        }
+      }
+    }
+  }
+
+  for index, entry in found.entries {
     // A long round isn't checked again at every save.
     if known.entries.get(index)?.transcript == entry.transcript { continue }
     if not entry.transcript.is_possible(rounds[index].kitchen()) { fail Refusal.impossible }
   }
 
+  var saved = copy found
   saved.restore_from(known)
   saved.add_changes(changes, now)
   saved

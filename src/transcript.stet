@@ -50,6 +50,8 @@ fn follow(start: Kitchen, actions: [Action], time: Size?) -> Play? {
 
 // Plays this on a new game. The fastest win comes first, and leaves its time when it's undone.
 pub fn Transcript.replayed(self, take replay: Game) -> Game {
+  claim result.play.start() == (old replay).play.start()
+
   for move in @winning_moves { _ = replay.make(move) }
   while replay.can_undo() { replay.undo() }
 
