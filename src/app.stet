@@ -90,9 +90,23 @@ pub fn App.new() -> App {
 
 // Returns the sitting that was saved, or none if no play could reach it.
 pub fn App.resumed(saved: Progress) -> App? {
+  claim (result is not none)
+    == every index, entry in saved.entries { entry.transcript.is_possible(rounds[index].kitchen()) }
+  claim if result is some(sitting) {
+    sitting.round_index == saved.visit.round and every index, entry in saved.entries {
+      sitting.game_in(index) is some(found) and entry.transcript.is_replayed_by(found)
+    }
+  }
+
   var set_aside = Map<RoundIndex, Game>()
   for index, entry in saved.entries {
     invariant every at, left in set_aside { left.play.start() == rounds[at].kitchen() }
+    invariant every at, done in saved.entries {
+      _rest.has(at)
+        or (done.transcript.is_possible(rounds[at].kitchen())
+          and set_aside.get(at) is some(found)
+          and done.transcript.is_replayed_by(found))
+    }
 
     if not entry.transcript.is_possible(rounds[index].kitchen()) { return none }
     set_aside[index] = entry.transcript.replayed(new_game(index))

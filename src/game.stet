@@ -2,6 +2,7 @@
 import ./kitchen { Kitchen, Move }
 import ./play { Play }
 import ./solver { solves }
+import ./trail { as_actions, is_trail, is_unbeaten, is_win, stops_at_win }
 
 // One step that undo can take back.
 pub type Action = make(Move) | restart
@@ -10,7 +11,7 @@ pub type Game {
   pub readonly play: Play,
   solution: Play,
   // The player's own best, which neither undo nor restart takes away.
-  fastest_win: Play? = none,
+  pub readonly fastest_win: Play? = none,
   // The game as the last restart found it. It's shared, as a play's past is.
   before_restart: Frozen<Game>? = none,
 }
@@ -27,6 +28,18 @@ pub type Game {
 
   // Undoing a restart stays in the same round.
   claim if @before_restart is some(earlier) { earlier.play.start() == @play.start() }
+
+  // The rules allow every step that's kept, and none of them wins faster than the player's time.
+  claim is_trail(@past() + [@play], @history(), @play.start())
+  claim is_unbeaten(@fastest_win?.clock, @past() + [@play])
+  claim stops_at_win(@play)
+  claim if @fastest_win is some(win) { is_win(win) and stops_at_win(win) }
+
+// The moves and restarts that led here, from the first.
+pub spec fn Game.history(self) -> [Action] {
+  earlier = @before_restart else return as_actions(@play.history())
+  earlier.history() + [Action.restart] + as_actions(@play.history())
+}
 
 // What undo can go back to: the play from before each move and each restart, from the first.
 pub spec fn Game.past(self) -> [Play] {
@@ -99,8 +112,9 @@ pub fn Game.make(edit self, move: Move) -> Bool {
     == faster_of((old self).own_time(), if result and @is_won() { @play.clock } else { none })
 
   if @is_won() or not @play.kitchen.allows(move) { return false }
-  @play = @play.after(move)
-  if @is_won() and is_faster(@play.clock, @own_time()) { @fastest_win = @play }
+  next = @play.after(move)
+  if next.kitchen.is_served() and is_faster(next.clock, @own_time()) { @fastest_win = next }
+  @play = next
   true
 }
 
@@ -139,19 +153,19 @@ pub fn Game.restart(edit self) {
   while @play.last_step is not none { @play = @play.undone() }
 }
 
-// Returns the moves and restarts that led here, from the first.
 pub fn Game.actions(self) -> List<Action> {
+  claim result == @history()
+
   var backward = List<Action>(), rest = self
   loop {
+    invariant rest.history() + backward.reversed() == @history()
+
     backward.append(rest.play.moves().map(move => Action.make(move)).reversed())
     earlier = rest.before_restart else return backward.reversed()
     backward.push(:restart)
     rest = earlier.value
   }
 }
-
-// Returns the moves of the player's fastest win, if there's been one.
-pub fn Game.winning_moves(self) -> List<Move> { @fastest_win?.moves() else [] }
 
 // Going on from here as `rest` does would serve the tea within the best time.
 pub spec fn Game.is_matched_by(self, rest: Play) -> Bool {

@@ -33,3 +33,5 @@ pub fn decode(contents: [u8]) -> Progress {
 
   bytes.try_decode<Progress>(contents[first_line.size..end]) else fail Refusal.damaged
 }
+
+pub proof fn reads_back(saved: Progress) { claim decode(encode(saved)) == saved }

@@ -5,6 +5,9 @@
 import ./game { Action, Game, is_faster }
 import ./kitchen { Kitchen, Move }
 import ./play { Play }
+import ./trail {
+  Trail, as_actions, is_trail, is_unbeaten, is_win, step_has_one_outcome, win_is_the_first,
+}
 
 pub data Transcript {
   // The steps that undo can take back, from the first.
@@ -14,27 +17,94 @@ pub data Transcript {
   winning_moves: List<Move> = [],
 }
 
+pub spec fn Transcript.is_of(self, played: Game) -> Bool {
+  @actions == played.history()
+    and @time == played.fastest_win?.clock
+    and if played.fastest_win is some(win) {
+      @winning_moves == win.history()
+    } else {
+      @winning_moves.is_empty()
+    }
+}
+
+spec fn winning_trail(played: Game) -> [Play] {
+  if played.fastest_win is some(win) { win.past() + [win] } else { [Play.new(played.play.start())] }
+}
+
+spec fn Transcript.has_trails(self, played: Game) -> Bool {
+  is_trail(winning_trail(played), as_actions(@winning_moves), played.play.start())
+    and is_unbeaten(@time, winning_trail(played))
+    and is_trail(played.past() + [played.play], @actions, played.play.start())
+    and is_unbeaten(@time, played.past() + [played.play])
+}
+
+proof fn trails_of(written: Transcript, played: Game) {
+  require written.is_of(played)
+  claim written.has_trails(played)
+
+  if played.fastest_win is some(win) { win_is_the_first(win) }
+}
+
 pub fn of(played: Game) -> Transcript {
+  claim result.is_of(played)
+
   Transcript {
     actions: played.actions(),
     time: played.own_time(),
-    winning_moves: played.winning_moves(),
+    winning_moves: played.fastest_win?.moves() else [],
   }
 }
 
 // Returns whether this can have happened as it says, in a round that starts with this kitchen. It
 // needs no search, so it's quick enough to ask during play.
 pub fn Transcript.is_possible(self, start: Kitchen) -> Bool {
-  win = follow(start, @winning_moves.map(move => Action.make(move)), @time) else return false
+  require not start.is_served()
+
+  // What was really played is never refused.
+  claim every played: Game {
+    if @is_of(played) and played.play.start() == start { result }
+  }
+
+  won = follow(start, @winning_actions(), @time)
+  reached = follow(start, @actions, @time)
+  prove every played: Game {
+    if @is_of(played) and played.play.start() == start {
+      won == (played.fastest_win else Play.new(start)) and reached == played.play
+    }
+  } by {
+    trails_of(self, played)
+    prove Trail { plays: winning_trail(played) }.is_of(as_actions(@winning_moves), start)
+    prove Trail { plays: played.past() + [played.play] }.is_of(@actions, start)
+  }
+
+  win = won else return false
   time: Size? = if win.kitchen.is_served() { win.clock } else { none }
-  time == @time and follow(start, @actions, @time) is not none
+  time == @time and reached is not none
+}
+
+fn Transcript.winning_actions(self) -> List<Action> {
+  claim result == as_actions(@winning_moves)
+
+  @winning_moves.map(move => Action.make(move))
 }
 
 // Returns where these actions lead. Returns none if one of them can't be taken, or if it wins
 // faster than the player's time.
 fn follow(start: Kitchen, actions: [Action], time: Size?) -> Play? {
+  claim every way: Trail {
+    if way.is_of(actions, start) and is_unbeaten(time, way.plays) {
+      result == way.plays[actions.size]
+    }
+  }
+
   var reached = Play.new(start)
-  for action in actions {
+  for at, action in actions {
+    invariant reached.start() == start
+    invariant every way: Trail {
+      if way.is_of(actions, start) { reached == way.plays[at] }
+    }
+
+    spec before = reached
     reached = match action {
       :make(move) if reached.kitchen.allows(move) and not reached.kitchen.is_served() =>
         reached.after(move)
@@ -42,25 +112,91 @@ fn follow(start: Kitchen, actions: [Action], time: Size?) -> Play? {
       else => return none
     }
 
+    proof step_has_one_outcome(before, action, reached)
     if reached.kitchen.is_served() and is_faster(reached.clock, time) { return none }
   }
 
   reached
 }
 
+// Whatever game of its round this was written from, `replay` has the same position and time, and
+// the same steps to undo.
+pub spec fn Transcript.is_replayed_by(self, replay: Game) -> Bool {
+  every played: Game {
+    if @is_of(played) and played.play.start() == replay.play.start() {
+      replay.play == played.play
+        and replay.past() == played.past()
+        and replay.own_time() == played.own_time()
+    }
+  }
+}
+
 // Plays this on a new game. The fastest win comes first, and leaves its time when it's undone.
 pub fn Transcript.replayed(self, take replay: Game) -> Game {
+  proved require replay.past().is_empty() and replay.own_time() is none
   claim result.play.start() == (old replay).play.start()
+  claim @is_replayed_by(result)
 
-  for move in @winning_moves { _ = replay.make(move) }
-  while replay.can_undo() { replay.undo() }
+  take_all(edit replay, @winning_actions())
+  spec won = replay
+  prove every played: Game {
+    if @is_of(played) and played.play.start() == won.play.start() { won.own_time() == @time }
+  } by {
+    trails_of(self, played)
+    prove Trail { plays: winning_trail(played) }.is_of(as_actions(@winning_moves), won.play.start())
+    prove won.past() + [won.play] == winning_trail(played)
+    prove won.play == (played.fastest_win else Play.new(won.play.start()))
+    prove not is_faster(won.own_time(), @time)
+  }
 
-  for action in @actions {
+  while replay.can_undo() {
+    invariant replay.play.start() == won.play.start() and replay.own_time() == won.own_time()
+
+    replay.undo()
+  }
+
+  take_all(edit replay, @actions)
+  prove every played: Game {
+    if @is_of(played) and played.play.start() == won.play.start() {
+      replay.play == played.play and replay.past() == played.past() and replay.own_time() == @time
+    }
+  } by {
+    trails_of(self, played)
+    prove Trail { plays: played.past() + [played.play] }.is_of(@actions, won.play.start())
+    prove replay.past() + [replay.play] == played.past() + [played.play]
+    prove not is_faster(replay.own_time(), @time)
+  }
+
+  replay
+}
+
+fn take_all(edit replay: Game, actions: [Action]) {
+  proved require replay.past().is_empty()
+
+  spec start = (old replay).play.start()
+  spec had = (old replay).own_time()
+  claim replay.play.start() == start and not is_faster(had, replay.own_time())
+  claim every way: Trail {
+    if way.is_of(actions, start) { replay.past() + [replay.play] == way.plays }
+  }
+
+  claim replay.own_time() == had
+    or any win in replay.past() + [replay.play] { is_win(win) and replay.own_time() == win.clock }
+
+  for at, action in actions {
+    invariant replay.play.start() == start and not is_faster(had, replay.own_time())
+    invariant every way: Trail {
+      if way.is_of(actions, start) {
+        replay.past() == way.plays[..at] and replay.play == way.plays[at]
+      }
+    }
+
+    invariant replay.own_time() == had
+      or any win in replay.past() + [replay.play] { is_win(win) and replay.own_time() == win.clock }
+
     match action {
       :make(move) => _ = replay.make(move)
       :restart => replay.restart()
     }
   }
-
-  replay
 }
