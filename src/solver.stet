@@ -57,7 +57,7 @@ spec fn is_filed(quickest: Quickest, start: Kitchen) -> Bool {
 }
 
 // A move leads to just one kitchen, so making it once covers all that it can do.
-pub proof fn one_outcome(before: Kitchen, move: Move, after: Kitchen) {
+proof fn one_outcome(before: Kitchen, move: Move, after: Kitchen) {
   require before.leads_to(move, after)
   claim every other: Kitchen {
     if before.leads_to(move, other) { other == after }

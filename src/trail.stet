@@ -2,7 +2,6 @@
 import ./game { Action }
 import ./kitchen { Kitchen, Move }
 import ./play { Play }
-import ./solver
 
 // The action is allowed, and this is where it leads.
 pub spec fn is_step(before: Play, action: Action, after: Play) -> Bool {
@@ -49,18 +48,5 @@ pub proof fn step_has_one_outcome(before: Play, action: Action, after: Play) {
   require is_step(before, action, after)
   claim every other: Play {
     if is_step(before, action, other) { other == after }
-  }
-
-  if action is :make(move) { solver.one_outcome(before.kitchen, move, after.kitchen) }
-}
-
-// No move follows a win, so there's no faster one on the way to it.
-pub proof fn win_is_the_first(win: Play) {
-  require stops_at_win(win)
-  claim is_unbeaten(win.clock, win.past() + [win])
-
-  spec plays = win.past() + [win]
-  prove every at, earlier in win.past() { not earlier.kitchen.is_served() } by {
-    prove is_step(plays[at], as_actions(win.history())[at], plays[at + 1])
   }
 }

@@ -5,9 +5,7 @@
 import ./game { Action, Game, is_faster }
 import ./kitchen { Kitchen, Move }
 import ./play { Play }
-import ./trail {
-  Trail, as_actions, is_trail, is_unbeaten, is_win, step_has_one_outcome, win_is_the_first,
-}
+import ./trail { Trail, as_actions, is_trail, is_unbeaten, is_win, step_has_one_outcome }
 
 pub data Transcript {
   // The steps that undo can take back, from the first.
@@ -41,8 +39,6 @@ spec fn Transcript.has_trails(self, played: Game) -> Bool {
 proof fn trails_of(written: Transcript, played: Game) {
   require written.is_of(played)
   claim written.has_trails(played)
-
-  if played.fastest_win is some(win) { win_is_the_first(win) }
 }
 
 pub fn of(played: Game) -> Transcript {
@@ -73,8 +69,6 @@ pub fn Transcript.is_possible(self, start: Kitchen) -> Bool {
     }
   } by {
     trails_of(self, played)
-    prove Trail { plays: winning_trail(played) }.is_of(as_actions(@winning_moves), start)
-    prove Trail { plays: played.past() + [played.play] }.is_of(@actions, start)
   }
 
   win = won else return false
@@ -99,7 +93,6 @@ fn follow(start: Kitchen, actions: [Action], time: Size?) -> Play? {
 
   var reached = Play.new(start)
   for at, action in actions {
-    invariant reached.start() == start
     invariant every way: Trail {
       if way.is_of(actions, start) { reached == way.plays[at] }
     }
@@ -143,17 +136,9 @@ pub fn Transcript.replayed(self, take replay: Game) -> Game {
     if @is_of(played) and played.play.start() == won.play.start() { won.own_time() == @time }
   } by {
     trails_of(self, played)
-    prove Trail { plays: winning_trail(played) }.is_of(as_actions(@winning_moves), won.play.start())
-    prove won.past() + [won.play] == winning_trail(played)
-    prove won.play == (played.fastest_win else Play.new(won.play.start()))
-    prove not is_faster(won.own_time(), @time)
   }
 
-  while replay.can_undo() {
-    invariant replay.play.start() == won.play.start() and replay.own_time() == won.own_time()
-
-    replay.undo()
-  }
+  while replay.can_undo() { replay.undo() }
 
   take_all(edit replay, @actions)
   prove every played: Game {
@@ -163,8 +148,6 @@ pub fn Transcript.replayed(self, take replay: Game) -> Game {
   } by {
     trails_of(self, played)
     prove Trail { plays: played.past() + [played.play] }.is_of(@actions, won.play.start())
-    prove replay.past() + [replay.play] == played.past() + [played.play]
-    prove not is_faster(replay.own_time(), @time)
   }
 
   replay
