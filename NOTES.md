@@ -35,7 +35,7 @@ None.
 - A pot says "ready!" only while time stands still, which it does while a glass turns. While the sand falls it reads as any other steeping pot, in the same color.
 - On a short terminal, the two header lines and the whole list come first. Blank rows give way, then the line of keys, and then the remark, which never has more than three rows. Those two give way a row at a time, and end in "…" if they're cut.
 - With too few rows for the header and the whole list, the screen says "Make the window taller", under the header if that fits too. It shows nothing else, and the keys work as ever.
-- The help is drawn over the screen, and may cover the list until it's closed.
+- The help is drawn over the screen, and may cover the header and the list until it's closed.
 - The line of keys closes up to single spaces if that keeps it on one row.
 - Spare rows are shared evenly above the pictures and below their captions, and an odd one goes above.
 - The menu takes the place of everything under the header. On a short terminal its line of keys gives way, then it scrolls, and the header goes only if no round would show under it.
@@ -44,5 +44,6 @@ None.
 - Which window changed a round last goes by the date when the key was pressed, however late it's saved. In case the date was set back, a change also replaces whatever its window had already seen in the save, and anything that's dated in the future.
 - If the save is moved away during play, the next change writes a new one, with all that the window knew of the old.
 - The folder of a `--save` file isn't made. While it's missing, saving fails.
+- A folder, a pipe or a device in the save's place is refused. A path that leads through a plain file counts as missing.
 - With no `--save`, `$XDG_STATE_HOME` or `$HOME`, the header says "Not saved" from the start. Otherwise it says so once a save has failed.
 - `q` saves and quits, without asking. It exits with 1 only if a change is unsaved. Ctrl-C and signals say why too, but end with their usual codes.

@@ -5,7 +5,7 @@ A puzzle for the terminal. The green tea needs three minutes, the black needs fi
     stet build
     tmp/main
 
-It draws its pictures from 78 columns by 21 rows up, and shows a list on a smaller terminal. The longest list needs 8 rows, and with too few the game asks for a taller window. Nothing is saved.
+It draws its pictures from 78 columns by 21 rows up, and shows a list on a smaller terminal. The longest list needs 8 rows, and with too few the game asks for a taller window.
 
 Time stands still at the start and whenever a glass runs out. Under each glass, ▲ is the minutes of sand on top and ▼ the minutes below.
 
@@ -18,11 +18,26 @@ Time stands still at the start and whenever a glass runs out. Under each glass, 
 | `r` | Restarts the round |
 | `h` | Gives a hint, or says that the best time is out of reach |
 | `n` `p` | Goes to the next or the previous round. After a win, Enter goes on too |
+| `m` | Opens the menu of rounds |
 | `?` `q` | Shows the help, and quits |
 
-A capital does what its small letter does, in the help too, and Ctrl-H is a Backspace.
+A capital does what its small letter does, in the help and the menu too, and Ctrl-H is a Backspace.
 
 To win the first round, press `1`, `a`, Space and `a`.
+
+## Your time and the menu
+Each round remembers your fastest win, which the header shows as "Yours 6 min" if there's room. A round has a ★ when that equals the best time, and a • when it's slower.
+
+The menu lists each round with its mark and your time. It says "under way" if the round isn't won, and has a move standing since its start or last restart. Up and Down, or `p` and `n`, choose a round, and Enter opens it as it was left. Esc or `m` closes the menu.
+
+## Saving
+The game saves by itself, within a second of each change and when it ends. It opens on the round that you left, and every round keeps its position, its time and all its steps to undo.
+
+The save is `tea-by-sandglass/progress`, under `$XDG_STATE_HOME` or else `~/.local/state`. `--save FILE` uses another file, in a folder that exists. With no file, it's a new game.
+
+- **Two windows** can share a save. Each round keeps the faster time, and the position and steps from the window that last changed it. The game next opens on the round that was last gone to or changed. A window sees the other's work only when it's started again.
+- **If saving fails,** or there's nowhere to save, play goes on and the header begins "Not saved". So it does if a save is held up for ten seconds. The game tries again at each change and on quitting. If progress is still unsaved at `q`, it says why and exits with 1.
+- **A bad save** is one that's unreadable, empty, cut short or damaged, or holds what no play could reach. The game names it, says why, and exits with 1. It's never overwritten, even if it goes bad during play. Move it away to start a new game.
 
 ## What's proved
 **For any glasses and teas**
@@ -36,21 +51,31 @@ To win the first round, press `1`, `a`, Space and `a`.
 - Every round can be solved, and has a key for every allowed move (src/solvable.stet, src/keys.stet).
 - The best time that the header writes is that of the round on the table (src/app.stet, src/view.stet).
 - An allowed move is always made, until the round is won. Only a move, undo or restart changes a round, and it changes no other. So a round is found as it was left, with all its steps to undo.
-- A star is earned just by a win that nothing could beat, and a dot by any other win. Nothing takes a mark away.
+- Your time is that of a real win, so it's never under the best, and only a faster win changes it. A star is for a time that nothing could beat, and a dot for any other. No command takes a mark away.
 - A hint is given just when the best time can still be matched, and its moves begin a way to match it. Otherwise the answer is that the best time is out of reach. Neither answer is kept once it's untrue.
-- The game searches only when a round is first opened, or for a hint that isn't already showing. So holding a key never repeats a search.
+- Once it has started, the game searches only when a round is first opened, or for a hint that isn't already showing. So holding a key never repeats a search.
 - The animation's clock stays within the last move, and when nothing is moving it gives the game as it stands (src/animation.stet).
 - A pot's caption is "ready!" just when it's still steeping, has had exactly its time, and no sand is seen falling. At any such instant of the animation, its key pours it, and it's perfect (src/captions.stet).
 
+**For saves**
+- Whatever a save holds, a game that opens on it has only positions that the rules can reach, and times that a real play gives (src/app.stet).
+- A round that was played and written down is never judged impossible. It's loaded with the same position, time and steps to undo (src/transcript.stet, src/app.stet). Progress reads back from its bytes as it was (src/save_format.stet).
+- A command reports that it changed a round just when it did (src/app.stet).
+- Merging a window's changes into a save makes no time worse. A round takes that window's steps just when the window changed it, unless the save's are dated later, and not in the future (src/progress.stet, src/save_file.stet).
+
 ## Where the proofs stop
-- They begin at the command that a key was turned into, and end at the state that the screen is drawn from. Of the screen itself they cover only the best time in the header, and when a caption is "ready!". The clock, the marks, the keys that a hint names and every other remark are only tested. So is drawing each caption for the right pot and instant.
+- They begin at the command that a key was turned into, and end at the state that the screen is drawn from. Of the screen itself they cover only the best time and yours in the header, the sum that scrolls the menu, and when a caption is "ready!". The clock, the marks, the keys that a hint names and every other remark are only tested. So is drawing each caption for the right pot and instant.
+- Of saving, they cover writing a round down, merging and loading, each by itself. Noting each change, dating it and writing the file are only tested. So is loading a round whose steps and time came from different windows.
 - They're about calls that return. Nothing proves that the search for a best time or a hint ends.
-- Opening a round is proved not to panic, except in the two functions that add minutes to the clock and to a pot. Those sums are checked at run time, as are the indexes and sizes in the drawing.
+- Opening a new round is proved not to panic, except in the two functions that add minutes to the clock and to a pot. Those sums are checked at run time, as are the indexes and sizes in the drawing.
 
 ## What's only tested
 - That the keys reach the game, and that the screen shows its state. Generated keys, and fixed ones in every round, are played on the game and on a separate model, and the header, marks, captions and remarks are compared after each (src/sitting.tests). A remark that the model can't confirm fails the test. That also covers how a round's glasses and teas get onto the counter. While a move is seen happening, "ready!" and the color of a steeping pot are checked too.
 - The pictures. Their sand and tea are read back from the cells, for every glass and pot of every round (src/scene.tests). The sand is read to the minute on a large terminal, and only as full or empty on the smallest.
 - That the search ends. Each round is solved, checked against a minute-by-minute model, and played to its best time from the keyboard, both by the solver's moves and by typing what the hints say.
 - That a list is whole. Every round is drawn at five widths and at every height up to 24 rows, and its list, remark and keys are read back (src/view.tests).
-- Capitals. Each is compared with its small letter in play, after a win and in the help.
+- Saving. The real program runs on a simulated machine, with two windows, kills, power cuts, a full or hung disk and a date that's set back (src/saving.tests). The generated keys also quit and come back, and the built program comes back to 20,001 steps (test/run.stet).
+- That a damaged save is refused. One is cut at every length and changed at every bit (src/save_format.tests).
+- The menu's rows and keys, and how spare rows are shared around the pictures.
+- Capitals. Each is compared with its small letter in play, after a win, in the menu and in the help.
 - The rest of the animation, the help, and putting the terminal back.
