@@ -21,7 +21,8 @@ pub type Command =
   | go_to(RoundIndex)
 
 // What a command did. A round is rewound by an undo or a restart that has something to take back.
-pub type Effect = nothing | moved | rewound | went_to_round
+// It's helped by the first hint that names keys in a try.
+pub type Effect = nothing | moved | rewound | helped | went_to_round
 
 // Something to tell the player about the last key, other than what it did to the kitchen.
 pub type Notice = refused(Move) | hint(List<Move>) | best_out_of_reach
@@ -237,10 +238,7 @@ pub fn App.obey(edit self, command: Command) -> Effect {
       :rewound
     }
     :undo | :restart => :nothing
-    :hint => {
-      @notice = if @game.hint() is some(moves) { :hint(moves) } else { :best_out_of_reach }
-      :nothing
-    }
+    :hint => @give_hint()
     :next_round => @go_to(round_after(@round_index))
     :previous_round => @go_to(round_before(@round_index))
     :go_to(chosen) => @go_to(chosen)
@@ -256,6 +254,13 @@ fn App.make(edit self, move: Move) -> Effect {
   }
 
   :moved
+}
+
+fn App.give_hint(edit self) -> Effect {
+  @notice = if @game.hint() is some(moves) { :hint(moves) } else { :best_out_of_reach }
+  if @notice is some(:best_out_of_reach) or @game.is_won() or @game.is_helped { return :nothing }
+  @game.mark_helped()
+  :helped
 }
 
 // The round that's left stays as it is.

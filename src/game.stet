@@ -10,6 +10,10 @@ pub type Action = make(Move) | restart
 pub type Game {
   pub readonly play: Play,
   solution: Play,
+  // A try runs from the start or a restart to the next restart. They're numbered from 0.
+  pub readonly try_number: Size = 0,
+  // Whether a hint has named keys to press in this try.
+  pub readonly is_helped: Bool = false,
   // The player's own best, which neither undo nor restart takes away.
   pub readonly fastest_win: Play? = none,
   // The game as the last restart found it. It's shared, as a play's past is.
@@ -138,6 +142,7 @@ pub fn Game.undo(edit self) {
   claim if @past().is_empty() { @play == Play.new(@play.start()) }
 
   if @play.last_step is none and @before_restart is some(earlier) {
+    (@try_number, @is_helped) = (earlier.try_number, earlier.is_helped)
     (@play, @before_restart) = (copy earlier.play, earlier.before_restart)
   } else {
     @play = @play.undone()
@@ -150,7 +155,13 @@ pub fn Game.restart(edit self) {
 
   if @play.last_step is none { return }
   @before_restart = Frozen.of(copy self)
+  (@try_number, @is_helped) = (@try_number + 1, false)
   while @play.last_step is not none { @play = @play.undone() }
+}
+
+// A try that's won is past helping.
+pub fn Game.mark_helped(edit self) {
+  if not @is_won() { @is_helped = true }
 }
 
 pub fn Game.actions(self) -> List<Action> {

@@ -101,7 +101,7 @@ fn State.obey(edit self, command: Command) {
   match effect {
     :moved | :rewound => Autosave.note(@app.round_index, @app.game, Clock.now())
     :went_to_round => Autosave.note(@app.round_index, none, Clock.now())
-    :nothing => {}
+    :helped | :nothing => {}
   }
 }
 

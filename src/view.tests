@@ -592,3 +592,26 @@ test "the line of keys names the menu, and still leaves room for the smallest pi
     == "Space let it fall u undo r restart h hint n/p round m menu ? help q quit"
   expect lines.any(line => line.contains("█"))
 }
+
+test "a try is helped once a hint has named keys in it, until a restart begins another" {
+  for (keys, is_helped) in [
+    ("h", true),
+    ("1hu", true),
+    ("hr", true),
+    ("h1ur", true),
+    ("h1r", false),
+    ("1hru", true),
+    ("1rhu", false),
+    ("1rhur", false),
+    ("2a h", false),
+    ("1a ahu", false),
+    ("1a auh", true),
+    ("hn", false),
+    ("hnp", true),
+    ("mhm?h?", false),
+  ] {
+    var sitting = Sitting {}
+    _ = sitting.press(keys)
+    expect sitting.state.app.game.is_helped == is_helped
+  }
+}
