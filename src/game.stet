@@ -51,6 +51,12 @@ pub spec fn Game.past(self) -> [Play] {
   earlier.past() + [earlier.play] + @play.past()
 }
 
+// Whether each try was helped, from the first to this one.
+pub spec fn Game.help(self) -> [Bool] {
+  earlier = @before_restart else return [@is_helped]
+  earlier.help() + [@is_helped]
+}
+
 // This is `before` with one more step, so nothing that undo could go back to is lost.
 pub spec fn Game.is_one_step_after(self, before: Game) -> Bool {
   @past() == before.past() + [before.play]
@@ -162,6 +168,25 @@ pub fn Game.restart(edit self) {
 // A try that's won is past helping.
 pub fn Game.mark_helped(edit self) {
   if not @is_won() { @is_helped = true }
+}
+
+// Begins the round afresh, with no steps and no help. Only the player's own best stays.
+pub fn Game.clear_tries(edit self) {
+  while @can_undo() { @undo() }
+  @is_helped = false
+}
+
+pub fn Game.help_by_try(self) -> List<Bool> {
+  claim result == @help()
+
+  var backward = List<Bool>(), rest = self
+  loop {
+    invariant rest.help() + backward.reversed() == @help()
+
+    backward.push(rest.is_helped)
+    earlier = rest.before_restart else return backward.reversed()
+    rest = earlier.value
+  }
 }
 
 pub fn Game.actions(self) -> List<Action> {

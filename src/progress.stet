@@ -96,5 +96,6 @@ pub fn Progress.restore_from(edit self, earlier: Progress) {
 
 fn Entry.with_faster_win(self, other: Entry) -> Entry {
   if not is_faster(other.transcript.time, @transcript.time) { return self }
-  Entry { ..self, transcript: Transcript { ..other.transcript, actions: @transcript.actions } }
+  Transcript { actions, help, .. } = @transcript
+  Entry { ..self, transcript: Transcript { ..other.transcript, actions, help } }
 }

@@ -58,3 +58,12 @@ test "an earlier save gives back lost rounds and times, but not its steps" {
   saved.restore_from(changed(0, 0, 30, 3))
   expect saved.entries == changed(0, 1, 20, 3).entries
 }
+
+test "a round's help goes with its steps, and not with its faster win" {
+  var early = changed(0, 0, 10, 3), late = changed(0, 1, 20)
+  is_late_helped = each(false, true)
+  early.entries[0].transcript.help = [not is_late_helped]
+  late.entries[0].transcript.help = [is_late_helped]
+  expect added(early, late).entries[0].transcript.help == [is_late_helped]
+  expect added(late, early).entries[0].transcript.help == [is_late_helped]
+}

@@ -27,6 +27,17 @@ pub spec fn Trail.is_of(self, actions: [Action], start: Kitchen) -> Bool {
 
 pub spec fn as_actions(moves: [Move]) -> [Action] { moves.map(move => Action.make(move)) }
 
+// Where each try of a trail stands: at the play before each restart, and at the last play.
+pub spec fn tries_of(past: [Play], actions: [Action], last: Play) -> [Play] {
+  restarted(past, actions) + [last]
+}
+
+pub spec fn restarted(past: [Play], actions: [Action]) -> [Play] {
+  (some(before), some(action)) = (past.last(), actions.last()) else return []
+  earlier = restarted(past[..past.size - 1], actions[..actions.size - 1])
+  if action is :restart { earlier + [before] } else { earlier }
+}
+
 // Its own moves make a trail, so none of them follows a win.
 pub spec fn stops_at_win(last: Play) -> Bool {
   is_trail(last.past() + [last], as_actions(last.history()), last.start())

@@ -5,11 +5,13 @@
 import ./game { Action, Game, is_faster }
 import ./kitchen { Kitchen, Move }
 import ./play { Play }
-import ./trail { Trail, as_actions, is_trail, is_unbeaten, is_win, step_has_one_outcome }
+import ./trail { Trail, as_actions, is_trail, is_unbeaten, is_win, step_has_one_outcome, tries_of }
 
 pub data Transcript {
   // The steps that undo can take back, from the first.
   actions: List<Action> = [],
+  // Whether each try was helped, from the first. One that isn't listed wasn't.
+  help: List<Bool> = [],
   // The time of the fastest win, and the moves that show that it can be done.
   time: Size? = none,
   winning_moves: List<Move> = [],
@@ -17,6 +19,7 @@ pub data Transcript {
 
 pub spec fn Transcript.is_of(self, played: Game) -> Bool {
   @actions == played.history()
+    and @help == played.help()
     and @time == played.fastest_win?.clock
     and if played.fastest_win is some(win) {
       @winning_moves == win.history()
@@ -46,6 +49,7 @@ pub fn of(played: Game) -> Transcript {
 
   Transcript {
     actions: played.actions(),
+    help: played.help_by_try(),
     time: played.own_time(),
     winning_moves: played.fastest_win?.moves() else [],
   }
@@ -65,15 +69,16 @@ pub fn Transcript.is_possible(self, start: Kitchen) -> Bool {
   reached = follow(start, @actions, @time)
   prove every played: Game {
     if @is_of(played) and played.play.start() == start {
-      won == (played.fastest_win else Play.new(start)) and reached == played.play
+      won == [played.fastest_win else Play.new(start)] and reached is not none
     }
   } by {
     trails_of(self, played)
   }
 
   win = won else return false
-  time: Size? = if win.kitchen.is_served() { win.clock } else { none }
-  time == @time and reached is not none
+  tries = reached else return false
+  time: Size? = if win[0].kitchen.is_served() { win[0].clock } else { none }
+  time == @time and @help.size <= tries.size
 }
 
 fn Transcript.winning_actions(self) -> List<Action> {
@@ -82,16 +87,17 @@ fn Transcript.winning_actions(self) -> List<Action> {
   @winning_moves.map(move => Action.make(move))
 }
 
-// Returns where these actions lead. Returns none if one of them can't be taken, or if it wins
-// faster than the player's time.
-fn follow(start: Kitchen, actions: [Action], time: Size?) -> Play? {
+// Returns where these actions leave each try. Returns none if one of them can't be taken, or if it
+// wins faster than the player's time.
+fn follow(start: Kitchen, actions: [Action], time: Size?) -> List<Play>? {
   claim every way: Trail {
     if way.is_of(actions, start) and is_unbeaten(time, way.plays) {
-      result == way.plays[actions.size]
+      result is some(tries)
+        and tries == tries_of(way.plays[..actions.size], actions, way.plays[actions.size])
     }
   }
 
-  var reached = Play.new(start)
+  var ended = List<Play>(), reached = Play.new(start)
   for at, action in actions {
     invariant every way: Trail {
       if way.is_of(actions, start) { reached == way.plays[at] }
@@ -101,7 +107,10 @@ fn follow(start: Kitchen, actions: [Action], time: Size?) -> Play? {
     reached = match action {
       :make(move) if reached.kitchen.allows(move) and not reached.kitchen.is_served() =>
         reached.after(move)
-      :restart if reached.last_step is not none => Play.new(start)
+      :restart if reached.last_step is not none => {
+        ended.push(reached)
+        Play.new(start)
+      }
       else => return none
     }
 
@@ -109,7 +118,7 @@ fn follow(start: Kitchen, actions: [Action], time: Size?) -> Play? {
     if reached.kitchen.is_served() and is_faster(reached.clock, time) { return none }
   }
 
-  reached
+  ended + [reached]
 }
 
 // Whatever game of its round this was written from, `replay` has the same position and time, and
@@ -130,7 +139,7 @@ pub fn Transcript.replayed(self, take replay: Game) -> Game {
   claim result.play.start() == (old replay).play.start()
   claim @is_replayed_by(result)
 
-  take_all(edit replay, @winning_actions())
+  take_all(edit replay, @winning_actions(), [])
   spec won = replay
   prove every played: Game {
     if @is_of(played) and played.play.start() == won.play.start() { won.own_time() == @time }
@@ -138,9 +147,8 @@ pub fn Transcript.replayed(self, take replay: Game) -> Game {
     trails_of(self, played)
   }
 
-  while replay.can_undo() { replay.undo() }
-
-  take_all(edit replay, @actions)
+  replay.clear_tries()
+  take_all(edit replay, @actions, @help)
   prove every played: Game {
     if @is_of(played) and played.play.start() == won.play.start() {
       replay.play == played.play and replay.past() == played.past() and replay.own_time() == @time
@@ -153,7 +161,7 @@ pub fn Transcript.replayed(self, take replay: Game) -> Game {
   replay
 }
 
-fn take_all(edit replay: Game, actions: [Action]) {
+fn take_all(edit replay: Game, actions: [Action], help: [Bool]) {
   proved require replay.past().is_empty()
 
   spec start = (old replay).play.start()
@@ -166,6 +174,7 @@ fn take_all(edit replay: Game, actions: [Action]) {
   claim replay.own_time() == had
     or any win in replay.past() + [replay.play] { is_win(win) and replay.own_time() == win.clock }
 
+  help_if_listed(edit replay, help)
   for at, action in actions {
     invariant replay.play.start() == start and not is_faster(had, replay.own_time())
     invariant every way: Trail {
@@ -179,7 +188,15 @@ fn take_all(edit replay: Game, actions: [Action]) {
 
     match action {
       :make(move) => _ = replay.make(move)
-      :restart => replay.restart()
+      :restart => {
+        replay.restart()
+        help_if_listed(edit replay, help)
+      }
     }
   }
+}
+
+// This is done as each try begins, so that its help comes before any win.
+fn help_if_listed(edit replay: Game, help: [Bool]) {
+  if help.get(replay.try_number) == true { replay.mark_helped() }
 }

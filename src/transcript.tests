@@ -6,9 +6,9 @@ const in_three: List<Move> = [:flip(0), :steep(0), :wait, :pour(0)]
 const in_six: List<Move> = [:flip(0), :wait, :flip(0), :steep(0), :wait, :pour(0)]
 
 // Single moves seldom win.
-type Choice = make(Move) | undo | restart | win_fast | win_slowly
+type Choice = make(Move) | undo | restart | help | win_fast | win_slowly
 
-test "any game is played back with its position, its time and all its steps" (
+test "any game is played back with its position, its time, its help and all its steps" (
   choices: List<Choice>,
 ) {
   var played = first_cup()
@@ -17,6 +17,7 @@ test "any game is played back with its position, its time and all its steps" (
       :make(move) => _ = played.make(move)
       :undo => played.undo()
       :restart => played.restart()
+      :help => played.mark_helped()
       :win_fast | :win_slowly => {
         played.restart()
         for move in if choice is :win_fast { in_three } else { in_six } { expect played.make(move) }
@@ -28,6 +29,7 @@ test "any game is played back with its position, its time and all its steps" (
   var replay = of(played).replayed(first_cup())
   for _ in 0..=(in_six.size + 1) * choices.size {
     expect replay.play == played.play and replay.own_time() == played.own_time()
+    expect replay.is_helped == played.is_helped
     replay.undo()
     played.undo()
   }
@@ -40,6 +42,7 @@ test "what no play could reach is refused" {
     Transcript { actions: [:make(:pour(0))] },
     Transcript { actions: [:restart] },
     Transcript { actions: [:make(:flip(0)), :restart, :restart] },
+    Transcript { help: [false, true] },
     Transcript { time: 3 },
     Transcript { time: 2, winning_moves: in_three },
     // Four minutes is over the best, but no win takes that long.
