@@ -3,7 +3,7 @@ import cores
 import io
 import tasks
 import ./game { Game }
-import ./progress { Entry, Progress, Visit }
+import ./progress { Entry, Hints, Progress, Visit }
 import ./rounds { RoundIndex }
 import ./save_file { SaveFile }
 import ./save_format { Refusal }
@@ -22,6 +22,7 @@ pub const tried = tasks.Notify.new()
 
 pub shared port Autosave = Ledger {
   note,
+  note_hint,
   change_count,
   unsaved,
   mark_saved,
@@ -36,19 +37,23 @@ default Autosave = Ledger.new(Progress {})
 // A game shares its past, so keeping one here takes constant time, however long it's been played.
 data Change { game: Game, at: Moment, number: Size }
 
+data Hint { try_number: Size, number: Size }
+
 pub type Ledger {
   // What the save held when this window last read or wrote it.
   known: Progress,
-  // Every change is also a visit to its round, so this is none just when everything is saved.
+  // Every change and hint sets this, so it's none just when everything is saved.
   visit: Visit? = none,
   changes: Map<RoundIndex, Change> = Map(),
-  // Changes are numbered, to tell which of them came while a save was being written.
+  // The hint that has made a try helped since its round's last change.
+  hints: Map<RoundIndex, Hint> = Map(),
+  // Both are numbered, to tell which of them came while a save was being written.
   last_number: Size = 0,
   // Why the last try at saving failed, if it did.
   failure: Text? = none,
 }
 
-pub data Unsaved { changes: Progress, known: Progress, last_number: Size }
+pub data Unsaved { changes: Progress, hints: Hints, known: Progress, last_number: Size }
 
 pub fn Ledger.new(known: Progress) -> Ledger { Ledger { known } }
 
@@ -61,8 +66,19 @@ fn Ledger.note(edit self, round: RoundIndex, changed: Game?, now: Moment) {
   if changed is some(played) {
     previous = @changes.get(round)?.at else @known.entries.get(round)?.changed_at else now
     @changes[round] = Change { game: played, at: max(now, previous), number: @last_number }
+
+    // The game has its own help, and by now the hint's number could be a new try's.
+    _ = @hints.swap_remove(round)
   }
 
+  noted.wake_all()
+}
+
+// Notes that a hint made a try helped. That's no visit, so the last one stands.
+fn Ledger.note_hint(edit self, round: RoundIndex, try_number: Size) {
+  @last_number += 1
+  if @visit is none { @visit = @known.visit }
+  @hints[round] = Hint { try_number, number: @last_number }
   noted.wake_all()
 }
 
@@ -74,12 +90,14 @@ fn Ledger.unsaved(self) -> Unsaved? {
     changes.entries[round] = Entry { transcript: transcript.of(change.game), changed_at: change.at }
   }
 
-  Unsaved { changes, known: @known, last_number: @last_number }
+  hints = Map.of_pairs(@hints.map((round, hint) => (round, hint.try_number)))
+  Unsaved { changes, hints, known: @known, last_number: @last_number }
 }
 
 fn Ledger.mark_saved(edit self, number: Size, take written: Progress) {
   (@known, @failure) = (written, none)
   @changes.retain((_, change) => change.number > number)
+  @hints.retain((_, hint) => hint.number > number)
   if number == @last_number { @visit = none }
 }
 
@@ -120,7 +138,7 @@ fn save(file: SaveFile) {
 
   // A signal doesn't stop the save, and a disk that hangs doesn't stop the game.
   written = tasks.uncanceled(time_to_save, () => {
-    cores.without_blocking(() => file.add(unsaved.changes, unsaved.known))
+    cores.without_blocking(() => file.add(unsaved.changes, unsaved.known, unsaved.hints))
   }) catch e {
     return Autosave.mark_failed(match e {
       io.Error(error) => error.unquoted()

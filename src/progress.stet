@@ -1,7 +1,7 @@
 // What a save holds, and how one window's changes are added to it.
 import bytes { Bytes }
 import ./game { Action, faster_of, is_faster }
-import ./rounds { RoundIndex }
+import ./rounds { RoundIndex, rounds }
 import ./transcript { Transcript }
 
 // The round that was last gone to or changed.
@@ -9,10 +9,13 @@ pub data Visit { round: RoundIndex = 0, at: Moment = Moment.epoch() }
 
 pub data Entry { transcript: Transcript, changed_at: Moment }
 
-// A round that has never been changed has no entry.
+// A round that has never been changed or helped has no entry.
 pub data Progress { visit: Visit = Visit {}, entries: Map<RoundIndex, Entry> = Map() }
 
 pub Progress is Bytes { is_saved = true }
+
+// For each round, the number of a try that a hint has helped.
+pub type Hints = Map<RoundIndex, Size>
 
 pub spec fn Progress.time_in(self, index: RoundIndex) -> Size? {
   (try @entries.get(index)).transcript.time
@@ -68,6 +71,16 @@ pub fn Progress.add_changes(edit self, changes: Progress, now: Moment) {
         saved.with_faster_win(dated)
       some(saved) => dated.with_faster_win(saved)
     }
+  }
+}
+
+// A hint isn't a change. So it leaves a round's steps and their date, which may be another
+// window's.
+pub fn Progress.add_hints(edit self, hints: Hints) {
+  for index, try_number in hints {
+    unplayed = Entry { transcript: Transcript {}, changed_at: Moment.epoch() }
+    edit entry = @entries.get_or_insert(index, unplayed)
+    entry.transcript.add_help(try_number, rounds[index].kitchen())
   }
 }
 

@@ -3,7 +3,7 @@ import cli
 import io
 import settings
 import ./app { App }
-import ./progress { Progress }
+import ./progress { Hints, Progress }
 import ./rounds { RoundIndex, rounds }
 import ./save_format { Refusal }
 
@@ -33,9 +33,9 @@ pub fn SaveFile.refusal(self, why: Str) -> Text {
   "can't use the save {@path.display()}: {why}. Moving it away starts a new game."
 }
 
-// Adds a window's changes to the save, and returns all that it then holds. `known` is what it held
-// when this window last read or wrote it.
-pub fn SaveFile.add(self, changes: Progress, known: Progress) -> Progress {
+// Adds a window's changes to the save, and the hints that came after them, and returns all that it
+// then holds. `known` is what it held when this window last read or wrote it.
+pub fn SaveFile.add(self, changes: Progress, known: Progress, hints: Hints = Map()) -> Progress {
   if @folder is some(folder) and not io.exists(@path) { io.make_folders(folder) }
 
   var written = Progress {}
@@ -43,7 +43,7 @@ pub fn SaveFile.add(self, changes: Progress, known: Progress) -> Progress {
     found = if contents is some(saved) { save_format.decode(saved) } else { Progress {} }
 
     // The date is read in this window's turn, so that no other's change seems to be in the future.
-    written = merged(found, changes, known, Clock.now())
+    written = merged(found, changes, known, hints, Clock.now())
     save_format.encode(written)
   })
 
@@ -51,7 +51,13 @@ pub fn SaveFile.add(self, changes: Progress, known: Progress) -> Progress {
 }
 
 // Fails if the game would refuse to start on what was found, so that it's never overwritten.
-fn merged(found: Progress, changes: Progress, known: Progress, now: Moment) -> Progress {
+fn merged(
+  found: Progress,
+  changes: Progress,
+  known: Progress,
+  hints: Hints,
+  now: Moment,
+) -> Progress {
   // No time gets worse, whether it's in the file, was seen there earlier or is this window's own.
   claim if succeeds {
     every index: RoundIndex {
@@ -72,5 +78,6 @@ fn merged(found: Progress, changes: Progress, known: Progress, now: Moment) -> P
   var saved = copy found
   saved.restore_from(known)
   saved.add_changes(changes, now)
+  saved.add_hints(hints)
   saved
 }

@@ -6,6 +6,7 @@ import server/scenarios {
   wait, write_file,
 }
 import ./main
+import ./save_format
 
 const usual_save = "/home/me/.local/state/tea-by-sandglass/progress"
 const star = "1a a"
@@ -136,9 +137,92 @@ test "a window whose keys change nothing leaves the save alone" with scenarios {
     press(first, "1an")
     quit(first)
     saved = read_file_bytes(usual_save) else panic("nothing was saved")
-    press(second, "ur h3mnm")
+    press(second, "ur 3mnm")
     quit(second)
     expect read_file_bytes(usual_save) == saved
+  })
+}
+
+fn saved_help() -> List<Bool> {
+  contents = read_file_bytes(usual_save) else panic("nothing was saved")
+  (save_format.decode(contents) catch _ { panic("it's refused") }).entries[0].transcript.help
+}
+
+test "a hint that helps no new try leaves the save alone" with scenarios {
+  keys = each("2a ", star, "h1")
+  at_home(() => {
+    var window = open()
+    press(window, keys)
+    window = come_back(window)
+    remove_file(usual_save)
+    press(window, "h")
+    quit(window)
+    expect read_file_bytes(usual_save) is none
+  })
+}
+
+test "a try's help is saved within a second, and not as a later try's" with scenarios {
+  cases: List<(Text, List<Bool>)> = [
+    ("h", [true]),
+    ("1h", [true]),
+    ("1hr", [true, false]),
+    ("1rh", [false, true]),
+    ("1rhur", [false, false]),
+  ]
+  (keys, help) = each(cases)
+  at_home(() => {
+    press(open(), keys)
+    wait(1s)
+    cut_power()
+    expect saved_help() == help
+  })
+}
+
+test "a hint keeps another window's steps and round, and helps the try that they share"
+    with scenarios {
+  cases: List<(Text, Text, List<Bool>)> = [
+    ("1a", "steeped 0", [true]),
+    ("1r2", "▲5 ▼0", [true, false]),
+    (star, "nobody could do it faster", [false]),
+  ]
+  (keys, position, help) = each(cases)
+  at_home(() => {
+    (first, second) = (open(), open())
+    press(first, "{keys}n")
+    quit(first)
+    press(second, "h")
+    window = come_back(second)
+    expect_to_show(window, ["Round 2 of"])
+    press(window, "p")
+    expect_to_show(window, [position])
+    quit(window)
+    expect saved_help() == help
+  })
+}
+
+test "a hint in a try that another window's steps replaced helps no other" with scenarios {
+  at_home(() => {
+    (first, second) = (open(), open())
+    press(second, "1r")
+    press(first, "2")
+    quit(first)
+    press(second, "h")
+    quit(second)
+    expect saved_help() == [false]
+  })
+}
+
+test "help that can't be saved is warned of, and is saved once that works" with scenarios {
+  at_home(() => {
+    window = open()
+    press(window, "1")
+    wait(1s)
+    set_disk_fault(:full)
+    press(window, "h")
+    expect is_warning(window)
+    set_disk_fault(:ok)
+    quit(window)
+    expect saved_help() == [true]
   })
 }
 

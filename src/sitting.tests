@@ -289,7 +289,8 @@ fn frame_of(edit session: ui.Session, edit state: view.State) -> tui.Frame {
 
 // Returns the sitting that a new game would open with, once the changes so far had been saved.
 fn after_coming_back() -> App {
-  changes = Autosave.unsaved()?.changes else Progress {}
+  var changes = Autosave.unsaved()?.changes else Progress {}
+  changes.add_hints(Autosave.unsaved()?.hints else Map())
   App.resumed(save_format.decode(save_format.encode(changes))) else panic("the save was refused")
 }
 

@@ -81,6 +81,14 @@ pub fn Transcript.is_possible(self, start: Kitchen) -> Bool {
   time == @time and @help.size <= tries.size
 }
 
+// Marks a try as helped, unless there's no such try or it's past helping.
+pub fn Transcript.add_help(edit self, try_number: Size, start: Kitchen) {
+  last = follow(start, @actions, @time)?.get(try_number) else return
+  if last.kitchen.is_served() { return }
+  @help.grow_to(try_number + 1, false)
+  @help[try_number] = true
+}
+
 fn Transcript.winning_actions(self) -> List<Action> {
   claim result == as_actions(@winning_moves)
 

@@ -101,7 +101,8 @@ fn State.obey(edit self, command: Command) {
   match effect {
     :moved | :rewound => Autosave.note(@app.round_index, @app.game, Clock.now())
     :went_to_round => Autosave.note(@app.round_index, none, Clock.now())
-    :helped | :nothing => {}
+    :helped => Autosave.note_hint(@app.round_index, @app.game.try_number)
+    :nothing => {}
   }
 }
 
