@@ -5,11 +5,12 @@ import ./kitchen { Move, Pot }
 import ./play { Play }
 import ./progress { Progress }
 import ./rounds { Round, RoundIndex, round_after, round_before, rounds }
+import ./score { Score }
 import ./solvable { every_round_can_be_solved }
 import ./solver { solves }
 
 // The best that the player has done in a round, from worst to best.
-pub type Medal = unserved | served | matched_best
+pub type Medal = unserved | served | matched_with_help | matched_best
 
 pub type Command =
   | make(Move)
@@ -48,14 +49,14 @@ pub type App {
     }
   }
 
-// What a time deserves. A star is for one that no play could beat.
-pub spec fn medal_for(time: Size?, index: RoundIndex) -> Medal {
-  minutes = time else return :unserved
+// What a win deserves. Either star is for a time that no play could beat.
+pub spec fn medal_for(best_win: Score?, index: RoundIndex) -> Medal {
+  win = best_win else return :unserved
   is_unbeaten = every other: Play {
-    if solves(other, rounds[index].kitchen()) { other.clock >= minutes }
+    if solves(other, rounds[index].kitchen()) { other.clock >= win.time }
   }
 
-  if is_unbeaten { :matched_best } else { :served }
+  if not is_unbeaten { :served } else if win.is_helped { :matched_with_help } else { :matched_best }
 }
 
 // Where the player has got to in any round, whether or not it's on the table.
@@ -145,12 +146,15 @@ pub fn App.own_time(self, index: RoundIndex) -> Size? {
   (try @game_in(index)).own_time()
 }
 
+pub spec fn App.score_in(self, index: RoundIndex) -> Score? { (try @game_in(index)).own_score() }
+
 pub fn App.medal(self, index: RoundIndex) -> Medal {
-  claim result == medal_for(@own_time(index), index)
+  claim result == medal_for(@score_in(index), index)
 
   opened = @game_in(index) else return :unserved
   time = opened.own_time() else return :unserved
-  if time == opened.best_time() { :matched_best } else { :served }
+  if time > opened.best_time() { return :served }
+  if opened.is_win_helped { :matched_with_help } else { :matched_best }
 }
 
 pub fn App.medals(self) -> List<Medal> { List.filled_by(rounds.size, index => @medal(index)) }

@@ -1,6 +1,7 @@
 // One round in progress: what the player has done, and the best that could be done.
 import ./kitchen { Kitchen, Move }
 import ./play { Play }
+import ./score { Score, is_better }
 import ./solver { solves }
 import ./trail { as_actions, is_trail, is_unbeaten, is_win, stops_at_win }
 
@@ -16,6 +17,8 @@ pub type Game {
   pub readonly is_helped: Bool = false,
   // The player's own best, which neither undo nor restart takes away.
   pub readonly fastest_win: Play? = none,
+  // Whether every win in that time was helped.
+  pub readonly is_win_helped: Bool = false,
   // The game as the last restart found it. It's shared, as a play's past is.
   before_restart: Frozen<Game>? = none,
 }
@@ -99,6 +102,8 @@ pub fn Game.own_time(self) -> Size? {
   @fastest_win?.clock
 }
 
+pub fn Game.own_score(self) -> Score? { Score { time: try @own_time(), is_helped: @is_win_helped } }
+
 // Any time is faster than none.
 pub fn is_faster(time: Size?, other: Size?) -> Bool {
   minutes = time else return false
@@ -123,7 +128,11 @@ pub fn Game.make(edit self, move: Move) -> Bool {
 
   if @is_won() or not @play.kitchen.allows(move) { return false }
   next = @play.after(move)
-  if next.kitchen.is_served() and is_faster(next.clock, @own_time()) { @fastest_win = next }
+  earned = Score { time: next.clock, is_helped: @is_helped }
+  if next.kitchen.is_served() and is_better(earned, @own_score()) {
+    (@fastest_win, @is_win_helped) = (next, @is_helped)
+  }
+
   @play = next
   true
 }

@@ -3,7 +3,8 @@ import ./app { Medal }
 import ./tone { Tone }
 
 pub table of(medal: Medal) -> (Str, Tone) {
-  :unserved     => ("·", :quiet)
-  :served       => ("•", :good)
-  :matched_best => ("★", :active)
+  :unserved          => ("·", :quiet)
+  :served            => ("•", :good)
+  :matched_with_help => ("☆", :active)
+  :matched_best      => ("★", :active)
 }

@@ -1,7 +1,8 @@
 // What a save holds, and how one window's changes are added to it.
 import bytes { Bytes }
-import ./game { Action, faster_of, is_faster }
+import ./game { Action, faster_of }
 import ./rounds { RoundIndex, rounds }
+import ./score { is_better }
 import ./transcript { Transcript }
 
 // The round that was last gone to or changed.
@@ -40,7 +41,7 @@ pub spec fn latest_actions(
 }
 
 // Adds a window's changes, except where another window has saved a later one. Each round keeps the
-// faster time either way.
+// better win either way.
 pub fn Progress.add_changes(edit self, changes: Progress, now: Moment) {
   claim every index: RoundIndex {
     @time_in(index) == faster_of((old self).time_in(index), changes.time_in(index))
@@ -68,8 +69,8 @@ pub fn Progress.add_changes(edit self, changes: Progress, now: Moment) {
     @entries[index] = match @entries.get(index) {
       none => dated
       some(saved) if is_overtaken(change.changed_at, saved.changed_at, now) =>
-        saved.with_faster_win(dated)
-      some(saved) => dated.with_faster_win(saved)
+        saved.with_better_win(dated)
+      some(saved) => dated.with_better_win(saved)
     }
   }
 }
@@ -103,12 +104,12 @@ pub fn Progress.restore_from(edit self, earlier: Progress) {
       @entries.has(kept) and @actions_in(kept) == (old self).actions_in(kept)
     }
 
-    @entries[index] = @entries.get(index)?.with_faster_win(entry) else entry
+    @entries[index] = @entries.get(index)?.with_better_win(entry) else entry
   }
 }
 
-fn Entry.with_faster_win(self, other: Entry) -> Entry {
-  if not is_faster(other.transcript.time, @transcript.time) { return self }
+fn Entry.with_better_win(self, other: Entry) -> Entry {
+  if not is_better(other.transcript.score(), @transcript.score()) { return self }
   Transcript { actions, help, .. } = @transcript
   Entry { ..self, transcript: Transcript { ..other.transcript, actions, help } }
 }

@@ -98,27 +98,45 @@ fn Counter.labels(self) -> List<Label> {
 }
 
 // A counter is fresh at the start of its round and just after a restart.
-data Step { counter: Counter, is_fresh: Bool }
+data Step { counter: Counter, is_fresh: Bool, try_name: Size }
 
-fn Step.fresh(round: Round) -> Step { Step { counter: Counter.new(round), is_fresh: true } }
+fn Step.fresh(round: Round, try_name: Size) -> Step {
+  Step { counter: Counter.new(round), is_fresh: true, try_name }
+}
 
-// Each round has every step since its start, with the present one last.
-data Model { round: Size = 0, pasts: List<List<Step>>, times: List<Int?> }
+// Each round has every step since its start, with the present one last. Every try that's ever begun
+// has a name of its own, and a round's first is named by the round's position.
+data Model {
+  round: Size = 0,
+  pasts: List<List<Step>>,
+  times: List<Int?>,
+  tries_begun: Size = rounds.size,
+  helped_tries: Set<Size> = Set(),
+  solid_stars: Set<Size> = Set(),
+}
 
 fn Model.new() -> Model {
-  Model { pasts: rounds.map(round => [Step.fresh(round)]), times: List.filled(rounds.size, none) }
+  Model {
+    pasts: List.filled_by(rounds.size, at => [Step.fresh(rounds[at], at)]),
+    times: List.filled(rounds.size, none),
+  }
 }
 
 fn Model.marks(self) -> List<Text> {
   List.filled_by(rounds.size, at => match @times[at] {
     none => "·"
-    some(time) => if time == best_times[at] { "★" } else { "•" }
+    some(time) if time > best_times[at] => "•"
+    some(_) => if @solid_stars.has(at) { "★" } else { "☆" }
   })
 }
 
 fn Model.step(self) -> Step { @pasts[@round][@pasts[@round].size - 1] }
 
 fn Model.counter(self) -> Counter { @step().counter }
+
+fn Model.is_helped(self) -> Bool { @helped_tries.has(@step().try_name) }
+
+fn Model.has_every_star(self) -> Bool { @marks().all(mark => mark is "★" | "☆") }
 
 fn Model.press(edit self, key: Char) {
   if key == 'n' or (key == '\r' and @counter().is_won()) {
@@ -128,13 +146,19 @@ fn Model.press(edit self, key: Char) {
   } else if key == 'u' {
     if @pasts[@round].size > 1 { _ = @pasts[@round].pop() }
   } else if key == 'r' {
-    if not @step().is_fresh { @pasts[@round].push(Step.fresh(rounds[@round])) }
+    if @step().is_fresh { return }
+    @pasts[@round].push(Step.fresh(rounds[@round], @tries_begun))
+    @tries_begun += 1
+  } else if key == 'h' {
+    can_match = @counter().earliest_win(rounds[@round]) == best_times[@round]
+    if can_match and not @counter().is_won() { @helped_tries.add(@step().try_name) }
   } else if @counter().after(key) is some(next) {
     if next.is_won() {
       @times[@round] = min(next.clock, @times[@round] else next.clock)
+      if next.clock == best_times[@round] and not @is_helped() { @solid_stars.add(@round) }
     }
 
-    @pasts[@round].push(Step { counter: next, is_fresh: false })
+    @pasts[@round].push(Step { counter: next, is_fresh: false, try_name: @step().try_name })
   }
 }
 
@@ -222,7 +246,9 @@ fn Model.bears_out(self, said: Str) -> Bool {
     return counter.is_won() and match verdict {
       "and nobody could do it faster. Press Enter to go on." => counter.clock == best
       "and that's the best time in every round. Sit down and have a cup yourself." =>
-        counter.clock == best and @marks().all(mark => mark == "★")
+        counter.clock == best and @has_every_star()
+      "the best time, with a hint. Press r to try without, or Enter to go on." =>
+        counter.clock == best and @is_helped()
       else => counter.clock > best
         and verdict == "but it can be done in {best}. Press r to try again, or Enter to go on."
     }
@@ -254,12 +280,13 @@ fn expect_true_remark(screen: Str, model: Model, has_just_moved: Bool) {
   states = counter.pots.map(pot => pot.state(counter.clock))
   is_spoiled = states.any(state => state.starts_with("weak") or state.starts_with("bitter"))
   is_best = counter.is_won() and counter.clock == best
-  has_every_star = model.marks().all(mark => mark == "★")
+  (is_unaided_best, has_every_star) = (is_best and not model.is_helped(), model.has_every_star())
 
   expect said.contains("Served in {counter.clock} minutes") == counter.is_won()
   expect said.contains("but it can be done in {best}.") == (counter.is_won() and not is_best)
-  expect said.contains("nobody could do it faster") == (is_best and not has_every_star)
-  expect said.contains("the best time in every round") == (is_best and has_every_star)
+  expect said.contains("with a hint") == (is_best and model.is_helped())
+  expect said.contains("nobody could do it faster") == (is_unaided_best and not has_every_star)
+  expect said.contains("the best time in every round") == (is_unaided_best and has_every_star)
   if has_just_moved {
     expect [" is weak,", " is bitter,", " never steeped."].any(words => said.contains(words))
       == is_spoiled
@@ -342,6 +369,8 @@ table Choice    | keys: Str {
   enter         | "\r"
   come_back     | "q"
   win_first     | "r1a a"
+  helped_first  | "rh1a a"
+  finish_first  | "a a"
   slow_first    | "r2 1a a"
   win_second    | "r12 a a"
   slow_second   | "r12 1 1a a"
@@ -382,4 +411,29 @@ test "every round is the same after coming back, with its win and its restart to
   set_time_limit(120s)
   played = rounds.map(round => "{round.solution}r12a n").join("")
   play_on_both("{played}q{"uuuuuun".repeat(rounds.size)}", false)
+}
+
+// Choices among all the keys seldom bring a hint, an undo, a restart and a win together.
+table TryChoice | keys: Str {
+  flip          | "1"
+  finish        | "a a"
+  win           | "1a a"
+  hint          | "h"
+  undo          | "u"
+  undo_win      | "uuuu"
+  restart       | "r"
+  come_back     | "q"
+}
+
+type TryChoices = List<TryChoice> where it.size <= 20
+
+test "the stars agree with the model through hints, undos and restarts" (choices: TryChoices) {
+  set_time_limit(120s)
+  play_on_both(choices.map(choice => choice.keys).join(""), false)
+}
+
+test "either star counts toward the best time in every round" {
+  set_time_limit(120s)
+  helped = rounds.map(round => "h{round.solution}").join("\r")
+  play_on_both("{helped}qr{rounds[12].solution}", true)
 }

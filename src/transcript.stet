@@ -5,6 +5,7 @@
 import ./game { Action, Game, is_faster }
 import ./kitchen { Kitchen, Move }
 import ./play { Play }
+import ./score { Score, is_better }
 import ./trail { Trail, as_actions, is_trail, is_unbeaten, is_win, step_has_one_outcome, tries_of }
 
 pub data Transcript {
@@ -15,12 +16,16 @@ pub data Transcript {
   // The time of the fastest win, and the moves that show that it can be done.
   time: Size? = none,
   winning_moves: List<Move> = [],
+  is_win_helped: Bool = false,
 }
+
+pub fn Transcript.score(self) -> Score? { Score { time: try @time, is_helped: @is_win_helped } }
 
 pub spec fn Transcript.is_of(self, played: Game) -> Bool {
   @actions == played.history()
     and @help == played.help()
     and @time == played.fastest_win?.clock
+    and @is_win_helped == played.is_win_helped
     and if played.fastest_win is some(win) {
       @winning_moves == win.history()
     } else {
@@ -52,6 +57,7 @@ pub fn of(played: Game) -> Transcript {
     help: played.help_by_try(),
     time: played.own_time(),
     winning_moves: played.fastest_win?.moves() else [],
+    is_win_helped: played.is_win_helped,
   }
 }
 
@@ -78,7 +84,18 @@ pub fn Transcript.is_possible(self, start: Kitchen) -> Bool {
   win = won else return false
   tries = reached else return false
   time: Size? = if win[0].kitchen.is_served() { win[0].clock } else { none }
-  time == @time and @help.size <= tries.size
+  time == @time and @is_help_possible(tries)
+}
+
+// Only a try or a win that there was can have been helped, and no try did better than the score.
+fn Transcript.is_help_possible(self, tries: [Play]) -> Bool {
+  if @help.size > tries.size or (@is_win_helped and @time is none) { return false }
+  for number, last in tries {
+    earned = Score { time: last.clock, is_helped: @help.get(number) == true }
+    if last.kitchen.is_served() and is_better(earned, @score()) { return false }
+  }
+
+  true
 }
 
 // Marks a try as helped, unless there's no such try or it's past helping.
@@ -141,13 +158,13 @@ pub spec fn Transcript.is_replayed_by(self, replay: Game) -> Bool {
   }
 }
 
-// Plays this on a new game. The fastest win comes first, and leaves its time when it's undone.
+// Plays this on a new game. The fastest win comes first, and leaves its score when it's cleared.
 pub fn Transcript.replayed(self, take replay: Game) -> Game {
   proved require replay.past().is_empty() and replay.own_time() is none
   claim result.play.start() == (old replay).play.start()
   claim @is_replayed_by(result)
 
-  take_all(edit replay, @winning_actions(), [])
+  take_all(edit replay, @winning_actions(), [@is_win_helped])
   spec won = replay
   prove every played: Game {
     if @is_of(played) and played.play.start() == won.play.start() { won.own_time() == @time }

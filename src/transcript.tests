@@ -28,7 +28,7 @@ test "any game is played back with its position, its time, its help and all its 
   expect of(played).is_possible(start)
   var replay = of(played).replayed(first_cup())
   for _ in 0..=(in_six.size + 1) * choices.size {
-    expect replay.play == played.play and replay.own_time() == played.own_time()
+    expect replay.play == played.play and replay.own_score() == played.own_score()
     expect replay.is_helped == played.is_helped
     replay.undo()
     played.undo()
@@ -43,6 +43,7 @@ test "what no play could reach is refused" {
     Transcript { actions: [:restart] },
     Transcript { actions: [:make(:flip(0)), :restart, :restart] },
     Transcript { help: [false, true] },
+    Transcript { is_win_helped: true },
     Transcript { time: 3 },
     Transcript { time: 2, winning_moves: in_three },
     // Four minutes is over the best, but no win takes that long.
@@ -63,4 +64,16 @@ test "steps that win need a time that's as fast, and can't go on" {
   ] {
     expect not impossible.is_possible(start)
   }
+}
+
+test "a hollow star is refused if a try has won in the best time without help" {
+  won = in_three.map(move => Action.make(move))
+  hollow = Transcript {
+    actions: each(won, won + [:restart]),
+    time: 3,
+    winning_moves: in_three,
+    is_win_helped: true,
+  }
+
+  expect not hollow.is_possible(start) and Transcript { ..hollow, help: [true] }.is_possible(start)
 }

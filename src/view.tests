@@ -66,7 +66,7 @@ test "every round's best time can be matched from the keyboard" {
   expect sitting.state.app.round_index == 0
 }
 
-test "typing what the hints say earns a star in every round" {
+test "typing what the hints say earns a hollow star in every round" {
   var sitting = Sitting {}
   for _ in rounds {
     var screen = sitting.press("h")
@@ -83,7 +83,7 @@ test "typing what the hints say earns a star in every round" {
     _ = sitting.press("n")
   }
 
-  expect sitting.press("").contains("★".repeat(rounds.size))
+  expect sitting.press("").contains("☆".repeat(rounds.size))
 }
 
 test "the round on the table is the one that's highlighted" {
@@ -613,5 +613,49 @@ test "a try is helped once a hint has named keys in it, until a restart begins a
     var sitting = Sitting {}
     _ = sitting.press(keys)
     expect sitting.state.app.game.is_helped == is_helped
+  }
+}
+
+// The words on the screen, as if no line had wrapped.
+fn words_after(keys: Str) -> Text { squeezed(screen_after(keys)) }
+
+test "a helped win in the best time earns a hollow star, in the header and the menu" {
+  expect_to_show(words_after("h1a a"), [
+    "☆············",
+    "Yours 3 min",
+    "Served in 3 minutes, the best time, with a hint. Press r to try without, or Enter to go on.",
+  ])
+  expect menu_rows(screen_after("h1a am"))[0] == "☆ 1 First cup 3 min"
+}
+
+test "a win without help fills the star, and no later hint hollows it" {
+  expect_to_show(words_after("h1a ar1a a"), [
+    "★············",
+    "Served in 3 minutes, and nobody could do it faster. Press Enter to go on.",
+  ])
+  expect_to_show(words_after("1a arh1a a"), ["★············", "with a hint"])
+}
+
+test "a slower win gets its dot, with help or without" {
+  expect_to_show(words_after("h1 1a a"), [
+    "•············",
+    "Yours 6 min",
+    "Served in 6 minutes, but it can be done in 3. Press r to try again, or Enter to go on.",
+  ])
+  expect screen_after(each("h1a ar1 1a a", "1 1a arh1a a")).contains("☆············")
+}
+
+test "the star is that of the try that won" {
+  for (keys, marks) in [
+    ("1hu1a a", "☆·"),
+    ("2a huuu1a a", "★·"),
+    ("1hrua a", "☆·"),
+    ("1rhua a", "★·"),
+    ("hn12 a a", "·★"),
+    ("hn12 a ap1a a", "☆★"),
+    ("hr1a a", "☆·"),
+    ("h1a aua", "☆·"),
+  ] {
+    expect screen_after(keys).contains("{marks}···········")
   }
 }

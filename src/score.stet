@@ -1,0 +1,19 @@
+// How good a win is.
+
+pub data Score { time: Size, is_helped: Bool }
+
+// The faster win is better, and of two as fast, the one without help. Any win is better than none.
+pub fn is_better(score: Score?, other: Score?) -> Bool {
+  claim result == (better_of(other, score) != other)
+
+  first = score else return false
+  second = other else return true
+  (first.time, first.is_helped) < (second.time, second.is_helped)
+}
+
+pub spec fn better_of(score: Score?, other: Score?) -> Score? {
+  (some(first), some(second)) = (score, other) else return score else other
+  if first.time < second.time { return first }
+  if second.time < first.time { return second }
+  Score { time: first.time, is_helped: first.is_helped and second.is_helped }
+}
