@@ -1,3 +1,4 @@
+import codec
 import system { FakeDisk }
 import ./progress { Entry, Visit }
 import ./rounds { RoundIndex }
@@ -49,4 +50,28 @@ test "a time under the best is neither loaded nor overwritten, though its checks
 test "one round's win doesn't count in another" {
   Fs.files["state/tea/progress"] = save_format.encode(change(1, starred))
   expect file.load() fails Refusal.impossible
+}
+
+// The game wrote this before it had hollow stars, after "h1a ar1", "n12 1 1a a" and "p".
+const save_without_help = [
+  "5465612062792053616e64676c6173732070726f67726573730a824c0aabed82ad4230ad1e57d27af76364060064",
+  "0082c831d8831e5a4b6ef7636406838430d8c6d1f364c1b1a600c151ba00c08ec5c10b0f000366c123b7c1b1a600",
+  "c123b7c151ba00c123b7c08ec5c123b7c10b0f00c070efc123b7c1b1a6000182c831d8831e3f3776f76364068384",
+  "30d8c6d1f369c1b1a600c1b1a601c08ec5c1b1a600c08ec5c1b1a600c151ba00c08ec5c10b0f000769c123b7c1b1",
+  "a600c123b7c1b1a601c123b7c08ec5c123b7c1b1a600c123b7c08ec5c123b7c1b1a600c123b7c151ba00c123b7c0",
+  "8ec5c123b7c10b0f0062228b25",
+]
+
+test "an older save keeps its stars and its steps, and none of its tries is helped" {
+  Fs.files["state/tea/progress"] = codec.from_hex(save_without_help.join("")) else panic("it's hex")
+  var loaded = file.load().0
+  expect loaded.medals()[..3] == [:matched_best, :served, :unserved] and loaded.own_time(1) == 7
+  for _ in 0..2 {
+    expect not loaded.game.is_helped and loaded.obey(:undo) == :rewound
+  }
+
+  expect loaded.game.is_won() and not loaded.game.is_helped
+
+  _ = file.add(change(0, Transcript { ..starred, is_win_helped: true }), Progress {})
+  expect file.load().0.medal(0) == :matched_best
 }

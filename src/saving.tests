@@ -226,6 +226,80 @@ test "help that can't be saved is warned of, and is saved once that works" with 
   })
 }
 
+test "coming back changes no star, earned or still to be earned" with scenarios {
+  (before, after, mark) = each(
+    ("h", star, "☆"),
+    ("1hr", "ua a", "☆"),
+    ("1rh", "ua a", "★"),
+    ("h1r", star, "★"),
+    ("h{star}", "", "☆"),
+    ("h{star}uuuu", star, "☆"),
+    ("h{star}r", "", "☆"),
+    ("h{star}r", star, "★"),
+    ("{star}rh{star}", "", "★"),
+  )
+  at_home(() => {
+    var window = open()
+    press(window, before)
+    window = come_back(window)
+    press(window, after)
+    expect_to_show(window, ["{mark}············"])
+    shown = screen(window)
+    window = come_back(window)
+    expect screen(window) == shown
+    quit(window)
+  })
+}
+
+test "two windows keep the better mark, whichever is saved first" with scenarios {
+  (better, worse, mark) = each((star, "h{star}", "★"), ("h{star}", in_six, "☆"))
+  (early, late) = each((better, worse), (worse, better))
+  at_home(() => {
+    (first, second) = (open(), open())
+    press(first, early)
+    quit(first)
+    press(second, late)
+    window = come_back(second)
+    expect_to_show(window, ["{mark}············", "Yours 3 min"])
+    quit(window)
+  })
+}
+
+test "a hint that comes while a save is being written is saved too" with scenarios {
+  at_home(() => {
+    var window = open()
+    press(window, "1")
+    wait(1s)
+    set_disk_fault(:stalled("/home"))
+    press(window, "a")
+    press(window, "h")
+    set_disk_fault(:ok)
+    wait(1s)
+    window.signal(:kill)
+    window = open()
+    press(window, " a")
+    expect_to_show(window, ["☆············"])
+    quit(window)
+  })
+}
+
+test "a hint and a win that are saved at the same moment lose nothing" with scenarios {
+  at_home(() => {
+    (first, second) = (open(), open())
+    simulate(only: [], () => {
+      first.type_text("{star}nh12 a aq")
+      second.type_text("hpp1hq")
+      expect first.wait_for_exit(1m) == 0 and second.wait_for_exit(1m) == 0
+    })
+
+    window = open()
+    press(window, "m")
+    expect_to_show(window, ["★☆···········"])
+    quit(window)
+    expect saved_help() == [false]
+  })
+}
+
 fn expect_refusal(arguments: Str, path: Str, why: Str) {
   window = open(arguments)
   expect window.wait_for_exit(1s) == 1
