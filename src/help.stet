@@ -6,7 +6,7 @@ import ./tone { Tone }
 
 const rules = "Pour every pot after exactly its time, as early on the clock as you can. Time stands still at the start and whenever a glass runs out. ▲ is the minutes of sand on top of a glass and ▼ the minutes below, and a flip swaps them."
 
-const saving = `• marks a round that was served, and ★ a best time. "Yours" is your fastest. Every change is saved in tea-by-sandglass/progress, under $XDG_STATE_HOME or ~/.local/state, or where --save FILE says. With two windows, each round keeps its faster time and latest steps. After "Not saved", each change tries again. A damaged save is refused: move it away to start a new game.`
+const saving = `★ marks a best time, ☆ one with a hint, • a slower win. "Yours" is your fastest. Every change is saved in tea-by-sandglass/progress, under $XDG_STATE_HOME or ~/.local/state, or in --save FILE. With two windows, each round keeps its best win and latest steps. After "Not saved", each change tries again. A damaged save is refused: move it away to start a new game.`
 
 const key_list = [
   ("1 2 3", "flip a glass, even a half-drained one"),
@@ -14,7 +14,7 @@ const key_list = [
   ("Space", "let the sand fall until a glass runs out"),
   ("u", "undo a move or a restart (or Backspace)"),
   ("r", "restart the round (a restart can be undone)"),
-  ("h", "ask for a hint"),
+  ("h", "ask for a hint (a try with a hint can earn ☆, but not ★)"),
   ("n p", "go to the next or the previous round"),
   ("m", "open the menu of rounds (↑ ↓ choose, Enter opens, Esc closes)"),
   ("q", "save and quit"),

@@ -441,10 +441,11 @@ test "the help explains the rules, and the game waits behind it" {
   expect screen_after(each("1?2a\x1b", "1?2a ", "1?2a\r", "1?2a?")) == screen_after("1")
 }
 
-test "the help explains saving, my time and the menu, and fits the usual terminal" {
+test "the help explains the stars, saving, my time and the menu, and fits the usual terminal" {
   expect_to_show(screen_after("?"), [
     "Pour every pot",
     "menu of rounds",
+    "☆ one with a hint",
     "Yours",
     "--save FILE",
     "two windows",
