@@ -5,7 +5,7 @@ import ./kitchen { Move, Pot }
 import ./play { Play }
 import ./progress { Progress }
 import ./rounds { Round, RoundIndex, round_after, round_before, rounds }
-import ./score { Score }
+import ./score { Score, better_of }
 import ./solvable { every_round_can_be_solved }
 import ./solver { solves }
 
@@ -42,10 +42,14 @@ pub type App {
   claim if @notice is some(:hint(moves)) { @game.is_good_hint(moves) }
   claim if @notice is some(:best_out_of_reach) { not @game.can_match_best() }
 
-  // Nothing makes the player's time in a round worse, so nothing takes a medal away.
+  // Nobody is told what to press in a try that could still earn a solid star.
+  claim if @notice is some(:hint(_)) { @game.is_helped or @game.is_won() }
+
+  // Nothing makes the player's time or score in a round worse, so nothing takes a medal away.
   claim every method {
     every index: RoundIndex {
       @own_time(index) == faster_of(@own_time(index), (old self).own_time(index))
+        and @score_in(index) == better_of(@score_in(index), (old self).score_in(index))
     }
   }
 
@@ -71,11 +75,14 @@ pub spec fn App.past_in(self, index: RoundIndex) -> [Play] {
   if @set_aside.get(index) is some(left) { left.past() } else { [] }
 }
 
+// Whether each try was helped in any round.
+pub spec fn App.help_in(self, index: RoundIndex) -> [Bool] { @game_in(index)?.help() else [false] }
+
 fn new_game(index: RoundIndex) -> Game {
   // The two exceptions add up minutes, and nothing shows that those stay below 2^56.
   claim never panics except [Play.after, Pot.aged]
   claim result.play == Play.new(rounds[index].kitchen()) and result.past().is_empty()
-  claim result.own_time() is none
+  claim result.own_time() is none and result.help() == [false]
 
   proof every_round_can_be_solved(index)
   Game.new(rounds[index].kitchen()) else never
@@ -168,6 +175,7 @@ pub fn App.obey(edit self, command: Command) -> Effect {
   spec index = old @round_index
   spec was = old @game.play
   spec past = (old @game).past()
+  spec help = (old @game).help()
 
   // A move is made whenever the rules allow it, until the round is won.
   claim (result is :moved)
@@ -175,6 +183,7 @@ pub fn App.obey(edit self, command: Command) -> Effect {
 
   // Every change is reported, so that it can be saved, and just looking at a round is no change.
   claim (result is :moved | :rewound) == (@past_in(index) != past or @play_in(index) != was)
+  claim (result is :helped) == (command is :hint and @help_in(index) != help)
   claim (result is :went_to_round) == (command is :next_round | :previous_round | :go_to(_))
 
   // Nothing but a move, undo or restart changes a round, so time stands still otherwise.
@@ -193,10 +202,20 @@ pub fn App.obey(edit self, command: Command) -> Effect {
     else => past
   }
 
+  // A hint that names keys helps its try. Only a restart begins another, and only undo ends that.
+  claim @help_in(index) == match command {
+    :hint if @notice is some(:hint(_)) and not was.kitchen.is_served() =>
+      help[..help.size - 1] + [true]
+    :restart if was.last_step is not none => help + [false]
+    :undo if (old @game).history().last() == :restart => help[..help.size - 1]
+    else => help
+  }
+
   claim every other: RoundIndex {
     other == index
       or (@play_in(other) == (old self).play_in(other)
-        and @past_in(other) == (old self).past_in(other))
+        and @past_in(other) == (old self).past_in(other)
+        and @help_in(other) == (old self).help_in(other))
   }
 
   claim @round_index == match command {
@@ -225,6 +244,19 @@ pub fn App.obey(edit self, command: Command) -> Effect {
     has_won = result is :moved and at == index and @game.is_won()
     @own_time(at)
       == faster_of((old self).own_time(at), if has_won { @game.play.clock } else { none })
+  }
+
+  // So does their score, when a move wins faster, or as fast and without help.
+  claim every at: RoundIndex {
+    earned = if result is :moved and at == index { @game.winning_score() } else { none }
+    @score_in(at) == better_of((old self).score_in(at), earned)
+  }
+
+  // A helped try never earns a solid star, in its own round or any other.
+  claim every at: RoundIndex {
+    if medal_for(@score_in(at), at) is :matched_best and (at != index or help.last() == true) {
+      medal_for((old self).score_in(at), at) is :matched_best
+    }
   }
 
   // Any other command clears the answer, so one that's still here is still true.

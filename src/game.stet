@@ -1,9 +1,9 @@
 // One round in progress: what the player has done, and the best that could be done.
 import ./kitchen { Kitchen, Move }
 import ./play { Play }
-import ./score { Score, is_better }
+import ./score { Score, better_of, is_better }
 import ./solver { solves }
-import ./trail { as_actions, is_trail, is_unbeaten, is_win, stops_at_win }
+import ./trail { as_actions, is_best_of, is_trail, is_unbeaten, is_win, stops_at_win, tries_of }
 
 // One step that undo can take back.
 pub type Action = make(Move) | restart
@@ -42,6 +42,11 @@ pub type Game {
   claim stops_at_win(@play)
   claim if @fastest_win is some(win) { is_win(win) and stops_at_win(win) }
 
+  // No try that's kept has done better than the player's score, and only a win can be helped.
+  claim @tries().size == @try_number + 1 and @help().size == @try_number + 1
+  claim is_best_of(score.of(@fastest_win?.clock, @is_win_helped), @tries(), @help())
+  claim if @is_win_helped { @fastest_win is not none }
+
 // The moves and restarts that led here, from the first.
 pub spec fn Game.history(self) -> [Action] {
   earlier = @before_restart else return as_actions(@play.history())
@@ -54,10 +59,15 @@ pub spec fn Game.past(self) -> [Play] {
   earlier.past() + [earlier.play] + @play.past()
 }
 
+// Where each try stands, from the first to this one.
+pub spec fn Game.tries(self) -> [Play] { tries_of(@past(), @history(), @play) }
+
 // Whether each try was helped, from the first to this one.
-pub spec fn Game.help(self) -> [Bool] {
-  earlier = @before_restart else return [@is_helped]
-  earlier.help() + [@is_helped]
+pub spec fn Game.help(self) -> [Bool] { earlier_help(@before_restart) + [@is_helped] }
+
+spec fn earlier_help(before_restart: Frozen<Game>?) -> [Bool] {
+  earlier = before_restart else return []
+  earlier_help(earlier.before_restart) + [earlier.is_helped]
 }
 
 // This is `before` with one more step, so nothing that undo could go back to is lost.
@@ -68,7 +78,7 @@ pub spec fn Game.is_one_step_after(self, before: Game) -> Bool {
 // Returns none if the round can't be solved.
 pub fn Game.new(start: Kitchen) -> Game? {
   claim if result is some(game) { game.play == Play.new(start) and game.past().is_empty() }
-  claim if result is some(game) { game.own_time() is none }
+  claim if result is some(game) { game.own_time() is none and game.help() == [false] }
   claim every play: Play {
     if solves(play, start) { result is not none }
   }
@@ -102,7 +112,12 @@ pub fn Game.own_time(self) -> Size? {
   @fastest_win?.clock
 }
 
-pub fn Game.own_score(self) -> Score? { Score { time: try @own_time(), is_helped: @is_win_helped } }
+pub fn Game.own_score(self) -> Score? { score.of(@fastest_win?.clock, @is_win_helped) }
+
+// What this try has earned, if it's won.
+pub spec fn Game.winning_score(self) -> Score? {
+  if @is_won() { Score { time: @play.clock, is_helped: @is_helped } } else { none }
+}
 
 // Any time is faster than none.
 pub fn is_faster(time: Size?, other: Size?) -> Bool {
@@ -125,6 +140,11 @@ pub fn Game.make(edit self, move: Move) -> Bool {
 
   claim @own_time()
     == faster_of((old self).own_time(), if result and @is_won() { @play.clock } else { none })
+
+  // A win is scored by the help of its own try, which no move changes.
+  claim @own_score()
+    == better_of((old self).own_score(), if result { @winning_score() } else { none })
+  claim @help() == (old self).help() and @is_helped == old @is_helped
 
   if @is_won() or not @play.kitchen.allows(move) { return false }
   next = @play.after(move)
@@ -151,7 +171,12 @@ pub fn Game.undo(edit self) {
     (old self).is_one_step_after(self)
   }
 
-  claim @play.start() == (old @play).start() and @own_time() == (old self).own_time()
+  claim @play.start() == (old @play).start() and @own_score() == (old self).own_score()
+
+  // Undoing a restart drops the try that it began, and no other undo takes help away.
+  spec help = (old self).help()
+  claim @help()
+    == if (old self).history().last() == :restart { help[..help.size - 1] } else { help }
 
   // The steps only run out at the start of the round.
   claim if @past().is_empty() { @play == Play.new(@play.start()) }
@@ -165,7 +190,8 @@ pub fn Game.undo(edit self) {
 }
 
 pub fn Game.restart(edit self) {
-  claim @play == Play.new((old @play).start()) and @own_time() == (old self).own_time()
+  claim @play == Play.new((old @play).start()) and @own_score() == (old self).own_score()
+  claim @help() == (old self).help() + if (old @play).last_step is none { [] } else { [false] }
   claim if (old @play).last_step is none { self == old self } else { @is_one_step_after(old self) }
 
   if @play.last_step is none { return }
@@ -176,11 +202,16 @@ pub fn Game.restart(edit self) {
 
 // A try that's won is past helping.
 pub fn Game.mark_helped(edit self) {
+  claim self == Game { ..old self, is_helped: old @is_helped or not @is_won() }
+
   if not @is_won() { @is_helped = true }
 }
 
 // Begins the round afresh, with no steps and no help. Only the player's own best stays.
 pub fn Game.clear_tries(edit self) {
+  claim @play.start() == (old @play).start() and @past().is_empty() and not @is_helped
+  claim @own_score() == (old self).own_score()
+
   while @can_undo() { @undo() }
   @is_helped = false
 }

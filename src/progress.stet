@@ -2,7 +2,7 @@
 import bytes { Bytes }
 import ./game { Action, faster_of }
 import ./rounds { RoundIndex, rounds }
-import ./score { is_better }
+import ./score { Score, better_of, is_better }
 import ./transcript { Transcript }
 
 // The round that was last gone to or changed.
@@ -20,6 +20,10 @@ pub type Hints = Map<RoundIndex, Size>
 
 pub spec fn Progress.time_in(self, index: RoundIndex) -> Size? {
   (try @entries.get(index)).transcript.time
+}
+
+pub spec fn Progress.score_in(self, index: RoundIndex) -> Score? {
+  (try @entries.get(index)).transcript.score()
 }
 
 pub spec fn Progress.actions_in(self, index: RoundIndex) -> [Action] {
@@ -47,6 +51,10 @@ pub fn Progress.add_changes(edit self, changes: Progress, now: Moment) {
     @time_in(index) == faster_of((old self).time_in(index), changes.time_in(index))
   }
 
+  claim every index: RoundIndex {
+    @score_in(index) == better_of((old self).score_in(index), changes.score_in(index))
+  }
+
   // A round's steps come whole from one side, and stay as they were unless this window changed it.
   claim every index: RoundIndex {
     @actions_in(index) == latest_actions(old self, changes, index, now)
@@ -62,6 +70,7 @@ pub fn Progress.add_changes(edit self, changes: Progress, now: Moment) {
         @entries.get(other) == (old @entries).get(other)
       } else {
         @actions_in(other) == latest_actions(old self, changes, other, now)
+          and @score_in(other) == better_of((old self).score_in(other), changes.score_in(other))
       }
     }
 
@@ -78,6 +87,12 @@ pub fn Progress.add_changes(edit self, changes: Progress, now: Moment) {
 // A hint isn't a change. So it leaves a round's steps and their date, which may be another
 // window's.
 pub fn Progress.add_hints(edit self, hints: Hints) {
+  claim @visit == old @visit
+  claim every index: RoundIndex {
+    @actions_in(index) == (old self).actions_in(index)
+      and @score_in(index) == (old self).score_in(index)
+  }
+
   for index, try_number in hints {
     unplayed = Entry { transcript: Transcript {}, changed_at: Moment.epoch() }
     edit entry = @entries.get_or_insert(index, unplayed)
@@ -95,6 +110,10 @@ fn is_overtaken(changed_at: Moment, saved_at: Moment, now: Moment) -> Bool {
 pub fn Progress.restore_from(edit self, earlier: Progress) {
   claim every index: RoundIndex {
     @time_in(index) == faster_of((old self).time_in(index), earlier.time_in(index))
+  }
+
+  claim every index: RoundIndex {
+    @score_in(index) == better_of((old self).score_in(index), earlier.score_in(index))
   }
 
   claim every index, _ in old @entries { @actions_in(index) == (old self).actions_in(index) }

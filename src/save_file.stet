@@ -6,6 +6,7 @@ import ./app { App }
 import ./progress { Hints, Progress }
 import ./rounds { RoundIndex, rounds }
 import ./save_format { Refusal }
+import ./score { better_of }
 
 // The folder is given if it's the game's own, to be made when it's needed.
 pub data SaveFile { path: Path, folder: Path? = none }
@@ -66,6 +67,16 @@ fn merged(
           result.time_in(index) is some(kept) and kept <= time
         }
       }
+    }
+  }
+
+  // Each round has the best of those scores, so no star is hollowed, or filled in for nothing.
+  claim if succeeds {
+    every index: RoundIndex {
+      result.score_in(index) == better_of(
+        better_of(found.score_in(index), known.score_in(index)),
+        changes.score_in(index),
+      )
     }
   }
 

@@ -2,6 +2,9 @@
 
 pub data Score { time: Size, is_helped: Bool }
 
+// Returns none if there's been no win.
+pub fn of(time: Size?, is_helped: Bool) -> Score? { Score { time: try time, is_helped } }
+
 // The faster win is better, and of two as fast, the one without help. Any win is better than none.
 pub fn is_better(score: Score?, other: Score?) -> Bool {
   claim result == (better_of(other, score) != other)

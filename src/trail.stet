@@ -2,6 +2,7 @@
 import ./game { Action }
 import ./kitchen { Kitchen, Move }
 import ./play { Play }
+import ./score { Score, is_better }
 
 // The action is allowed, and this is where it leads.
 pub spec fn is_step(before: Play, action: Action, after: Play) -> Bool {
@@ -53,6 +54,17 @@ pub spec fn is_unbeaten(time: Size?, plays: [Play]) -> Bool {
   every reached in plays {
     if is_win(reached) { time is some(minutes) and minutes <= reached.clock }
   }
+}
+
+// None of these tries is won with a better score than this one.
+pub spec fn is_best_of(best: Score?, tries: [Play], help: [Bool]) -> Bool {
+  every number, last in tries {
+    if is_win(last) { not is_better(score_of(last, number, help), best) }
+  }
+}
+
+pub spec fn score_of(win: Play, try_number: Int, help: [Bool]) -> Score {
+  Score { time: win.clock, is_helped: help.get(try_number) == true }
 }
 
 pub proof fn step_has_one_outcome(before: Play, action: Action, after: Play) {

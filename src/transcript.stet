@@ -6,7 +6,10 @@ import ./game { Action, Game, is_faster }
 import ./kitchen { Kitchen, Move }
 import ./play { Play }
 import ./score { Score, is_better }
-import ./trail { Trail, as_actions, is_trail, is_unbeaten, is_win, step_has_one_outcome, tries_of }
+import ./trail {
+  Trail, as_actions, is_best_of, is_step, is_trail, is_unbeaten, is_win, restarted, score_of,
+  step_has_one_outcome, tries_of,
+}
 
 pub data Transcript {
   // The steps that undo can take back, from the first.
@@ -19,7 +22,7 @@ pub data Transcript {
   is_win_helped: Bool = false,
 }
 
-pub fn Transcript.score(self) -> Score? { Score { time: try @time, is_helped: @is_win_helped } }
+pub fn Transcript.score(self) -> Score? { score.of(@time, @is_win_helped) }
 
 pub spec fn Transcript.is_of(self, played: Game) -> Bool {
   @actions == played.history()
@@ -75,20 +78,29 @@ pub fn Transcript.is_possible(self, start: Kitchen) -> Bool {
   reached = follow(start, @actions, @time)
   prove every played: Game {
     if @is_of(played) and played.play.start() == start {
-      won == [played.fastest_win else Play.new(start)] and reached is not none
+      won?.last() == (played.fastest_win else Play.new(start))
+        and reached is some(ends)
+        and ends == played.tries()
     }
   } by {
     trails_of(self, played)
   }
 
-  win = won else return false
+  win = won?.last() else return false
   tries = reached else return false
-  time: Size? = if win[0].kitchen.is_served() { win[0].clock } else { none }
+  time: Size? = if win.kitchen.is_served() { win.clock } else { none }
   time == @time and @is_help_possible(tries)
 }
 
 // Only a try or a win that there was can have been helped, and no try did better than the score.
 fn Transcript.is_help_possible(self, tries: [Play]) -> Bool {
+  claim if @help.size <= tries.size
+      and (@time is not none or not @is_win_helped)
+      and is_best_of(@score(), tries, @help)
+      and every last in tries { is_win(last) == last.kitchen.is_served() } {
+    result
+  }
+
   if @help.size > tries.size or (@is_win_helped and @time is none) { return false }
   for number, last in tries {
     earned = Score { time: last.clock, is_helped: @help.get(number) == true }
@@ -100,6 +112,8 @@ fn Transcript.is_help_possible(self, tries: [Play]) -> Bool {
 
 // Marks a try as helped, unless there's no such try or it's past helping.
 pub fn Transcript.add_help(edit self, try_number: Size, start: Kitchen) {
+  claim self == Transcript { ..old self, help: @help }
+
   last = follow(start, @actions, @time)?.get(try_number) else return
   if last.kitchen.is_served() { return }
   @help.grow_to(try_number + 1, false)
@@ -122,11 +136,19 @@ fn follow(start: Kitchen, actions: [Action], time: Size?) -> List<Play>? {
     }
   }
 
+  claim if result is some(tries) {
+    every last in tries { last.start() == start }
+  }
+
   var ended = List<Play>(), reached = Play.new(start)
   for at, action in actions {
     invariant every way: Trail {
-      if way.is_of(actions, start) { reached == way.plays[at] }
+      if way.is_of(actions, start) {
+        reached == way.plays[at] and ended == restarted(way.plays[..at], actions[..at])
+      }
     }
+
+    invariant reached.start() == start and every last in ended { last.start() == start }
 
     spec before = reached
     reached = match action {
@@ -146,28 +168,32 @@ fn follow(start: Kitchen, actions: [Action], time: Size?) -> List<Play>? {
   ended + [reached]
 }
 
-// Whatever game of its round this was written from, `replay` has the same position and time, and
-// the same steps to undo.
+// Whatever game of its round this was written from, `replay` has the same position and score,
+// the same steps to undo, and the same help in each try.
 pub spec fn Transcript.is_replayed_by(self, replay: Game) -> Bool {
   every played: Game {
     if @is_of(played) and played.play.start() == replay.play.start() {
       replay.play == played.play
         and replay.past() == played.past()
-        and replay.own_time() == played.own_time()
+        and replay.own_score() == played.own_score()
+        and replay.help() == played.help()
     }
   }
 }
 
 // Plays this on a new game. The fastest win comes first, and leaves its score when it's cleared.
 pub fn Transcript.replayed(self, take replay: Game) -> Game {
-  proved require replay.past().is_empty() and replay.own_time() is none
+  proved require replay.past().is_empty()
+    and replay.own_time() is none
+    and not replay.is_helped
+    and not replay.is_won()
   claim result.play.start() == (old replay).play.start()
   claim @is_replayed_by(result)
 
   take_all(edit replay, @winning_actions(), [@is_win_helped])
   spec won = replay
   prove every played: Game {
-    if @is_of(played) and played.play.start() == won.play.start() { won.own_time() == @time }
+    if @is_of(played) and played.play.start() == won.play.start() { won.own_score() == @score() }
   } by {
     trails_of(self, played)
   }
@@ -176,7 +202,10 @@ pub fn Transcript.replayed(self, take replay: Game) -> Game {
   take_all(edit replay, @actions, @help)
   prove every played: Game {
     if @is_of(played) and played.play.start() == won.play.start() {
-      replay.play == played.play and replay.past() == played.past() and replay.own_time() == @time
+      replay.play == played.play
+        and replay.past() == played.past()
+        and replay.own_score() == @score()
+        and replay.help() == @help
     }
   } by {
     trails_of(self, played)
@@ -186,36 +215,87 @@ pub fn Transcript.replayed(self, take replay: Game) -> Game {
   replay
 }
 
+spec fn is_helped_as_listed(played: Game, help: [Bool]) -> Bool {
+  every number, is_helped in played.help() { is_helped == (help.get(number) == true) }
+}
+
+spec fn is_earned_by_a_try(played: Game) -> Bool {
+  any number, last in played.tries() {
+    is_win(last) and played.own_score() == score_of(last, number, played.help())
+  }
+}
+
 fn take_all(edit replay: Game, actions: [Action], help: [Bool]) {
-  proved require replay.past().is_empty()
+  proved require replay.past().is_empty() and not replay.is_helped and not replay.is_won()
 
   spec start = (old replay).play.start()
-  spec had = (old replay).own_time()
-  claim replay.play.start() == start and not is_faster(had, replay.own_time())
+  spec had = (old replay).own_score()
+  claim replay.play.start() == start and not is_better(had, replay.own_score())
   claim every way: Trail {
-    if way.is_of(actions, start) { replay.past() + [replay.play] == way.plays }
+    if way.is_of(actions, start) {
+      replay.past() + [replay.play] == way.plays and replay.history() == actions
+    }
   }
 
-  claim replay.own_time() == had
-    or any win in replay.past() + [replay.play] { is_win(win) and replay.own_time() == win.clock }
+  claim is_helped_as_listed(replay, help)
+  claim replay.own_score() == had or is_earned_by_a_try(replay)
 
   help_if_listed(edit replay, help)
   for at, action in actions {
-    invariant replay.play.start() == start and not is_faster(had, replay.own_time())
+    invariant replay.play.start() == start and not is_better(had, replay.own_score())
     invariant every way: Trail {
       if way.is_of(actions, start) {
-        replay.past() == way.plays[..at] and replay.play == way.plays[at]
+        replay.past() == way.plays[..at]
+          and replay.play == way.plays[at]
+          and replay.history() == actions[..at]
       }
     }
 
-    invariant replay.own_time() == had
-      or any win in replay.past() + [replay.play] { is_win(win) and replay.own_time() == win.clock }
+    invariant is_helped_as_listed(replay, help)
+    invariant replay.own_score() == had or is_earned_by_a_try(replay)
 
-    match action {
-      :make(move) => _ = replay.make(move)
-      :restart => {
-        replay.restart()
-        help_if_listed(edit replay, help)
+    take_one(edit replay, action, help)
+  }
+}
+
+fn take_one(edit replay: Game, action: Action, help: [Bool]) {
+  proved require not replay.play.start().is_served() and is_helped_as_listed(replay, help)
+
+  spec was = old replay
+  claim replay.play.start() == was.play.start()
+    and not is_better(was.own_score(), replay.own_score())
+  claim is_helped_as_listed(replay, help)
+  claim every after: Play {
+    if is_step(was.play, action, after) {
+      replay.play == after
+        and replay.is_one_step_after(was)
+        and replay.history() == was.history() + [action]
+    }
+  }
+
+  claim if is_earned_by_a_try(was) or replay.own_score() != was.own_score() {
+    is_earned_by_a_try(replay)
+  }
+
+  match action {
+    :make(move) => {
+      _ = replay.make(move)
+      prove replay.tries()[..replay.try_number] == was.tries()[..was.try_number]
+      prove replay.tries()[replay.try_number] == replay.play
+        and replay.help()[replay.try_number] == replay.is_helped
+      prove every number, last in was.tries() {
+        if is_win(last) {
+          replay.tries()[number] == last and replay.help()[number] == was.help()[number]
+        }
+      }
+    }
+    :restart => {
+      replay.restart()
+      help_if_listed(edit replay, help)
+      prove every number, last in was.tries() {
+        if is_win(last) {
+          replay.tries()[number] == last and replay.help()[number] == was.help()[number]
+        }
       }
     }
   }
@@ -223,5 +303,14 @@ fn take_all(edit replay: Game, actions: [Action], help: [Bool]) {
 
 // This is done as each try begins, so that its help comes before any win.
 fn help_if_listed(edit replay: Game, help: [Bool]) {
+  spec was = old replay
+  claim replay.play == was.play
+    and replay.past() == was.past()
+    and replay.history() == was.history()
+  claim replay.own_score() == was.own_score() and replay.try_number == was.try_number
+  claim replay.help()
+    == was.help()[..was.try_number]
+      + [was.is_helped or (help.get(was.try_number) == true and not was.is_won())]
+
   if help.get(replay.try_number) == true { replay.mark_helped() }
 }
