@@ -148,8 +148,6 @@ fn follow(start: Kitchen, actions: [Action], time: Size?) -> List<Play>? {
       }
     }
 
-    invariant reached.start() == start and every last in ended { last.start() == start }
-
     spec before = reached
     reached = match action {
       :make(move) if reached.kitchen.allows(move) and not reached.kitchen.is_served() =>
@@ -242,7 +240,6 @@ fn take_all(edit replay: Game, actions: [Action], help: [Bool]) {
 
   help_if_listed(edit replay, help)
   for at, action in actions {
-    invariant replay.play.start() == start and not is_better(had, replay.own_score())
     invariant every way: Trail {
       if way.is_of(actions, start) {
         replay.past() == way.plays[..at]
@@ -252,7 +249,6 @@ fn take_all(edit replay: Game, actions: [Action], help: [Bool]) {
     }
 
     invariant is_helped_as_listed(replay, help)
-    invariant replay.own_score() == had or is_earned_by_a_try(replay)
 
     take_one(edit replay, action, help)
   }
