@@ -26,6 +26,14 @@ test "any game is played back with its position, its time, its help and all its 
   }
 
   expect of(played).is_possible(start)
+
+  // Another window's hint can name any try, and mustn't get the save refused.
+  var hinted = of(played)
+  for try_number in reverse 0..played.try_number + 2 {
+    hinted.add_help(try_number, start)
+    expect hinted.is_possible(start)
+  }
+
   var replay = of(played).replayed(first_cup())
   for _ in 0..=(in_six.size + 1) * choices.size {
     expect replay.play == played.play and replay.own_score() == played.own_score()
