@@ -16,7 +16,7 @@ Time stands still at the start and whenever a glass runs out. Under each glass, 
 | Space | Lets the sand fall until the next glass runs out |
 | `u` or Backspace | Undoes a move or a restart |
 | `r` | Restarts the round |
-| `h` | Gives a hint, or says that the best time is out of reach |
+| `h` | Gives a hint, which makes this try's star a hollow one, or says that the best time is out of reach |
 | `n` `p` | Goes to the next or the previous round. After a win, Enter goes on too |
 | `m` | Opens the menu of rounds |
 | `?` `q` | Shows the help, and quits |
@@ -26,16 +26,24 @@ A capital does what its small letter does, in the help and the menu too, and Ctr
 To win the first round, press `1`, `a`, Space and `a`.
 
 ## Your time and the menu
-Each round remembers your fastest win, which the header shows as "Yours 6 min" if there's room. A round has a ★ when that equals the best time, and a • when it's slower.
+Each round remembers your fastest win, which the header shows as "Yours 6 min" if there's room. Its mark shows the best that you've done:
+
+| Mark | What earned it |
+|-|-|
+| ★ | The best time, in a try without help |
+| ☆ | The best time, in a helped try |
+| • | A slower win, with help or without |
+
+A try runs from the start of a round, or from a restart, to the next restart. It's helped once `h` has named keys to press in it, whether or not you press them. Undoing moves doesn't take the help away, and nor does quitting. A restart begins a new try if there's a move to take back, and undoing it goes back to the earlier try, helped or not as it was. Either star counts toward the best time in every round.
 
 The menu lists each round with its mark and your time. It says "under way" if the round isn't won, and has a move standing since its start or last restart. Up and Down, or `p` and `n`, choose a round, and Enter opens it as it was left. Esc or `m` closes the menu.
 
 ## Saving
-The game saves by itself, within a second of each change and when it ends. It opens on the round that you left, and every round keeps its position, its time and all its steps to undo.
+The game saves by itself, within a second of each change and when it ends. It opens on the round that you left, and every round keeps its position, its time, its mark, all its steps to undo and which of its tries were helped.
 
 The save is `tea-by-sandglass/progress`, under `$XDG_STATE_HOME` or else `~/.local/state`. `--save FILE` uses another file, in a folder that exists. With no file, it's a new game.
 
-- **Two windows** can share a save. Each round keeps the faster time, and the position and steps from the window that last changed it. The game next opens on the round that was last gone to or changed. A window sees the other's work only when it's started again.
+- **Two windows** can share a save. Each round keeps the faster time and the better mark, and the position, steps and help from the window that last changed it. A hint is saved too, but never replaces the other window's steps. The game next opens on the round that was last gone to or changed. A window sees the other's work only when it's started again.
 - **If saving fails,** or there's nowhere to save, play goes on and the header begins "Not saved". So it does if a save is held up for ten seconds. The game tries again at each change and on quitting. If progress is still unsaved at `q`, it says why and exits with 1.
 - **A bad save** is one that's unreadable, empty, cut short or damaged, or holds what no play could reach. The game names it, says why, and exits with 1. It's never overwritten, even if it goes bad during play. Move it away to start a new game.
 
@@ -51,7 +59,9 @@ The save is `tea-by-sandglass/progress`, under `$XDG_STATE_HOME` or else `~/.loc
 - Every round can be solved, and has a key for every allowed move (src/solvable.stet, src/keys.stet).
 - The best time that the header writes is that of the round on the table (src/app.stet, src/view.stet).
 - An allowed move is always made, until the round is won. Only a move, undo or restart changes a round, and it changes no other. So a round is found as it was left, with all its steps to undo.
-- Your time is that of a real win, so it's never under the best, and only a faster win changes it. A star is for a time that nothing could beat, and a dot for any other. No command takes a mark away.
+- Your time is that of a real win, so it's never under the best, and only a faster win changes it. Either star is for a time that nothing could beat, and a dot for any other. No command makes a mark worse.
+- The best time earns ☆ in a helped try, and ★ in any other. No command in a helped try earns a ★, in that round or another.
+- A try is helped just from the first hint that's given in it before a win. Undoing moves leaves it helped, a restart that leaves a step begins one that isn't, and undoing that gives back the earlier try's help. No other round's help changes.
 - A hint is given just when the best time can still be matched, and its moves begin a way to match it. Otherwise the answer is that the best time is out of reach. Neither answer is kept once it's untrue.
 - Once it has started, the game searches only when a round is first opened, or for a hint that isn't already showing. So holding a key never repeats a search.
 - The animation's clock stays within the last move, and when nothing is moving it gives the game as it stands (src/animation.stet).
@@ -59,13 +69,13 @@ The save is `tea-by-sandglass/progress`, under `$XDG_STATE_HOME` or else `~/.loc
 
 **For saves**
 - Whatever a save holds, a game that opens on it has only positions that the rules can reach, and times that a real play gives (src/app.stet).
-- A round that was played and written down is never judged impossible. It's loaded with the same position, time and steps to undo (src/transcript.stet, src/app.stet). Progress reads back from its bytes as it was (src/save_format.stet).
-- A command reports that it changed a round just when it did (src/app.stet).
-- Merging a window's changes into a save makes no time worse. A round takes that window's steps just when the window changed it, unless the save's are dated later, and not in the future (src/progress.stet, src/save_file.stet).
+- A round that was played and written down is never judged impossible. It's loaded with the same position, time, mark and steps to undo, and the same help in each try (src/transcript.stet, src/app.stet). Progress reads back from its bytes as it was (src/save_format.stet).
+- A command reports that it changed a round, or made a try helped, just when it did (src/app.stet).
+- Merging a window's changes into a save makes no time worse, and leaves each round the best of the wins that were merged, where one without help beats a helped one that's as fast. Adding its hints changes no steps, time or mark. A round takes that window's steps just when the window changed it, unless the save's are dated later, and not in the future (src/progress.stet, src/save_file.stet).
 
 ## Where the proofs stop
 - They begin at the command that a key was turned into, and end at the state that the screen is drawn from. Of the screen itself they cover only the best time and yours in the header, the sum that scrolls the menu, and when a caption is "ready!". The clock, the marks, the keys that a hint names and every other remark are only tested. So is drawing each caption for the right pot and instant.
-- Of saving, they cover writing a round down, merging and loading, each by itself. Noting each change, dating it and writing the file are only tested. So is loading a round whose steps and time came from different windows.
+- Of saving, they cover writing a round down, merging and loading, each by itself. Noting each change and hint, dating it, which help a merged round keeps and writing the file are only tested. So is loading a round whose steps and time came from different windows.
 - They're about calls that return. Nothing proves that the search for a best time or a hint ends.
 - Opening a new round is proved not to panic, except in the two functions that add minutes to the clock and to a pot. Those sums are checked at run time, as are the indexes and sizes in the drawing.
 
@@ -75,6 +85,7 @@ The save is `tea-by-sandglass/progress`, under `$XDG_STATE_HOME` or else `~/.loc
 - That the search ends. Each round is solved, checked against a minute-by-minute model, and played to its best time from the keyboard, both by the solver's moves and by typing what the hints say.
 - That a list is whole. Every round is drawn at five widths and at every height up to 24 rows, and its list, remark and keys are read back (src/view.tests).
 - Saving. The real program runs on a simulated machine, with two windows, kills, power cuts, a full or hung disk and a date that's set back (src/saving.tests). The generated keys also quit and come back, and the built program comes back to 20,001 steps (test/run.stet).
+- That a save from before the hollow star opens with its stars (src/save_file.tests).
 - That a damaged save is refused. One is cut at every length and changed at every bit (src/save_format.tests).
 - The menu's rows and keys, and how spare rows are shared around the pictures.
 - Capitals. Each is compared with its small letter in play, after a win, in the menu and in the help.
