@@ -73,6 +73,7 @@ fn main() {
   })
 
   sit(play_with_held_keys)
+  sit((terminal, edit screen) => wait_for(terminal, edit screen, "★·········☆··"))
 }
 
 fn play_with_held_keys(terminal: net.Conn, edit screen: tui.Pane) {
@@ -93,6 +94,6 @@ fn play_with_held_keys(terminal: net.Conn, edit screen: tui.Pane) {
   held_at = Clock.monotonic()
   terminal.add("h".repeat(300).bytes)
   terminal.add("123 c1 b1 ac1 13 3 ab".bytes)
-  wait_for(terminal, edit screen, "Served in 17 minutes, and nobody could do it faster.")
+  wait_for(terminal, edit screen, "Served in 17 minutes, the best time, with a hint.")
   if Clock.monotonic() - held_at > 10s { panic("it fell behind while h was held") }
 }
