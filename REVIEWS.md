@@ -1,0 +1,37 @@
+# Reviews
+
+## 2027-01-06, at db208b0
+One small bug, which takes two windows and a save that's moved away. I found none in the puzzle, or in one window with its save left alone.
+
+### Bug: after the save is moved away, a second window wipes a round's steps
+Open windows A and B on the same new `--save` file. Wait a second after each step.
+
+1. In A, press `1`, `a`, Space and `n`. Round 1 is saved at 3 minutes, with its pot "ready!".
+2. Move the save away, as the game advises when one goes bad.
+3. In B, press `h`.
+4. In A, press `1`, which is a change in round 2.
+5. Quit both, start the game again, and press `p`.
+
+**Right answer:** round 1 is as A left it, with three steps to undo. Only A ever changed it, and README.md gives each round the steps "from the window that last changed it". NOTES.md says that the next change writes "all that the window knew of the old" save, and that a hint "never replaces another window's steps".
+
+**What it did:** round 1 is at its start, with nothing to undo. Both windows exited with 0 and said nothing. Without step 2, or without step 3, the round is kept.
+
+It also happens with no hint in B, and then it can give a ★ for a helped try, against rule 14. Press `1` in A, open B, and press `h`, `a`, Space and `n` in A. Move the save away. Press `n`, `n`, `1` and `q` in B, and then `1` and `q` in A. On coming back, round 1 has only its first step, though B never touched it, and `a`, Space and `a` earn ★.
+
+### For the owner to decide
+- **A second window can take a hint's help away.** This is the open question in NOTES.md, and it needs no moved save. Open A and B. Press `h` and `q` in A, and then `1` and `q` in B. Start again and press `a`, Space and `a`: the mark is ★. A hint is also forgotten if the other window has won that try, even slowly, and the win is later undone. Does "A helped try never earns me a ★" have to hold across windows?
+- **One key in a forgotten window replaces a round's whole undo history.** Open A and B. Press `1`, Space, `1`, `a` and `q` in B, and then `2` and `q` in A. B's four steps are gone, with no warning. README.md says that the last change wins, but rule 6 says that no move loses my work.
+- **An older copy that's put over the save during play wins, with no warning,** in each round that the window doesn't change again. Press `1`, copy the save, press `h` and `n`, put the copy back, and press `2` and `q`. On coming back, `p`, `a`, Space and `a` earn ★. Later steps are lost in the same way, though times and marks are kept. That suits restoring a backup, but not a sync tool that's running late.
+- **The game won't start if the usual `progress` file is a link** to a good save in another folder. It exits with 1, says "access is denied", and tells the player to edit package.stet. Nothing is lost. A link works with `--save`, and so does a linked folder.
+
+### What I tried
+All of it was on the built program, in a terminal.
+- The 13 best times match a solver of my own. Each round was won by that solver's keys (★), and by asking for a hint before every key (☆).
+- About 2,200 random keys, with quitting and coming back, agreed with a model of my own on the marks, times, clock and sand. So did the hints, on whether the best time could be matched. The ticket's eight cases give the right marks, before and after quitting.
+- Keys behind the help and the menu, the help at 80 by 24 and 60 by 16, and 500 random resizes during play, between 1 by 1 and 500 by 150.
+- Saves that were empty, cut short, doubled, linked, replaced, damaged or turned into a pipe. Missing folders, odd values of `--save`, `$HOME` and `$XDG_STATE_HOME`, and no terminal.
+- Three windows at once, 25 kills just after a key, four other signals and a closed terminal. No saved mark was lost.
+- A save whose lock was held: "Not saved" showed after ten seconds, and `q` saved once it was free, or else said why and exited with 1.
+- A round of 200,001 steps took 17 s to type and 50 MB, and opened again in 0.1 s. A hint near the start of round 11 takes about 0.4 s.
+
+I didn't try a full disk, a date that's set back or a file without permission.
