@@ -69,13 +69,15 @@ The save is `tea-by-sandglass/progress`, under `$XDG_STATE_HOME` or else `~/.loc
 
 **For saves**
 - Whatever a save holds, a game that opens on it has only positions that the rules can reach, and times that a real play gives (src/app.stet).
-- A round that was played and written down is never judged impossible. It's loaded with the same position, time, mark and steps to undo, and the same help in each try (src/transcript.stet, src/app.stet). Progress reads back from its bytes as it was (src/save_format.stet).
-- A command reports that it changed a round, or made a try helped, just when it did (src/app.stet).
-- Merging a window's changes into a save makes no time worse, and leaves each round the best of the wins that were merged, where one without help beats a helped one that's as fast. Adding its hints changes no steps, time or mark. A round takes that window's steps just when the window changed it, unless the save's are dated later, and not in the future (src/progress.stet, src/save_file.stet).
+- A round that's written down and read straight back is accepted. It has the same position, time, mark and steps to undo, and the same help in each try (src/transcript.stet, src/save_format.stet, src/app.stet).
+- Each command tells the saving code truly whether it changed a round, or made a try helped (src/app.stet).
+- Saving merges your changes into the file, even with one window. A merge makes no time worse, and leaves each round its best win. Of two that are as fast, that's the one without help (src/save_file.stet).
+- A round keeps the steps from its latest change, unless that's dated in the future, and a hint replaces none. That's proved for adding changes and for adding hints, each by itself, but not for the whole merge (src/progress.stet). It can fail if the save is moved away or replaced during play (REVIEWS.md).
 
 ## Where the proofs stop
 - They begin at the command that a key was turned into, and end at the state that the screen is drawn from. Of the screen itself they cover only the best time and yours in the header, the sum that scrolls the menu, and when a caption is "ready!". The clock, the marks, the keys that a hint names and every other remark are only tested. So is drawing each caption for the right pot and instant.
-- Of saving, they cover writing a round down, merging and loading, each by itself. Noting each change and hint, dating it, which help a merged round keeps and writing the file are only tested. So is loading a round whose steps and time came from different windows.
+- Of saving, they cover writing a round down, merging and loading, each by itself. So it's only tested that quitting keeps your steps and a try's help, and that the game accepts the merged save when it next starts. Noting each change and hint, dating it and writing the file are only tested too.
+- "No command in a helped try earns a ★" is about the hints that the window knows of. Another window's save can drop a try's help, and that try can then earn ★ when you come back.
 - They're about calls that return. Nothing proves that the search for a best time or a hint ends.
 - Opening a new round is proved not to panic, except in the two functions that add minutes to the clock and to a pot. Those sums are checked at run time, as are the indexes and sizes in the drawing.
 
