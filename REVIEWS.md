@@ -35,3 +35,9 @@ All of it was on the built program, in a terminal.
 - A round of 200,001 steps took 17 s to type and 50 MB, and opened again in 0.1 s. A hint near the start of round 11 takes about 0.4 s.
 
 I didn't try a full disk, a date that's set back or a file without permission.
+
+## 2027-01-06, second review, at 47f8d7c
+### What I tried
+All of it was on the built program, in a terminal.
+- 30 kinds of input that aren't the game's keys, such as function keys, Alt, mouse reports, a paste and bad UTF-8. None made a move or gave a hint. Unfinished escape sequences swallowed no later key, and keys that arrived all at once went through the help and the menu in order.
+- `NO_COLOR`, `TERM=dumb` and `TERM=linux`, and Ctrl-Z followed by `fg`.
