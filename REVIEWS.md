@@ -37,7 +37,41 @@ All of it was on the built program, in a terminal.
 I didn't try a full disk, a date that's set back or a file without permission.
 
 ## 2027-01-06, second review, at 47f8d7c
+Two very small bugs, both in saving. One takes a quick Ctrl-Z, and the other takes two windows and a date that's set back. I looked where the review above didn't, so I didn't check the best times or its bug again.
+
+### Bug: a win just before Ctrl-Z isn't saved while the game is suspended
+1. Start a new game from a shell. Press `1` and `a`, and wait a second.
+2. Press Space, `a` and Ctrl-Z, all within 0.15 s. It also happens at any pace if `a` and Ctrl-Z arrive together, as they can on a slow connection.
+3. Wait two seconds, end the suspended game with `kill -9 %1`, and start it again.
+
+**Right answer:** round 1 has ★ and "Yours 3 min". README.md says that the game saves "within a second of each change", and this win was over two seconds old.
+
+**What it did:** round 1 has no mark and no time, and its pot isn't poured. A second window that's opened while the first is suspended shows the same. The win is saved after `fg`, a plain `kill`, leaving the shell or closing the terminal, so it's only lost if the game never runs again.
+
+### Bug: after the date is set back, a hint chooses the round that the game opens on
+1. In a new game, press `1` and `q`.
+2. Set the date back an hour. I left the machine's clock alone, and instead moved the save's two dates an hour ahead, with a new checksum.
+3. Open windows A and B. In A, press `n`, `n`, `1` and `q`. Then in B, press `h` and `q`.
+4. Start the game again.
+
+**Right answer:** it opens on round 3, which was last gone to and changed. NOTES.md says that a hint never "chooses the round that the game opens on".
+
+**What it did:** it opens on round 1. Without step 2, or without the `h`, it opens on round 3.
+
+### For the owner to decide
+- **A hint that's never shown still costs the ★.** At 80 by 5, press `h`: the list fills the screen, and no hint appears. Then `1`, `a`, Space and `a` earn ☆. NOTES.md says that this is meant, but the ticket's try is helped "once `h` has named keys to press", and this player saw none.
+- **The game from before the hollow star calls a newer save damaged.** Leave a window of dbe20e9 open, and press `h` and `q` in today's game on the same save. A win in the old window then can't be saved. At `q`, and at its next start, it says that the save is "cut short or damaged" and suggests moving it away, though today's game opens it. Should a game say when a save is from a newer version, before the format next changes?
+- **The last star may bring no closing remark.** This is the first open question in NOTES.md. Win all 13 rounds with hints, and the game never says "the best time in every round", though either star counts toward it. It says so after the next win without help.
+- **Under 24 rows, only the page keys scroll the help, and nothing says so.** At 78 by 21 or 60 by 12 it has a scroll bar, but Down and `n`, which move through the menu, do nothing. At 60 by 12, all that it says about ☆ is out of sight.
+
 ### What I tried
 All of it was on the built program, in a terminal.
-- 30 kinds of input that aren't the game's keys, such as function keys, Alt, mouse reports, a paste and bad UTF-8. None made a move or gave a hint. Unfinished escape sequences swallowed no later key, and keys that arrived all at once went through the help and the menu in order.
-- `NO_COLOR`, `TERM=dumb` and `TERM=linux`, and Ctrl-Z followed by `fg`.
+- 30 kinds of input that aren't the game's keys, such as function keys, Alt, mouse reports, a paste and bad UTF-8. None made a move or gave a hint. Unfinished escape sequences swallowed no key that came half a second later, and keys that arrived all at once went through the help and the menu in order. Esc with another key straight behind it is read as Alt, so neither acts.
+- `NO_COLOR`, `TERM=dumb`, `TERM=linux`, a terminal that gives its size as 0 by 0, and piping the game into itself, which it refuses.
+- A full disk and a denied rename, both injected with strace. "Not saved" showed, `q` said why and exited with 1, and the earlier save was whole, with no stray file beside it. With a limit on file size that was lifted before `q`, everything was saved. So it was when `flock` failed.
+- A save dated in the future, with one window and with two. Steps, help and marks came back as documented.
+- A save that was written by a build of dbe20e9. It kept its ★, and its restart could be undone.
+- 50,000 restarts in one round, and then a helped win. It came back with its ☆, and undoing all of it took 4 s.
+- Moving a save away, playing a new game and putting the old save back. Saves whose names have 255 bytes, spaces, ☆ or a line break.
+
+I ran as root, so I didn't try real file permissions.
