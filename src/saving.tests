@@ -553,3 +553,72 @@ test "no kill, power cut or disk fault takes a saved star away, with two windows
     quit(window)
   })
 }
+
+// Leaves time for the keys to be saved.
+fn play(window: HostProcess, keys: Str) {
+  window.type_text(keys)
+  wait(1s)
+}
+
+fn copy_of_save() -> List<u8> { read_file_bytes(usual_save) else panic("nothing was saved") }
+
+test "a hint in a save that's written anew doesn't wipe a round" with scenarios {
+  set_back_by = each(0s, 1h)
+  at_home(() => {
+    (first, second) = (open(), open())
+    play(first, "1a n")
+    remove_file(usual_save)
+    move_clock(0s - set_back_by)
+    play(second, "h")
+    play(first, "1")
+    quit(second)
+    window = come_back(first)
+    expect_to_show(window, ["Round 2 of", "▲3 ▼0"])
+    play(window, "p")
+    expect_to_show(window, ["Clock 3 min", "ready!"])
+    play(window, "uu")
+    expect_to_show(window, ["Clock 0 min", "▲3 ▼0", "waiting"])
+    play(window, "u")
+    expect_to_show(window, ["Clock 0 min", "▲0 ▼3", "waiting"])
+    quit(window)
+  })
+}
+
+test "a save that's written anew with older steps gets the later ones back" with scenarios {
+  at_home(() => {
+    first = open()
+    play(first, "1")
+    second = open()
+    play(first, "ha n")
+    remove_file(usual_save)
+    play(second, "nn1")
+    quit(second)
+    play(first, "1")
+    window = come_back(first)
+    expect_to_show(window, ["Round 2 of"])
+    play(window, "m")
+    expect screen(window).lines()[4].contains("under way")
+    play(window, "mp")
+    expect_to_show(window, ["ready!"])
+    play(window, "a")
+    expect_to_show(window, ["☆············"])
+    quit(window)
+  })
+}
+
+test "an older copy that's put back during play costs no step or help" with scenarios {
+  at_home(() => {
+    var window = open()
+    play(window, "1")
+    older = copy_of_save()
+    play(window, "han")
+    write_file(usual_save, older)
+    play(window, "2")
+    window = come_back(window)
+    play(window, "p")
+    expect_to_show(window, ["steeped 0"])
+    play(window, " a")
+    expect_to_show(window, ["☆············"])
+    quit(window)
+  })
+}
