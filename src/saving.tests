@@ -8,11 +8,11 @@ import server/scenarios {
 import ./main
 import ./save_format
 
-const usual_save = "/home/me/.local/state/tea-by-sandglass/progress"
+pub const usual_save = "/home/me/.local/state/tea-by-sandglass/progress"
 const star = "1a a"
 const in_six = "1 1a a"
 
-fn at_home(scene: fn()) {
+pub fn at_home(scene: fn()) {
   scenarios.run(main.main, autostart: false, settings: ["HOME=/home/me"], scene)
 }
 
@@ -28,13 +28,13 @@ fn press(window: HostProcess, keys: Str) {
   wait(20ms)
 }
 
-fn open(arguments: Str = "") -> HostProcess {
+pub fn open(arguments: Str = "") -> HostProcess {
   window = start_command(arguments, has_terminal: true)
   wait(10ms)
   window
 }
 
-fn quit(window: HostProcess) {
+pub fn quit(window: HostProcess) {
   window.type_text("q")
   expect window.wait_for_exit(1s) == 0
 }
@@ -555,7 +555,7 @@ test "no kill, power cut or disk fault takes a saved star away, with two windows
 }
 
 // Leaves time for the keys to be saved.
-fn play(window: HostProcess, keys: Str) {
+pub fn play(window: HostProcess, keys: Str) {
   window.type_text(keys)
   wait(1s)
 }
