@@ -19,6 +19,7 @@
 12. No save gives me impossible sand, or a time under the best.
 13. A save that would be refused is never overwritten.
 14. A helped try never earns me a ★, even if I quit and come back in the middle of it.
+15. A window that never changed a round never costs me a step in it.
 
 ## Other rules
 - A round starts with all the sand in the bottom of every glass.
@@ -50,7 +51,8 @@
 - A change is a move, an undo or a restart that does something, or going to a round. Starting the game, a hint and a refused move aren't changes. Nothing is written until there's a change, or a try becomes helped.
 - The hint that makes a try helped is saved as promptly as a change, but it never replaces another window's steps, or chooses the round that the game opens on. It helps the saved try that has as many restarts before it, if there is one and it isn't won.
 - Which window changed a round last goes by the date when the key was pressed, however late it's saved. In case the date was set back, a change also replaces whatever its window had already seen in the save, and anything that's dated in the future.
-- If the save is moved away during play, the next change writes a new one, with all that the window knew of the old.
+- Whenever a window saves, each round gets the latest steps that the window or the file has, with their help. That goes for a save that was moved away, written anew by another window, or replaced by an older copy.
+- Saved steps are later than all that they replaced, whatever the date. Only steps that went to separate files are compared by date, and there one that's in the future counts as the earlier.
 - The folder of a `--save` file isn't made. While it's missing, saving fails.
 - A folder, a pipe or a device in the save's place is refused. A path that leads through a plain file counts as missing.
 - With no `--save`, `$XDG_STATE_HOME` or `$HOME`, the header says "Not saved" from the start. Otherwise it says so once a save has failed.

@@ -3,6 +3,7 @@ import cores
 import io
 import tasks
 import ./game { Game }
+import ./lineage { WindowId }
 import ./progress { Entry, Hints, Progress, Visit }
 import ./rounds { RoundIndex }
 import ./save_file { SaveFile }
@@ -32,7 +33,7 @@ pub shared port Autosave = Ledger {
 }
 
 // A view that's run with no save, as in a test, just collects its changes.
-default Autosave = Ledger.new(Progress {})
+default Autosave = Ledger.new(0, Progress {})
 
 // A game shares its past, so keeping one here takes constant time, however long it's been played.
 data Change { game: Game, at: Moment, number: Size }
@@ -40,6 +41,7 @@ data Change { game: Game, at: Moment, number: Size }
 data Hint { try_number: Size, number: Size }
 
 pub type Ledger {
+  window: WindowId,
   // What the save held when this window last read or wrote it.
   known: Progress,
   // Every change and hint sets this, so it's none just when everything is saved.
@@ -55,7 +57,7 @@ pub type Ledger {
 
 pub data Unsaved { changes: Progress, hints: Hints, known: Progress, last_number: Size }
 
-pub fn Ledger.new(known: Progress) -> Ledger { Ledger { known } }
+pub fn Ledger.new(window: WindowId, known: Progress) -> Ledger { Ledger { window, known } }
 
 // Notes that the player went to a round, or changed it into this game.
 //
@@ -87,7 +89,11 @@ fn Ledger.change_count(self) -> Size { @last_number }
 fn Ledger.unsaved(self) -> Unsaved? {
   var changes = Progress { visit: try @visit }
   for round, change in @changes {
-    changes.entries[round] = Entry { transcript: transcript.of(change.game), changed_at: change.at }
+    changes.entries[round] = Entry {
+      transcript: transcript.of(change.game),
+      changed_at: change.at,
+      changes: lineage.of(@window, change.number),
+    }
   }
 
   hints = Map.of_pairs(@hints.map((round, hint) => (round, hint.try_number)))

@@ -9,6 +9,7 @@ import terminal
 import extra/term_ui as ui
 import ./app { App }
 import ./autosave { Autosave, Ledger }
+import ./lineage
 import ./progress { Progress }
 import ./save_file { SaveFile }
 import ./save_format { Refusal }
@@ -76,5 +77,5 @@ fn main() -> u8 {
   options = cli.read<Options>("tea") catch e { return cli.report(e) }
   place = save_file.find(options.save)
   (sitting, known) = load(place) else return 1
-  with Autosave = Ledger.new(known) { play(sitting, place) }
+  with Autosave = Ledger.new(lineage.new_window_id(), known) { play(sitting, place) }
 }

@@ -1,6 +1,7 @@
 // What a save holds, and how one window's changes are added to it.
 import bytes { Bytes }
 import ./game { Action, faster_of }
+import ./lineage { Lineage, is_later }
 import ./rounds { RoundIndex, rounds }
 import ./score { Score, better_of, is_better }
 import ./transcript { Transcript }
@@ -8,7 +9,12 @@ import ./transcript { Transcript }
 // The round that was last gone to or changed.
 pub data Visit { round: RoundIndex = 0, at: Moment = Moment.epoch() }
 
-pub data Entry { transcript: Transcript, changed_at: Moment }
+pub data Entry {
+  transcript: Transcript,
+  changed_at: Moment,
+  // The change that left these steps, and those that it replaced.
+  changes: Lineage = Lineage {},
+}
 
 // A round that has never been changed or helped has no entry.
 pub data Progress { visit: Visit = Visit {}, entries: Map<RoundIndex, Entry> = Map() }
@@ -78,8 +84,8 @@ pub fn Progress.add_changes(edit self, changes: Progress, now: Moment) {
     @entries[index] = match @entries.get(index) {
       none => dated
       some(saved) if is_overtaken(change.changed_at, saved.changed_at, now) =>
-        saved.with_better_win(dated)
-      some(saved) => dated.with_better_win(saved)
+        saved.replacing(dated)
+      some(saved) => dated.replacing(saved)
     }
   }
 }
@@ -105,30 +111,65 @@ fn is_overtaken(changed_at: Moment, saved_at: Moment, now: Moment) -> Bool {
   changed_at < saved_at <= now
 }
 
-// Puts back the rounds and times of an earlier save that this one lacks, as it does if the file was
-// moved away or replaced.
-pub fn Progress.restore_from(edit self, earlier: Progress) {
-  claim every index: RoundIndex {
-    @time_in(index) == faster_of((old self).time_in(index), earlier.time_in(index))
-  }
-
-  claim every index: RoundIndex {
-    @score_in(index) == better_of((old self).score_in(index), earlier.score_in(index))
-  }
-
-  claim every index, _ in old @entries { @actions_in(index) == (old self).actions_in(index) }
-
-  for index, entry in earlier.entries {
-    invariant every kept, _ in old @entries {
-      @entries.has(kept) and @actions_in(kept) == (old self).actions_in(kept)
-    }
-
-    @entries[index] = @entries.get(index)?.with_better_win(entry) else entry
+// The steps of whichever has a round's later change, out of a save and what was known of it.
+pub spec fn restored_actions(
+  found: Progress,
+  known: Progress,
+  index: RoundIndex,
+  now: Moment,
+) -> [Action] {
+  entry = known.entries.get(index) else return found.actions_in(index)
+  if found.entries.get(index) is some(saved) and not entry.is_later_than(saved, now) {
+    saved.transcript.actions
+  } else {
+    entry.transcript.actions
   }
 }
 
-fn Entry.with_better_win(self, other: Entry) -> Entry {
-  if not is_better(other.transcript.score(), @transcript.score()) { return self }
+// Puts back the steps and wins that a window knows of and this save lacks, as it does if the file
+// was moved away or replaced.
+pub fn Progress.restore_from(edit self, known: Progress, now: Moment) {
+  claim every index: RoundIndex {
+    @time_in(index) == faster_of((old self).time_in(index), known.time_in(index))
+  }
+
+  claim every index: RoundIndex {
+    @score_in(index) == better_of((old self).score_in(index), known.score_in(index))
+  }
+
+  claim every index: RoundIndex {
+    @actions_in(index) == restored_actions(old self, known, index, now)
+  }
+
+  for index, entry in known.entries {
+    invariant every other: RoundIndex {
+      if _rest.has(other) {
+        @entries.get(other) == (old @entries).get(other)
+      } else {
+        @actions_in(other) == restored_actions(old self, known, other, now)
+          and @score_in(other) == better_of((old self).score_in(other), known.score_in(other))
+      }
+    }
+
+    @entries[index] = match @entries.get(index) {
+      none => entry
+      some(saved) if entry.is_later_than(saved, now) => entry.replacing(saved)
+      some(saved) => saved.replacing(entry)
+    }
+  }
+}
+
+fn Entry.is_later_than(self, other: Entry, now: Moment) -> Bool {
+  is_later(@changes, @changed_at, other.changes, other.changed_at, now)
+}
+
+// Keeps these steps in place of the other's, and the better win of the two.
+fn Entry.replacing(self, other: Entry) -> Entry {
   Transcript { actions, help, .. } = @transcript
-  Entry { ..self, transcript: Transcript { ..other.transcript, actions, help } }
+  winner = if is_better(other.transcript.score(), @transcript.score()) { other } else { self }
+  Entry {
+    ..self,
+    transcript: Transcript { ..winner.transcript, actions, help },
+    changes: @changes.joined(other.changes),
+  }
 }

@@ -51,12 +51,34 @@ test "a save that's dated in the future doesn't hold back a change, or pass its 
   expect added(changed(0, 0, 250), changed(0, 1, 250)) == changed(0, 1, 100)
 }
 
-test "an earlier save gives back lost rounds and times, but not its steps" {
-  var saved = Progress {}
-  saved.restore_from(changed(0, 1, 20, 6))
-  expect saved.entries == changed(0, 1, 20, 6).entries
-  saved.restore_from(changed(0, 0, 30, 3))
-  expect saved.entries == changed(0, 1, 20, 3).entries
+fn restored(take found: Progress, known: Progress) -> Map<RoundIndex, Entry> {
+  found.restore_from(known, now)
+  found.entries
+}
+
+test "what a window knew gives back lost rounds, times and later steps" {
+  expect restored(Progress {}, changed(0, 1, 20, 6)) == changed(0, 1, 20, 6).entries
+  expect restored(changed(0, 1, 20, 6), changed(0, 0, 10, 3)) == changed(0, 1, 20, 3).entries
+  expect restored(changed(0, 1, 20, 3), changed(0, 0, 30, 6)) == changed(0, 0, 30, 3).entries
+}
+
+fn by_window(window: Int, take change: Progress) -> Progress {
+  change.entries[0].changes = lineage.of(window, 1)
+  change
+}
+
+test "steps that replaced others are the later, whatever their dates" {
+  early = by_window(1, changed(0, 0, each(10, 90, 250)))
+  var late = early
+  late.add_changes(by_window(2, changed(0, 1, 20)), Moment.from_seconds(20))
+  expect restored(early, late) == late.entries and restored(late, early) == late.entries
+}
+
+test "of steps that went to separate files, those dated in the future are the earlier" {
+  (early_at, late_at) = each((u8(10), u8(20)), (250, 20), (240, 250))
+  (early, late) = (by_window(1, changed(0, 0, early_at)), by_window(2, changed(0, 1, late_at)))
+  expect restored(early, late) == restored(late, early)
+  expect restored(early, late)[0].transcript == late.entries[0].transcript
 }
 
 test "a round's help goes with its steps, and not with its faster win" {

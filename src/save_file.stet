@@ -87,7 +87,7 @@ fn merged(
   }
 
   var saved = copy found
-  saved.restore_from(known)
+  saved.restore_from(known, now)
   saved.add_changes(changes, now)
   saved.add_hints(hints)
   saved

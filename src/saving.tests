@@ -622,3 +622,23 @@ test "an older copy that's put back during play costs no step or help" with scen
     quit(window)
   })
 }
+
+test "steps from before the date was set back don't return once it has caught up" with scenarios {
+  is_moved = each(false, true)
+  at_home(() => {
+    var first = open()
+    play(first, "1")
+    move_clock(0s - 1h)
+    first = come_back(first)
+    second = open()
+    play(first, "a")
+    move_clock(2h)
+    if is_moved { remove_file(usual_save) }
+    play(second, "np")
+    quit(second)
+    if is_moved { play(first, "np") }
+    window = come_back(first)
+    expect_to_show(window, ["steeped 0"])
+    quit(window)
+  })
+}

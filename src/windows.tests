@@ -25,7 +25,10 @@ data Version { actions: List<Action> = [], number: Size = 0, replaced: Set<Size>
 // Only the first two rounds are played.
 data Save { rounds: List<Version> = [Version {}, Version {}] }
 
-data Window { process: HostProcess, round: Size, on_table: List<List<Action>>, known: Save }
+// A round as a window shows it, with the numbers of its helped tries.
+data Table { actions: List<Action>, helped: Set<Size> }
+
+data Window { process: HostProcess, round: Size, tables: List<Table>, known: Save }
 
 data World {
   windows: List<Window>,
@@ -44,7 +47,7 @@ fn opened_on(file: Save) -> Window {
   Window {
     process: open(),
     round: real_save().visit.round,
-    on_table: file.rounds.map(version => version.actions),
+    tables: List.filled_by(2, at => Table { actions: real_actions(at), helped: real_help(at) }),
     known: file,
   }
 }
@@ -52,6 +55,17 @@ fn opened_on(file: Save) -> Window {
 fn real_actions(round: Size) -> List<Action> {
   real_save().entries.get(round)?.transcript.actions else []
 }
+
+fn real_help(round: Size) -> Set<Size> {
+  var helped = Set<Size>()
+  for number, is_helped in real_save().entries.get(round)?.transcript.help else [] {
+    if is_helped { helped.add(number) }
+  }
+
+  helped
+}
+
+fn last_try(actions: [Action]) -> Size { actions.count(action => action is :restart) }
 
 // Once the date has been set back, no program could order two changes that went to separate files.
 // So there the model takes whichever the game kept.
@@ -66,17 +80,19 @@ fn World.press(edit self, seat: Seat, key: Key) {
   @key_count += 1
   edit window = @windows[seat]
   round = window.round
-  before = copy window.on_table[round]
-  edit actions = window.on_table[round]
+  before = copy window.tables[round]
+  var after = before
   match key {
-    :flip => actions.push(:make(:flip(0)))
-    :undo => _ = actions.pop()
-    :restart => if actions.last() is some(:make(_)) { actions.push(:restart) }
-    :hint => {}
+    :flip => after.actions.push(:make(:flip(0)))
+    :undo => if after.actions.pop() == :restart {
+      after.helped.swap_remove(last_try(before.actions))
+    }
+    :restart => if after.actions.last() is some(:make(_)) { after.actions.push(:restart) }
+    :hint => after.helped.add(last_try(after.actions))
     :other_round => window.round = 1 - round
   }
 
-  was = read_file_bytes(usual_save)
+  window.tables[round] = after
   play(window.process, match key {
     :flip => "1"
     :undo => "u"
@@ -85,16 +101,14 @@ fn World.press(edit self, seat: Seat, key: Key) {
     :other_round => if round == 0 { "n" } else { "p" }
   })
 
-  is_changed = window.on_table[round] != before
-  has_saved = is_changed or key is :other_round or read_file_bytes(usual_save) != was
-  if not has_saved { return }
+  if after == before and key is not :other_round { return }
   for at in 0..2 {
     @file.rounds[at] = @later(@file.rounds[at], @windows[seat].known.rounds[at], at)
   }
 
-  if is_changed {
+  if after.actions != before.actions {
     edit version = @file.rounds[round]
-    (version.actions, version.number) = (@windows[seat].on_table[round], @key_count)
+    (version.actions, version.number) = (after.actions, @key_count)
     version.replaced.add(@key_count)
   }
 

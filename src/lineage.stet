@@ -1,0 +1,37 @@
+// Tells which of two saved things came after the other. Dates can't, once they've been set back.
+
+pub type WindowId = Int
+
+pub fn new_window_id() -> WindowId { Random.below(Int.max_value()) }
+
+// All that went into something that's saved. A window numbers what it does, and this has the last
+// number from each.
+pub data Lineage { numbers: Map<WindowId, Size> = Map() }
+
+pub fn of(window: WindowId, number: Size) -> Lineage {
+  Lineage { numbers: Map.of_pairs([(window, number)]) }
+}
+
+pub fn Lineage.includes(self, other: Lineage) -> Bool {
+  other.numbers.all((window, number) => @numbers.get(window) is some(own) and own >= number)
+}
+
+pub fn Lineage.joined(self, other: Lineage) -> Lineage {
+  claim result.includes(self) and result.includes(other)
+
+  var numbers = @numbers
+  for window, number in other.numbers { numbers[window] = max(numbers.get(window) else 0, number) }
+  Lineage { numbers }
+}
+
+// Returns whether the first came after the second.
+pub fn is_later(one: Lineage, at: Moment, other: Lineage, other_at: Moment, now: Moment) -> Bool {
+  match (one.includes(other), other.includes(one)) {
+    (true, false) => true
+    (false, true) => false
+    // They're the same, or were both saved before there were lineages.
+    (true, true) => at > other_at
+    // They went to separate files. What's dated in the future came before the date was set back.
+    (false, false) => (at <= now, at) > (other_at <= now, other_at)
+  }
+}
