@@ -642,3 +642,81 @@ test "steps from before the date was set back don't return once it has caught up
     quit(window)
   })
 }
+
+test "help stays through the changes of a window that hasn't seen the hint" with scenarios {
+  (hinted, changes, rest, mark) = each(
+    ("h", "1", "a a", "☆"),
+    ("h2", "1|a", " a", "☆"),
+    ("h", "1|a", " a", "☆"),
+    ("h", "2r1", "uuu{star}", "☆"),
+    ("h", "2|r|1", "uuu{star}", "☆"),
+    ("h", "2r1", "a a", "★"),
+    ("1rh", "2r|1", "a a", "☆"),
+  )
+  at_home(() => {
+    (first, second) = (open(), open())
+    play(first, hinted)
+    quit(first)
+    for keys in changes.split('|') { play(second, keys) }
+    window = come_back(second)
+    if changes == "1|a" { expect_to_show(window, ["▲3 ▼0", "▲0 ▼5", "steeped 0"]) }
+    play(window, rest)
+    expect_to_show(window, ["{mark}············"])
+    quit(window)
+  })
+}
+
+test "help that went to another file is added to the later steps" with scenarios {
+  is_copy_put_back = each(false, true)
+  at_home(() => {
+    first = open()
+    play(first, "1")
+    (second, older) = (open(), copy_of_save())
+    play(first, "h")
+    if is_copy_put_back { write_file(usual_save, older) } else { remove_file(usual_save) }
+    play(second, "a")
+    play(first, "n")
+    expect saved_help() == [true]
+  })
+}
+
+test "a hint is kept though the change after it is saved too late to count" with scenarios {
+  at_home(() => {
+    (first, second) = (open(), open())
+    set_disk_fault(:full)
+    play(first, "h2")
+    set_disk_fault(:ok)
+    play(second, "1")
+    quit(first)
+    expect saved_help() == [true]
+  })
+}
+
+test "undoing a restart still ends its try's help" with scenarios {
+  keys = each("1|r|h|u|r", "1|r|h|ur", "1|r|h|q|ur", "1|r|hur")
+  at_home(() => {
+    var window = open()
+    for some_keys in keys.split('|') {
+      if some_keys == "q" { window = come_back(window) } else { play(window, some_keys) }
+    }
+
+    window = come_back(window)
+    play(window, star)
+    expect_to_show(window, ["★············"])
+    quit(window)
+  })
+}
+
+test "neither an idle window nor an older copy brings back the help of a try that was undone"
+    with scenarios {
+  is_copy_put_back = each(false, true)
+  at_home(() => {
+    first = open()
+    play(first, "1rh")
+    (second, older) = (open(), copy_of_save())
+    play(first, "ur")
+    if is_copy_put_back { write_file(usual_save, older) }
+    play(if is_copy_put_back { first } else { second }, "n")
+    expect saved_help() == [false, false]
+  })
+}
