@@ -4,7 +4,7 @@ import server/scenarios { HostProcess, move_clock, read_file_bytes, remove_file,
 import ./game { Action }
 import ./progress { Progress }
 import ./save_format
-import ./saving { at_home, open, play, quit, usual_save }
+import ./saving { at_home, open, quit, usual_save }
 
 // Flips can't win a round, or put its best time out of reach.
 type Key = flip | undo | restart | hint | other_round
@@ -19,14 +19,22 @@ type Step =
   | set_date_back
   | wait_two_hours
 
-// A round as one change left it. The changes are numbered in the order that they were made.
-data Version { actions: List<Action> = [], number: Size = 0, replaced: Set<Size> = Set.of([0]) }
+// A round as one change left it, with the tries that its window knew were helped. Changes and hints
+// are numbered in the order that they were made.
+data Version {
+  table: Table = Table {},
+  number: Size = 0,
+  replaced: Set<Size> = Set.of([0]),
+  // The try that each hint helped, and the hints whose try has since been missing from the steps.
+  hints: Map<Size, Size> = Map(),
+  lapsed: Set<Size> = Set(),
+}
 
 // Only the first two rounds are played.
 data Save { rounds: List<Version> = [Version {}, Version {}] }
 
 // A round as a window shows it, with the numbers of its helped tries.
-data Table { actions: List<Action>, helped: Set<Size> }
+data Table { actions: List<Action> = [], helped: Set<Size> = Set() }
 
 data Window { process: HostProcess, round: Size, tables: List<Table>, known: Save }
 
@@ -36,6 +44,7 @@ data World {
   backup: (List<u8>, Save)? = none,
   key_count: Size = 0,
   was_date_set_back: Bool = false,
+  was_save_replaced: Bool = false,
 }
 
 fn real_save() -> Progress {
@@ -72,46 +81,80 @@ fn last_try(actions: [Action]) -> Size { actions.count(action => action is :rest
 fn World.later(self, one: Version, other: Version, round: Size) -> Version {
   (early, late) = if one.number < other.number { (one, other) } else { (other, one) }
   is_unknown = @was_date_set_back and not late.replaced.has(early.number)
-  kept = if is_unknown and real_actions(round) != late.actions { early } else { late }
-  Version { ..kept, replaced: one.replaced.union(other.replaced) }
-}
-
-fn World.press(edit self, seat: Seat, key: Key) {
-  @key_count += 1
-  edit window = @windows[seat]
-  round = window.round
-  before = copy window.tables[round]
-  var after = before
-  match key {
-    :flip => after.actions.push(:make(:flip(0)))
-    :undo => if after.actions.pop() == :restart {
-      after.helped.swap_remove(last_try(before.actions))
-    }
-    :restart => if after.actions.last() is some(:make(_)) { after.actions.push(:restart) }
-    :hint => after.helped.add(last_try(after.actions))
-    :other_round => window.round = 1 - round
+  var kept = if is_unknown and real_actions(round) != late.table.actions {
+    copy early
+  } else {
+    copy late
   }
 
-  window.tables[round] = after
-  play(window.process, match key {
+  if is_unknown and early.table.actions == late.table.actions {
+    kept.table.helped = early.table.helped.intersection(late.table.helped)
+  }
+
+  Version {
+    ..kept,
+    replaced: one.replaced.union(other.replaced),
+    hints: Map.of_pairs([one, other].flat_map(side => side.hints.map((hint, at) => (hint, at)))),
+    lapsed: one.lapsed.union(other.lapsed),
+  }
+}
+
+fn Version.let_help_lapse(edit self) {
+  for hint, try_number in @hints {
+    if try_number > last_try(@table.actions) { @lapsed.add(hint) }
+  }
+}
+
+fn Version.helped(self) -> Set<Size> {
+  var helped = @table.helped
+  for hint, try_number in @hints {
+    if not @lapsed.has(hint) { helped.add(try_number) }
+  }
+
+  helped
+}
+
+fn Window.press(edit self, key: Key) {
+  @process.type_text(match key {
     :flip => "1"
     :undo => "u"
     :restart => "r"
     :hint => "h"
-    :other_round => if round == 0 { "n" } else { "p" }
+    :other_round => if @round == 0 { "n" } else { "p" }
   })
 
+  edit shown = @tables[@round]
+  try_number = last_try(shown.actions)
+  match key {
+    :flip => shown.actions.push(:make(:flip(0)))
+    :undo => if shown.actions.pop() == :restart { shown.helped.swap_remove(try_number) }
+    :restart => if shown.actions.last() is some(:make(_)) { shown.actions.push(:restart) }
+    :hint => shown.helped.add(try_number)
+    :other_round => @round = 1 - @round
+  }
+}
+
+fn World.press(edit self, seat: Seat, key: Key) {
+  @key_count += 1
+  round = @windows[seat].round
+  before = copy @windows[seat].tables[round]
+  @windows[seat].press(key)
+  wait(1s)
+  after = copy @windows[seat].tables[round]
   if after == before and key is not :other_round { return }
+
   for at in 0..2 {
     @file.rounds[at] = @later(@file.rounds[at], @windows[seat].known.rounds[at], at)
   }
 
+  edit version = @file.rounds[round]
+  if key is :hint { version.hints[@key_count] = last_try(after.actions) }
   if after.actions != before.actions {
-    edit version = @file.rounds[round]
-    (version.actions, version.number) = (after.actions, @key_count)
+    (version.table, version.number) = (after, @key_count)
     version.replaced.add(@key_count)
   }
 
+  for edit saved in @file.rounds { saved.let_help_lapse() }
   @windows[seat].known = @file
 }
 
@@ -124,12 +167,12 @@ fn World.follow(edit self, step: Step) {
     }
     :move_away => if read_file_bytes(usual_save) is not none {
       remove_file(usual_save)
-      @file = Save {}
+      (@file, @was_save_replaced) = (Save {}, true)
     }
     :take_copy => if read_file_bytes(usual_save) is some(contents) { @backup = (contents, @file) }
     :put_copy_back => if @backup is some((contents, file)) {
       write_file(usual_save, contents)
-      @file = file
+      (@file, @was_save_replaced) = (file, true)
     }
     :set_date_back => {
       move_clock(0s - 1h)
@@ -144,13 +187,36 @@ data Turn { step: Step, seat: Seat, key: Key }
 
 type Turns = List<Turn> where it.size <= 25
 
-test "the save has the latest steps that a window or the file had" (turns: Turns) with scenarios {
+test "the save has the latest steps and all the help that a window or the file had" (turns: Turns)
+    with scenarios {
   set_time_limit(120s)
   at_home(() => {
     var world = World { windows: List.filled_by(3, _ => opened_on(Save {})) }
     for step in turns.flat_map(turn => [turn.step, :press(turn.seat, turn.key)]) {
       world.follow(step)
-      for round, version in world.file.rounds { expect real_actions(round) == version.actions }
+      for round, version in world.file.rounds {
+        expect real_actions(round) == version.table.actions
+        expect real_help(round).has_all(version.helped())
+
+        // Help that has lapsed in one file may come back from another.
+        if not world.was_save_replaced { expect real_help(round) == version.helped() }
+      }
+    }
+  })
+}
+
+type Presses = List<(Key, Bool)> where it.size <= 40
+
+test "one window's save has just its own help, however its keys fall into saves" (presses: Presses)
+    with scenarios {
+  set_time_limit(120s)
+  at_home(() => {
+    var window = opened_on(Save {})
+    for (key, pauses) in [(Key.flip, false), (:restart, false), (:hint, true)] + presses {
+      window.press(key)
+      if not pauses { continue }
+      wait(1s)
+      for round, shown in window.tables { expect real_help(round) == shown.helped }
     }
   })
 }
