@@ -2,7 +2,6 @@
 
 ## Open questions
 - A helped win can also be the one that gives every round a star. Which remark should it get? For now it's the one about the hint, so "the best time in every round" is only said after a win without help.
-- Does a hint in one window help the same try in another? For now it helps that try in the save, but an open window doesn't learn of it, and that window's next change in the round saves its own tries, helped or not as it knew them.
 
 ## Rules that must always hold
 1. Every round can be solved.
@@ -18,7 +17,7 @@
 11. A saved mark or time never gets worse, whatever another window does, and whenever the game is killed.
 12. No save gives me impossible sand, or a time under the best.
 13. A save that would be refused is never overwritten.
-14. A helped try never earns me a ★, even if I quit and come back in the middle of it.
+14. A helped try never earns me a ★, even if I quit and come back in the middle of it. With two windows, that has the limits that README.md gives.
 15. A window that never changed a round never costs me a step in it.
 
 ## Other rules
@@ -50,6 +49,7 @@
 - Closing the menu leaves a hint or a refusal showing. Enter clears it, and counts as going to that round, even if it's the one on the table.
 - A change is a move, an undo or a restart that does something, or going to a round. Starting the game, a hint and a refused move aren't changes. Nothing is written until there's a change, or a try becomes helped.
 - The hint that makes a try helped is saved as promptly as a change, but it never replaces another window's steps, or chooses the round that the game opens on. It helps the saved try that has as many restarts before it, if there is one and it isn't won.
+- Saved help stays with that try, however many changes come from a window that hasn't seen the hint. It lapses once the steps that are kept have won that try without it, or don't have that try. If the save was moved or replaced, help that has lapsed in one file may come back from the other.
 - Which window changed a round last goes by the date when the key was pressed, however late it's saved. In case the date was set back, a change also replaces whatever its window had already seen in the save, and anything that's dated in the future.
 - Whenever a window saves, each round gets the latest steps that the window or the file has, with their help. That goes for a save that was moved away, written anew by another window, or replaced by an older copy.
 - Saved steps are later than all that they replaced, whatever the date. Only steps that went to separate files are compared by date, and there one that's in the future counts as the earlier.

@@ -3,8 +3,8 @@ import cores
 import io
 import tasks
 import ./game { Game }
-import ./lineage { WindowId }
-import ./progress { Entry, Hints, Progress, Visit }
+import ./lineage { Lineage, WindowId }
+import ./progress { Entry, Hints, Progress, Tries, Visit }
 import ./rounds { RoundIndex }
 import ./save_file { SaveFile }
 import ./save_format { Refusal }
@@ -38,7 +38,7 @@ default Autosave = Ledger.new(0, Progress {})
 // A game shares its past, so keeping one here takes constant time, however long it's been played.
 data Change { game: Game, at: Moment, number: Size }
 
-data Hint { try_number: Size, number: Size }
+data Try { round: RoundIndex, try_number: Size }
 
 pub type Ledger {
   window: WindowId,
@@ -47,9 +47,12 @@ pub type Ledger {
   // Every change and hint sets this, so it's none just when everything is saved.
   visit: Visit? = none,
   changes: Map<RoundIndex, Change> = Map(),
-  // The hint that has made a try helped since its round's last change.
-  hints: Map<RoundIndex, Hint> = Map(),
-  // Both are numbered, to tell which of them came while a save was being written.
+  // The tries that are helped in this window. The save may have others.
+  helped: Set<Try>,
+  // The tries that a hint has helped since the last save, and the helped ones that undo has ended.
+  hints: Map<Try, Size> = Map(),
+  undone: Map<Try, Size> = Map(),
+  // Those and the changes are numbered, to tell which came while a save was being written.
   last_number: Size = 0,
   // Why the last try at saving failed, if it did.
   failure: Text? = none,
@@ -57,7 +60,14 @@ pub type Ledger {
 
 pub data Unsaved { changes: Progress, hints: Hints, known: Progress, last_number: Size }
 
-pub fn Ledger.new(window: WindowId, known: Progress) -> Ledger { Ledger { window, known } }
+pub fn Ledger.new(window: WindowId, known: Progress) -> Ledger {
+  var helped = Set<Try>()
+  for round, entry in known.entries {
+    for try_number in entry.transcript.helped_tries() { helped.add(Try { round, try_number }) }
+  }
+
+  Ledger { window, known, helped }
+}
 
 // Notes that the player went to a round, or changed it into this game.
 //
@@ -69,8 +79,13 @@ fn Ledger.note(edit self, round: RoundIndex, changed: Game?, now: Moment) {
     previous = @changes.get(round)?.at else @known.entries.get(round)?.changed_at else now
     @changes[round] = Change { game: played, at: max(now, previous), number: @last_number }
 
-    // The game has its own help, and by now the hint's number could be a new try's.
-    _ = @hints.swap_remove(round)
+    // A change ends at most one try, by undoing its restart.
+    ended = Try { round, try_number: played.try_number + 1 }
+    if @helped.has(ended) {
+      @helped.swap_remove(ended)
+      _ = @hints.swap_remove(ended)
+      @undone[ended] = @last_number
+    }
   }
 
   noted.wake_all()
@@ -80,7 +95,8 @@ fn Ledger.note(edit self, round: RoundIndex, changed: Game?, now: Moment) {
 fn Ledger.note_hint(edit self, round: RoundIndex, try_number: Size) {
   @last_number += 1
   if @visit is none { @visit = @known.visit }
-  @hints[round] = Hint { try_number, number: @last_number }
+  @helped.add(Try { round, try_number })
+  @hints[Try { round, try_number }] = @last_number
   noted.wake_all()
 }
 
@@ -93,17 +109,26 @@ fn Ledger.unsaved(self) -> Unsaved? {
       transcript: transcript.of(change.game),
       changed_at: change.at,
       changes: lineage.of(@window, change.number),
+      hints: Lineage {},
     }
   }
 
-  hints = Map.of_pairs(@hints.map((round, hint) => (round, hint.try_number)))
+  source = lineage.of(@window, @last_number)
+  hints = Hints { given: by_round(@hints), undone: by_round(@undone), source }
   Unsaved { changes, hints, known: @known, last_number: @last_number }
+}
+
+fn by_round(noted_tries: Map<Try, Size>) -> Tries {
+  var tries: Tries = Map()
+  for at, _ in noted_tries { tries.get_or_insert(at.round, Set()).add(at.try_number) }
+  tries
 }
 
 fn Ledger.mark_saved(edit self, number: Size, take written: Progress) {
   (@known, @failure) = (written, none)
   @changes.retain((_, change) => change.number > number)
-  @hints.retain((_, hint) => hint.number > number)
+  @hints.retain((_, noted_as) => noted_as > number)
+  @undone.retain((_, noted_as) => noted_as > number)
   if number == @last_number { @visit = none }
 }
 

@@ -12,6 +12,9 @@ pub fn of(window: WindowId, number: Size) -> Lineage {
   Lineage { numbers: Map.of_pairs([(window, number)]) }
 }
 
+// This stands for whatever was done before lineages were saved.
+pub const of_older_saves = of(-1, 0)
+
 pub fn Lineage.includes(self, other: Lineage) -> Bool {
   other.numbers.all((window, number) => @numbers.get(window) is some(own) and own >= number)
 }

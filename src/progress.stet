@@ -14,6 +14,8 @@ pub data Entry {
   changed_at: Moment,
   // The change that left these steps, and those that it replaced.
   changes: Lineage = Lineage {},
+  // The hints that the help takes into account, even those whose help has lapsed.
+  hints: Lineage = lineage.of_older_saves,
 }
 
 // A round that has never been changed or helped has no entry.
@@ -21,8 +23,16 @@ pub data Progress { visit: Visit = Visit {}, entries: Map<RoundIndex, Entry> = M
 
 pub Progress is Bytes { is_saved = true }
 
-// For each round, the number of a try that a hint has helped.
-pub type Hints = Map<RoundIndex, Size>
+// The numbers of some tries in each round.
+pub type Tries = Map<RoundIndex, Set<Size>>
+
+// What one window has done to the help since it last saved.
+pub data Hints {
+  given: Tries = Map(),
+  // Helped tries that it ended by undoing their restarts. Their numbers may now be new tries'.
+  undone: Tries = Map(),
+  source: Lineage = Lineage {},
+}
 
 pub spec fn Progress.time_in(self, index: RoundIndex) -> Size? {
   (try @entries.get(index)).transcript.time
@@ -51,8 +61,8 @@ pub spec fn latest_actions(
 }
 
 // Adds a window's changes, except where another window has saved a later one. Each round keeps the
-// better win either way.
-pub fn Progress.add_changes(edit self, changes: Progress, now: Moment) {
+// better win either way, and its saved help unless the window has undone that try.
+pub fn Progress.add_changes(edit self, changes: Progress, undone: Tries, now: Moment) {
   claim every index: RoundIndex {
     @time_in(index) == faster_of((old self).time_in(index), changes.time_in(index))
   }
@@ -85,7 +95,10 @@ pub fn Progress.add_changes(edit self, changes: Progress, now: Moment) {
       none => dated
       some(saved) if is_overtaken(change.changed_at, saved.changed_at, now) =>
         saved.replacing(dated)
-      some(saved) => dated.replacing(saved)
+      some(saved) => dated.replacing(saved).with_help(
+        saved.transcript.helped_tries().filter(number => undone.get(index)?.has(number) != true),
+        index,
+      )
     }
   }
 }
@@ -99,10 +112,11 @@ pub fn Progress.add_hints(edit self, hints: Hints) {
       and @score_in(index) == (old self).score_in(index)
   }
 
-  for index, try_number in hints {
-    unplayed = Entry { transcript: Transcript {}, changed_at: Moment.epoch() }
+  unplayed = Entry { transcript: Transcript {}, changed_at: Moment.epoch(), hints: Lineage {} }
+  for index, try_numbers in hints.given {
     edit entry = @entries.get_or_insert(index, unplayed)
-    entry.transcript.add_help(try_number, rounds[index].kitchen())
+    entry.transcript.add_help(try_numbers.keys(), rounds[index].kitchen())
+    entry.hints = entry.hints.joined(hints.source)
   }
 }
 
@@ -153,14 +167,27 @@ pub fn Progress.restore_from(edit self, known: Progress, now: Moment) {
 
     @entries[index] = match @entries.get(index) {
       none => entry
-      some(saved) if entry.is_later_than(saved, now) => entry.replacing(saved)
-      some(saved) => saved.replacing(entry)
+      some(saved) if entry.is_later_than(saved, now) => entry.merged_with(saved, index)
+      some(saved) => saved.merged_with(entry, index)
     }
   }
 }
 
 fn Entry.is_later_than(self, other: Entry, now: Moment) -> Bool {
   is_later(@changes, @changed_at, other.changes, other.changed_at, now)
+}
+
+// Keeps these steps, with the earlier ones' help too. But if these were saved after every hint that
+// gave it, the help that they lack has lapsed, and stays out.
+fn Entry.merged_with(self, earlier: Entry, index: RoundIndex) -> Entry {
+  has_seen_help = @hints.includes(earlier.hints) and not earlier.changes.includes(@changes)
+  @replacing(earlier)
+    .with_help(if has_seen_help { [] } else { earlier.transcript.helped_tries() }, index)
+}
+
+fn Entry.with_help(take self, try_numbers: [Size], index: RoundIndex) -> Entry {
+  @transcript.add_help(try_numbers, rounds[index].kitchen())
+  self
 }
 
 // Keeps these steps in place of the other's, and the better win of the two.
@@ -171,5 +198,6 @@ fn Entry.replacing(self, other: Entry) -> Entry {
     ..self,
     transcript: Transcript { ..winner.transcript, actions, help },
     changes: @changes.joined(other.changes),
+    hints: @hints.joined(other.hints),
   }
 }

@@ -16,7 +16,7 @@ fn changed(round: RoundIndex, glass: Size, second: u8, time: Size? = none) -> Pr
 }
 
 fn added(take saved: Progress, changes: Progress) -> Progress {
-  saved.add_changes(changes, now)
+  saved.add_changes(changes, Map(), now)
   saved
 }
 
@@ -70,7 +70,7 @@ fn by_window(window: Int, take change: Progress) -> Progress {
 test "steps that replaced others are the later, whatever their dates" {
   early = by_window(1, changed(0, 0, each(10, 90, 250)))
   var late = early
-  late.add_changes(by_window(2, changed(0, 1, 20)), Moment.from_seconds(20))
+  late.add_changes(by_window(2, changed(0, 1, 20)), Map(), Moment.from_seconds(20))
   expect restored(early, late) == late.entries and restored(late, early) == late.entries
 }
 
@@ -81,11 +81,26 @@ test "of steps that went to separate files, those dated in the future are the ea
   expect restored(early, late)[0].transcript == late.entries[0].transcript
 }
 
-test "a round's help goes with its steps, and not with its faster win" {
-  var early = changed(0, 0, 10, 3), late = changed(0, 1, 20)
-  is_late_helped = each(false, true)
-  early.entries[0].transcript.help = [not is_late_helped]
-  late.entries[0].transcript.help = [is_late_helped]
-  expect added(early, late).entries[0].transcript.help == [is_late_helped]
-  expect added(late, early).entries[0].transcript.help == [is_late_helped]
+test "a round's saved help stays with its try, unless the window has undone that" {
+  var saved = changed(0, 0, 10, 3), change = changed(0, 1, 20)
+  (is_saved_helped, is_change_helped) = (each(false, true), each(false, true))
+  saved.entries[0].transcript.help = [is_saved_helped]
+  change.entries[0].transcript.help = [is_change_helped]
+  expect added(saved, change).entries[0].transcript.help == [is_saved_helped or is_change_helped]
+
+  undone: Tries = Map.of_pairs([(0, Set.of([0]))])
+  var replaced = copy saved
+  replaced.add_changes(change, undone, now)
+  expect replaced.entries[0].transcript.help == [is_change_helped]
+
+  // A change that's overtaken takes no help from the steps that stay.
+  change.add_changes(saved, undone, now)
+  expect change.entries[0].transcript.help == [is_change_helped]
+}
+
+test "help from before there were lineages is kept, even by a game that began afresh" {
+  var known = changed(0, 0, 10), afresh = by_window(1, changed(0, 1, 20))
+  known.entries[0].transcript.help = [true]
+  afresh.entries[0].hints = Lineage {}
+  expect restored(each(changed(0, 0, 10), afresh), known)[0].transcript.help == [true]
 }

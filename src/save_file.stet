@@ -34,9 +34,9 @@ pub fn SaveFile.refusal(self, why: Str) -> Text {
   "can't use the save {@path.display()}: {why}. Moving it away starts a new game."
 }
 
-// Adds a window's changes to the save, and the hints that came after them, and returns all that it
+// Adds a window's changes to the save, and its hints, and returns all that it
 // then holds. `known` is what it held when this window last read or wrote it.
-pub fn SaveFile.add(self, changes: Progress, known: Progress, hints: Hints = Map()) -> Progress {
+pub fn SaveFile.add(self, changes: Progress, known: Progress, hints: Hints = Hints {}) -> Progress {
   if @folder is some(folder) and not io.exists(@path) { io.make_folders(folder) }
 
   var written = Progress {}
@@ -88,7 +88,7 @@ fn merged(
 
   var saved = copy found
   saved.restore_from(known, now)
-  saved.add_changes(changes, now)
+  saved.add_changes(changes, hints.undone, now)
   saved.add_hints(hints)
   saved
 }

@@ -8,7 +8,7 @@ import extra/tui
 import ./app { App }
 import ./autosave { Autosave }
 import ./kitchen { Glass, Kitchen, Pot }
-import ./progress { Progress }
+import ./progress { Hints, Progress }
 import ./rounds { Round, rounds }
 import ./save_format
 import ./solver
@@ -317,7 +317,7 @@ fn frame_of(edit session: ui.Session, edit state: view.State) -> tui.Frame {
 // Returns the sitting that a new game would open with, once the changes so far had been saved.
 fn after_coming_back() -> App {
   var changes = Autosave.unsaved()?.changes else Progress {}
-  changes.add_hints(Autosave.unsaved()?.hints else Map())
+  changes.add_hints(Autosave.unsaved()?.hints else Hints {})
   App.resumed(save_format.decode(save_format.encode(changes))) else panic("the save was refused")
 }
 

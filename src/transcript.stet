@@ -110,14 +110,32 @@ fn Transcript.is_help_possible(self, tries: [Play]) -> Bool {
   true
 }
 
-// Marks a try as helped, unless there's no such try or it's past helping.
-pub fn Transcript.add_help(edit self, try_number: Size, start: Kitchen) {
-  claim self == Transcript { ..old self, help: @help }
+pub fn Transcript.helped_tries(self) -> List<Size> {
+  var numbers = List<Size>()
+  for number, is_helped in @help {
+    if is_helped { numbers.push(number) }
+  }
 
-  last = follow(start, @actions, @time)?.get(try_number) else return
-  if last.kitchen.is_served() { return }
-  @help.grow_to(try_number + 1, false)
-  @help[try_number] = true
+  numbers
+}
+
+// Marks each of these tries as helped, unless there's no such try or it's past helping.
+pub fn Transcript.add_help(edit self, try_numbers: [Size], start: Kitchen) {
+  claim self == Transcript { ..old self, help: @help }
+  claim every number, is_helped in old @help {
+    if is_helped { @help.get(number) == true }
+  }
+
+  // A long round isn't played again for nothing.
+  if try_numbers.all(number => @help.get(number) == true) { return }
+
+  tries = follow(start, @actions, @time) else return
+  for number in try_numbers {
+    if tries.get(number) is some(last) and not last.kitchen.is_served() {
+      @help.grow_to(number + 1, false)
+      @help[number] = true
+    }
+  }
 }
 
 fn Transcript.winning_actions(self) -> List<Action> {
