@@ -720,3 +720,20 @@ test "neither an idle window nor an older copy brings back the help of a try tha
     expect saved_help() == [false, false]
   })
 }
+
+test "steps don't lose to those that they replaced, though those had replaced a third's"
+    with scenarios {
+  at_home(() => {
+    (first, second) = (open(), open())
+    play(first, "2")
+    remove_file(usual_save)
+    play(second, "1")
+    play(first, "np")
+    remove_file(usual_save)
+    move_clock(0s - 1h)
+    play(second, "a")
+    move_clock(each(2h, 0s - 1h))
+    play(first, "np")
+    expect_to_show(come_back(first), ["steeped 0"])
+  })
+}
