@@ -4,32 +4,42 @@ pub type WindowId = Int
 
 pub fn new_window_id() -> WindowId { Random.below(Int.max_value()) }
 
-// All that went into something that's saved. A window numbers what it does, and this has the last
-// number from each.
-pub data Lineage { numbers: Map<WindowId, Size> = Map() }
+// All that went into something that's saved. A window numbers what it does.
+pub data Lineage {
+  // The last number from each window.
+  numbers: Map<WindowId, Size> = Map(),
+  // The window whose work was kept, where it replaced the others'.
+  author: WindowId? = none,
+}
 
 pub fn of(window: WindowId, number: Size) -> Lineage {
-  Lineage { numbers: Map.of_pairs([(window, number)]) }
+  Lineage { numbers: Map.of_pairs([(window, number)]), author: window }
 }
 
 // This stands for whatever was done before lineages were saved.
-pub const of_older_saves = of(-1, 0)
+pub const of_older_saves = Lineage { numbers: Map.of_pairs([(-1, 0)]) }
 
 pub fn Lineage.includes(self, other: Lineage) -> Bool {
   other.numbers.all((window, number) => @numbers.get(window) is some(own) and own >= number)
 }
 
-pub fn Lineage.joined(self, other: Lineage) -> Lineage {
-  claim result.includes(self) and result.includes(other)
+// Whether this is the work that the other kept, or has replaced it.
+pub fn Lineage.follows(self, other: Lineage) -> Bool {
+  author = other.author else return true
+  @numbers.get(author) is some(own) and other.numbers.get(author) is some(number) and own >= number
+}
 
-  var numbers = @numbers
-  for window, number in other.numbers { numbers[window] = max(numbers.get(window) else 0, number) }
-  Lineage { numbers }
+pub fn Lineage.joined(take self, other: Lineage) -> Lineage {
+  for window, number in other.numbers {
+    @numbers[window] = max(@numbers.get(window) else 0, number)
+  }
+
+  self
 }
 
 // Returns whether the first came after the second.
 pub fn is_later(one: Lineage, at: Moment, other: Lineage, other_at: Moment, now: Moment) -> Bool {
-  match (one.includes(other), other.includes(one)) {
+  match (one.follows(other), other.follows(one)) {
     (true, false) => true
     (false, true) => false
     // They're the same, or were both saved before there were lineages.

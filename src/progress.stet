@@ -177,12 +177,13 @@ fn Entry.is_later_than(self, other: Entry, now: Moment) -> Bool {
   is_later(@changes, @changed_at, other.changes, other.changed_at, now)
 }
 
-// Keeps these steps, with the earlier ones' help too. But if these were saved after every hint that
-// gave it, the help that they lack has lapsed, and stays out.
+// Keeps these steps, with the earlier ones' help too. But if these replaced them, after every hint
+// that they'd had, then the help that's missing has lapsed, and stays out.
 fn Entry.merged_with(self, earlier: Entry, index: RoundIndex) -> Entry {
-  has_seen_help = @hints.includes(earlier.hints) and not earlier.changes.includes(@changes)
-  @replacing(earlier)
-    .with_help(if has_seen_help { [] } else { earlier.transcript.helped_tries() }, index)
+  has_replaced = @changes.follows(earlier.changes) and not earlier.changes.follows(@changes)
+  merged = @replacing(earlier)
+  if has_replaced and @hints.includes(earlier.hints) { return merged }
+  merged.with_help(earlier.transcript.helped_tries(), index)
 }
 
 fn Entry.with_help(take self, try_numbers: [Size], index: RoundIndex) -> Entry {

@@ -19,22 +19,24 @@ type Step =
   | set_date_back
   | wait_two_hours
 
-// A round as one change left it, with the tries that its window knew were helped. Changes and hints
-// are numbered in the order that they were made.
+// A try's help, as it was saved after one key. Keys are numbered in the order they were pressed.
+data Help { key: Size, try_number: Size }
+
+// A round as one change left it.
 data Version {
-  table: Table = Table {},
-  number: Size = 0,
+  actions: List<Action> = [],
+  key: Size = 0,
   replaced: Set<Size> = Set.of([0]),
-  // The try that each hint helped, and the hints whose try has since been missing from the steps.
-  hints: Map<Size, Size> = Map(),
-  lapsed: Set<Size> = Set(),
+  help: Set<Help> = Set(),
+  // The help whose try has since been missing from the steps.
+  lapsed: Set<Help> = Set(),
 }
 
 // Only the first two rounds are played.
 data Save { rounds: List<Version> = [Version {}, Version {}] }
 
 // A round as a window shows it, with the numbers of its helped tries.
-data Table { actions: List<Action> = [], helped: Set<Size> = Set() }
+data Table { actions: List<Action>, helped: Set<Size> }
 
 data Window { process: HostProcess, round: Size, tables: List<Table>, known: Save }
 
@@ -79,39 +81,25 @@ fn last_try(actions: [Action]) -> Size { actions.count(action => action is :rest
 // Once the date has been set back, no program could order two changes that went to separate files.
 // So there the model takes whichever the game kept.
 fn World.later(self, one: Version, other: Version, round: Size) -> Version {
-  (early, late) = if one.number < other.number { (one, other) } else { (other, one) }
-  is_unknown = @was_date_set_back and not late.replaced.has(early.number)
-  var kept = if is_unknown and real_actions(round) != late.table.actions {
-    copy early
-  } else {
-    copy late
-  }
-
-  if is_unknown and early.table.actions == late.table.actions {
-    kept.table.helped = early.table.helped.intersection(late.table.helped)
-  }
-
+  (early, late) = if one.key < other.key { (one, other) } else { (other, one) }
+  is_unknown = @was_date_set_back and not late.replaced.has(early.key)
+  kept = if is_unknown and real_actions(round) != late.actions { early } else { late }
   Version {
     ..kept,
     replaced: one.replaced.union(other.replaced),
-    hints: Map.of_pairs([one, other].flat_map(side => side.hints.map((hint, at) => (hint, at)))),
+    help: one.help.union(other.help),
     lapsed: one.lapsed.union(other.lapsed),
   }
 }
 
 fn Version.let_help_lapse(edit self) {
-  for hint, try_number in @hints {
-    if try_number > last_try(@table.actions) { @lapsed.add(hint) }
+  for help in @help {
+    if help.try_number > last_try(@actions) { @lapsed.add(help) }
   }
 }
 
 fn Version.helped(self) -> Set<Size> {
-  var helped = @table.helped
-  for hint, try_number in @hints {
-    if not @lapsed.has(hint) { helped.add(try_number) }
-  }
-
-  helped
+  Set.of(@help.difference(@lapsed).map(help => help.try_number))
 }
 
 fn Window.press(edit self, key: Key) {
@@ -148,9 +136,13 @@ fn World.press(edit self, seat: Seat, key: Key) {
   }
 
   edit version = @file.rounds[round]
-  if key is :hint { version.hints[@key_count] = last_try(after.actions) }
+  if key is :hint {
+    version.help.add(Help { key: @key_count, try_number: last_try(after.actions) })
+  }
+
   if after.actions != before.actions {
-    (version.table, version.number) = (after, @key_count)
+    (version.actions, version.key) = (after.actions, @key_count)
+    for try_number in after.helped { version.help.add(Help { key: @key_count, try_number }) }
     version.replaced.add(@key_count)
   }
 
@@ -195,7 +187,7 @@ test "the save has the latest steps and all the help that a window or the file h
     for step in turns.flat_map(turn => [turn.step, :press(turn.seat, turn.key)]) {
       world.follow(step)
       for round, version in world.file.rounds {
-        expect real_actions(round) == version.table.actions
+        expect real_actions(round) == version.actions
         expect real_help(round).has_all(version.helped())
 
         // Help that has lapsed in one file may come back from another.
