@@ -737,3 +737,43 @@ test "steps don't lose to those that they replaced, though those had replaced a 
     expect_to_show(come_back(first), ["steeped 0"])
   })
 }
+
+const ctrl_z = "\x1a"
+
+// The game gives the terminal back to the shell as it's suspended.
+fn is_suspended(window: HostProcess) -> Bool {
+  window.terminal_output().split_text("\x1b[?1049").last()?.starts_with("l") == true
+}
+
+// On this machine its other tasks would run on, so this stops them as a real one does.
+fn wait_for_suspension(window: HostProcess, limit: Duration) {
+  for _ in 0..limit.ms() / 5 {
+    if is_suspended(window) { break }
+    wait(5ms)
+  }
+
+  expect is_suspended(window)
+  window.signal(:stop)
+}
+
+test "a win just before Ctrl-Z is saved" with scenarios {
+  is_killed = each(false, true)
+  at_home(() => {
+    first = open()
+    press(first, "1a ")
+    first.type_text("a{ctrl_z}")
+    wait_for_suspension(first, 1s)
+    wait(2s)
+    expect_to_show(open(), ["★············", "Yours 3 min"])
+    if is_killed {
+      first.signal(:kill)
+      expect_to_show(open(), ["★············", "Yours 3 min"])
+    } else {
+      first.signal(:cont)
+      wait(1s)
+      expect_to_show(first, ["perfect"])
+      play(first, "u")
+      expect_to_show(first, ["ready!"])
+    }
+  })
+}
