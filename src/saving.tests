@@ -738,7 +738,7 @@ test "steps don't lose to those that they replaced, though those had replaced a 
   })
 }
 
-const ctrl_z = "\x1a"
+pub const ctrl_z = "\x1a"
 
 // The game gives the terminal back to the shell as it's suspended.
 fn is_suspended(window: HostProcess) -> Bool {
@@ -746,7 +746,7 @@ fn is_suspended(window: HostProcess) -> Bool {
 }
 
 // On this machine its other tasks would run on, so this stops them as a real one does.
-fn wait_for_suspension(window: HostProcess, limit: Duration) {
+pub fn wait_for_suspension(window: HostProcess, limit: Duration) {
   for _ in 0..limit.ms() / 5 {
     if is_suspended(window) { break }
     wait(5ms)

@@ -1,10 +1,12 @@
 // Three windows of the real program share a save, which is also moved away and replaced. A model
 // that knows the true order of events says what the save has to hold after each key.
-import server/scenarios { HostProcess, move_clock, read_file_bytes, remove_file, wait, write_file }
+import server/scenarios {
+  HostProcess, move_clock, read_file_bytes, remove_file, set_disk_fault, wait, write_file,
+}
 import ./game { Action }
 import ./progress { Progress }
 import ./save_format
-import ./saving { at_home, open, quit, usual_save }
+import ./saving { at_home, ctrl_z, open, quit, usual_save, wait_for_suspension }
 
 // Flips can't win a round, or put its best time out of reach.
 type Key = flip | undo | restart | hint | other_round
@@ -209,6 +211,56 @@ test "one window's save has just its own help, however its keys fall into saves"
       if not pauses { continue }
       wait(1s)
       for round, shown in window.tables { expect real_help(round) == shown.helped }
+    }
+  })
+}
+
+type Leaving = suspend | quit | interrupt | terminate | hang_up
+
+// What comes between two keys.
+type Gap = nothing | moment | second | disk_stalls | disk_fills | disk_recovers
+
+type Typing = List<(Gap, Key)> where it.size <= 8
+
+test "every key is saved by the time that the shell has the terminal back" (
+  typing: Typing,
+  leaving: Leaving,
+) with scenarios {
+  set_time_limit(120s)
+  at_home(() => {
+    var window = opened_on(Save {})
+    for (gap, key) in typing {
+      match gap {
+        :nothing => {}
+        :moment => wait(50ms)
+        :second => wait(1s)
+        :disk_stalls => set_disk_fault(:stalled("/home"))
+        :disk_fills => set_disk_fault(:full)
+        :disk_recovers => set_disk_fault(:ok)
+      }
+
+      window.press(key)
+    }
+
+    wait(1ms)
+    set_disk_fault(:ok)
+    match leaving {
+      :suspend => window.process.type_text(ctrl_z)
+      :quit => window.process.type_text("q")
+      :interrupt => window.process.type_text("\x03")
+      :terminate => window.process.signal(:term)
+      :hang_up => window.process.signal(:hup)
+    }
+
+    if leaving is :suspend {
+      wait_for_suspension(window.process, 1s)
+    } else {
+      expect window.process.wait_for_exit(1s) is not none
+    }
+
+    expect real_save().visit.round == window.round
+    for round, shown in window.tables {
+      expect Table { actions: real_actions(round), helped: real_help(round) } == shown
     }
   })
 }
