@@ -56,4 +56,5 @@
 - The folder of a `--save` file isn't made. While it's missing, saving fails.
 - A folder, a pipe or a device in the save's place is refused. A path that leads through a plain file counts as missing.
 - With no `--save`, `$XDG_STATE_HOME` or `$HOME`, the header says "Not saved" from the start. Otherwise it says so once a save has failed.
+- Ctrl-Z saves everything first, and tries again if the last save failed. A signal that comes while it waits ends the game as usual.
 - `q` saves and quits, without asking. It exits with 1 only if a change or a try's help is unsaved. Ctrl-C and signals say why too, but end with their usual codes.

@@ -1,6 +1,7 @@
 // Keeps track of this window's changes, and saves them in a task beside the view.
 import cores
 import io
+import screen_io { ScreenIo }
 import tasks
 import ./game { Game }
 import ./lineage { Lineage, WindowId }
@@ -25,6 +26,8 @@ pub shared port Autosave = Ledger {
   note,
   note_hint,
   change_count,
+  hurry,
+  is_hurried,
   unsaved,
   mark_saved,
   mark_failed,
@@ -56,6 +59,8 @@ pub type Ledger {
   last_number: Size = 0,
   // Why the last try at saving failed, if it did.
   failure: Text? = none,
+  // Ctrl-Z is waiting for everything to be saved, or for a try at that to fail.
+  is_hurried: Bool = false,
 }
 
 pub data Unsaved { changes: Progress, hints: Hints, known: Progress, last_number: Size }
@@ -102,6 +107,13 @@ fn Ledger.note_hint(edit self, round: RoundIndex, try_number: Size) {
 
 fn Ledger.change_count(self) -> Size { @last_number }
 
+fn Ledger.hurry(edit self) {
+  @is_hurried = @visit is not none
+  noted.wake_all()
+}
+
+fn Ledger.is_hurried(self) -> Bool { @is_hurried }
+
 fn Ledger.unsaved(self) -> Unsaved? {
   var changes = Progress { visit: try @visit }
   for round, change in @changes {
@@ -129,10 +141,10 @@ fn Ledger.mark_saved(edit self, number: Size, take written: Progress) {
   @changes.retain((_, change) => change.number > number)
   @hints.retain((_, noted_as) => noted_as > number)
   @undone.retain((_, noted_as) => noted_as > number)
-  if number == @last_number { @visit = none }
+  if number == @last_number { (@visit, @is_hurried) = (none, false) }
 }
 
-fn Ledger.mark_failed(edit self, take why: Text) { @failure = why }
+fn Ledger.mark_failed(edit self, take why: Text) { (@failure, @is_hurried) = (why, false) }
 
 fn Ledger.is_failing(self) -> Bool { @failure is not none }
 
@@ -153,14 +165,29 @@ pub fn during<R>(place: SaveFile?, play: fn() -> R) -> R {
   ending
 }
 
-// A save that fails is tried again at the next change.
+// Stands between the view and the terminal, to save before Ctrl-Z suspends the game.
+pub data SavingScreen { can_save: Bool }
+
+pub SavingScreen is ScreenIo {
+  forward size, palette, is_full_screen, hold, release, draw, write, read, wait_for_resize
+
+  // The task that saves does the work, so none of its saves is left half done, holding the lock.
+  fn suspend(self) -> ScreenIo.suspend {
+    if @can_save { Autosave.hurry() }
+    if not tried.wait_until(forever, () => not Autosave.is_hurried()) { return :canceled }
+    ScreenIo.suspend()
+  }
+}
+
+// A save that fails is tried again at the next change, or at Ctrl-Z.
 fn save_each_change(file: SaveFile) {
   var seen = 0
-  while noted.wait_until(forever, () => Autosave.change_count() > seen) {
+  while noted.wait_until(forever, () => Autosave.change_count() > seen or Autosave.is_hurried()) {
     seen = Autosave.change_count()
     save(file)
     tried.wake_all()
-    if tasks.sleep(time_between_saves) is not :woke { return }
+    _ = noted.wait_until(time_between_saves, () => Autosave.is_hurried())
+    if tasks.is_canceled() { return }
   }
 }
 

@@ -8,7 +8,7 @@ import system
 import terminal
 import extra/term_ui as ui
 import ./app { App }
-import ./autosave { Autosave, Ledger }
+import ./autosave { Autosave, Ledger, SavingScreen }
 import ./lineage
 import ./progress { Progress }
 import ./save_file { SaveFile }
@@ -28,14 +28,16 @@ const time_to_stop = 5s
 // Takes over the terminal, runs the view until it ends, and then puts the terminal back.
 fn run_on_screen(edit state: view.State, place: SaveFile?) -> ui.Ending {
   (ending, received) = terminal.full_screen(time_to_stop, screen => with ScreenIo = screen.io() {
-    autosave.during(
-      place,
-      () => ui.run(
-        edit state,
-        ui.Options { uses_mouse: false, redraw_on: autosave.tried },
-        (edit draft, edit provider) => with ui.View = edit provider { view.show(edit draft) },
-      ),
-    )
+    with ScreenIo = SavingScreen { can_save: place is not none } {
+      autosave.during(
+        place,
+        () => ui.run(
+          edit state,
+          ui.Options { uses_mouse: false, redraw_on: autosave.tried },
+          (edit draft, edit provider) => with ui.View = edit provider { view.show(edit draft) },
+        ),
+      )
+    }
   })
 
   // If a signal stopped the program, it exits by that signal once main has returned.

@@ -777,3 +777,64 @@ test "a win just before Ctrl-Z is saved" with scenarios {
     }
   })
 }
+
+test "Ctrl-Z suspends the game though saving fails or hangs, and it then warns" with scenarios {
+  (is_hung, delay) = each((false, 0s), (true, 0s), (true, 4s))
+  at_home(() => {
+    window = open()
+    play(window, "1")
+    set_disk_fault(if is_hung { :stalled("/home") } else { :full })
+    press(window, "a")
+    wait(delay)
+    window.type_text(" a{ctrl_z}")
+    if is_hung {
+      wait(9900ms - delay)
+      expect not is_suspended(window)
+    }
+
+    wait_for_suspension(window, 100ms)
+    window.signal(:cont)
+    wait(1s)
+    expect is_warning(window)
+    set_disk_fault(:ok)
+    expect_to_show(come_back(window), ["★············"])
+  })
+}
+
+test "Ctrl-Z waits for a slow save, and then for the keys that came during it" with scenarios {
+  at_home(() => {
+    window = open()
+    play(window, "1")
+    set_disk_fault(:stalled("/home"))
+    play(window, "a")
+    play(window, " a{ctrl_z}")
+    expect not is_suspended(window)
+    set_disk_fault(:ok)
+    wait_for_suspension(window, 100ms)
+    expect_to_show(open(), ["★············"])
+  })
+}
+
+test "a signal ends a game whose Ctrl-Z is waiting for a save" with scenarios {
+  at_home(() => {
+    window = open()
+    play(window, "1")
+    set_disk_fault(:stalled("/home"))
+    play(window, "a a{ctrl_z}")
+    window.signal(:term)
+    wait(1s)
+    set_disk_fault(:ok)
+    expect window.wait_for_exit(1s) is not none
+    expect_to_show(open(), ["★············"])
+  })
+}
+
+test "Ctrl-Z doesn't wait if there's nothing to save, or nowhere" with scenarios {
+  (home, keys) = each(("HOME=/home/me", ""), ("HOME=", star))
+  scenarios.run(main.main, autostart: false, settings: [home], () => {
+    window = open()
+    window.type_text("{keys}{ctrl_z}")
+    wait_for_suspension(window, 20ms)
+    expect read_file_bytes(usual_save) is none
+  })
+}

@@ -228,6 +228,7 @@ test "every key is saved by the time that the shell has the terminal back" (
 ) with scenarios {
   set_time_limit(120s)
   at_home(() => {
+    write_file("/home/notes", "A disk can only stall at a folder that exists.")
     var window = opened_on(Save {})
     for (gap, key) in typing {
       match gap {
@@ -242,7 +243,8 @@ test "every key is saved by the time that the shell has the terminal back" (
       window.press(key)
     }
 
-    wait(1ms)
+    // A signal could overtake a key that the game hasn't yet read.
+    wait(20ms)
     set_disk_fault(:ok)
     match leaving {
       :suspend => window.process.type_text(ctrl_z)
