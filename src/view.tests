@@ -660,3 +660,38 @@ test "the star is that of the try that won" {
     expect screen_after(keys).contains("{marks}···········")
   }
 }
+
+const page_up = "\x1b[5~"
+const page_down = "\x1b[6~"
+const arrow_keys = "↑/↓ scroll"
+
+// Returns the rows inside the help's border, without its scroll bar.
+fn help_rows(screen: Str) -> List<Text> {
+  screen.lines().filter_map(line => {
+    inside = try line.cut_text("│").1
+    squeezed(inside.replace("┃", "│").cut_text("│").0)
+  })
+}
+
+test "a help that doesn't fit names the arrow keys, and scrolls by a row" {
+  var sitting = Sitting { session: ui.Session.new((60, 12)) }
+  (onward, back) = each((down, up), ("n", "p"), ("N", "P"))
+  top = sitting.press("?")
+  expect top.contains(arrow_keys) and sitting.press(back) == top
+  expect help_rows(sitting.press(onward))[..9] == help_rows(top)[1..]
+
+  end = help_rows(sitting.press(onward.repeat(100)))
+  expect end.last() == "Press Esc to go back."
+  expect help_rows(sitting.press(back))[1..] == end[..9]
+  expect sitting.press(escape).contains("Round 1 of")
+  expect sitting.press("?") == top
+  expect sitting.press("{onward}??") == top
+
+  expect help_rows(sitting.press(page_down))[0].starts_with("u undo")
+  expect sitting.press(page_up) == top
+}
+
+test "a help that fits doesn't scroll" {
+  expect not screen_after("?").contains(arrow_keys)
+  expect screen_after("?{each(down, up, "n", "p")}") == screen_after("?")
+}
