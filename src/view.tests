@@ -695,3 +695,45 @@ test "a help that fits doesn't scroll" {
   expect not screen_after("?").contains(arrow_keys)
   expect screen_after("?{each(down, up, "n", "p")}") == screen_after("?")
 }
+
+type HelpColumns = Int where 40 <= it <= 100
+type HelpRows = Int where 8 <= it <= 50
+
+// Words may break at other places on another terminal.
+fn unspaced(rows: [Text]) -> Text { rows.join("").replace(" ", "") }
+
+fn expect_whole_help(columns: Int, rows: Int) {
+  whole = unspaced(help_rows(screen_after("?")))
+
+  // The help is opened and scrolled at another size.
+  var sitting = Sitting { session: ui.Session.new((40, 8)) }
+  _ = sitting.press("?{down}")
+  sitting.session.resize((columns, rows))
+  var screen = sitting.press(up)
+  var seen = help_rows(screen)
+  fits = unspaced(seen) == whole
+  for _ in 0..100 {
+    expect screen.contains(arrow_keys) == not fits
+    before = help_rows(screen)
+    screen = sitting.press(down)
+    shown = help_rows(screen)
+    if shown == before { break }
+    expect shown[..shown.size - 1] == before[1..]
+    seen.push(shown[shown.size - 1])
+  }
+
+  expect unspaced(seen) == whole
+}
+
+test "all of the help can be read on any terminal, by keys that it names" (
+  columns: HelpColumns,
+  rows: HelpRows,
+) {
+  expect_whole_help(columns, rows)
+}
+
+test "the help names the arrow keys up to the height at which it fits" {
+  set_time_limit(120s)
+  columns = each(40, 60, 79, 80, 100)
+  for rows in 22..=44 { expect_whole_help(columns, rows) }
+}
