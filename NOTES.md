@@ -43,6 +43,7 @@
 - On a short terminal, the two header lines and the whole list come first. Blank rows give way, then the line of keys, and then the remark, which never has more than three rows. Those two give way a row at a time, and end in "…" if they're cut.
 - With too few rows for the header and the whole list, the screen says "Make the window taller", under the header if that fits too. It shows nothing else, and the keys work as ever.
 - The help is drawn over the screen, and may cover the header and the list until it's closed.
+- A help that doesn't fit names the arrow keys in its title. Down or `n` scrolls it on a row and Up or `p` back, stopping at the ends. The page keys, Home and End work too, and it always opens at the top.
 - The line of keys closes up to single spaces if that keeps it on one row.
 - Spare rows are shared evenly above the pictures and below their captions, and an odd one goes above.
 - The menu takes the place of everything under the header. On a short terminal its line of keys gives way, then it scrolls, and the header goes only if no round would show under it.

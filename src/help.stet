@@ -2,7 +2,7 @@
 import extra/term_ui as ui
 import extra/tui
 import ./keyboard
-import ./tone { Tone }
+import ./tone { Tone, run, wrapped_rows }
 
 const rules = "Pour every pot after exactly its time, as early on the clock as you can. Time stands still at the start and whenever a glass runs out. ▲ is the minutes of sand on top of a glass and ▼ the minutes below, and a flip swaps them."
 
@@ -20,28 +20,63 @@ const key_list = [
   ("q", "save and quit"),
 ]
 
-// Returns true when the player closes it.
-pub fn dialog() -> Bool {
-  var is_closed = false
-  ui.dialog("help", "Tea by Sandglass", width: :at_most(80), gap: 1, () => {
-    ui.text(rules)
-    ui.column(
-      () => for (keys, action) in key_list {
-        ui.row(() => {
-          ui.label(keys, style: Tone.strong.style, width: :fixed(9))
-          ui.text(action, width: :fill)
-        })
-      }
-    )
+const closing = "Press Esc to go back."
 
-    ui.text(saving)
-    ui.text("Press Esc to go back.", style: Tone.quiet.style)
-    if [tui.Key.escape, :enter, :char(' '), :char('?')].any(key => ui.is_pressed(key)) {
-      is_closed = true
+const max_columns = 80
+const key_columns = 9
+
+// The rows that the dialog needs to show everything, on a terminal that's this wide.
+fn rows_needed(columns: Size) -> Int {
+  (border_columns, border_rows, gaps) = (4, 2, 3)
+  inside = min(columns, max_columns) - border_columns
+  border_rows
+    + gaps
+    + [rules, saving, closing].sum(text => wrapped_rows([run(text, :plain)], inside))
+    + key_list.sum(((_, action)) => wrapped_rows([run(action, :plain)], inside - key_columns))
+}
+
+fn contents() {
+  ui.text(rules)
+  ui.column(
+    () => for (keys, action) in key_list {
+      ui.row(() => {
+        ui.label(keys, style: Tone.strong.style, width: :fixed(key_columns))
+        ui.text(action, width: :fill)
+      })
     }
+  )
 
-    if keyboard.is_typed('q') { ui.quit() }
-  })
+  ui.text(saving)
+  ui.text(closing, style: Tone.quiet.style)
+}
+
+// The widget takes the arrows and the page keys by itself.
+fn scrolling_contents() {
+  ui.scroll("text", () => ui.column(gap: 1, contents))
+  if keyboard.is_typed('n') { ui.scroll_by("text", 1) }
+  if keyboard.is_typed('p') { ui.scroll_by("text", -1) }
+}
+
+// Returns true when the player closes it.
+pub fn dialog(columns: Size, rows: Size) -> Bool {
+  var is_closed = false
+  fits = rows >= rows_needed(columns)
+  title = if fits { "Tea by Sandglass" } else { "Tea by Sandglass · ↑/↓ scroll" }
+  ui.dialog(
+    "help",
+    title,
+    width: :at_most(max_columns),
+    height: if fits { :fit } else { :fill },
+    gap: 1,
+    () => {
+      if fits { contents() } else { scrolling_contents() }
+      if [tui.Key.escape, :enter, :char(' '), :char('?')].any(key => ui.is_pressed(key)) {
+        is_closed = true
+      }
+
+      if keyboard.is_typed('q') { ui.quit() }
+    },
+  )
 
   is_closed
 }

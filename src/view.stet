@@ -13,7 +13,7 @@ import ./menu
 import ./remarks { Remark }
 import ./rounds { RoundIndex, round_after, round_before, rounds }
 import ./scene
-import ./tone { Tone, run, width }
+import ./tone { Tone, run, width, wrapped_rows }
 
 pub data State {
   app: App = App.new(),
@@ -64,8 +64,10 @@ pub fn show(edit state: State) {
     remarks.of(state.app)
   }
 
-  ui.with_size((columns, rows) => lay_out(state.app, snapshot, remark, columns, rows))
-  if state.is_help_open and help.dialog() { state.is_help_open = false }
+  ui.with_size((columns, rows) => {
+    lay_out(state.app, snapshot, remark, columns, rows)
+    if state.is_help_open and help.dialog(columns, rows) { state.is_help_open = false }
+  })
 }
 
 fn State.snapshot(self) -> Snapshot {
@@ -163,8 +165,6 @@ fn line_of_keys(actions: [(Str, Str)], columns: Size) -> List<Run> {
   (roomy, close) = (entries.join([run("  ", :quiet)]), entries.join([run(" ", :quiet)]))
   if width(close) <= columns < width(roomy) { close } else { roomy }
 }
-
-fn wrapped_rows(runs: [Run], columns: Int) -> Size { tui.wrap(runs, max(columns, 1)).size }
 
 // The request takes the list's place, and the header's too if there isn't room for both.
 fn ask_for_rows(app: App, clock: Size, columns: Size, rows: Size) {

@@ -737,3 +737,10 @@ test "the help names the arrow keys up to the height at which it fits" {
   columns = each(40, 60, 79, 80, 100)
   for rows in 22..=44 { expect_whole_help(columns, rows) }
 }
+
+test "the game waits behind a help that scrolls, and the same keys close it" {
+  var sitting = Sitting { session: ui.Session.new(each((60, 12), (1, 1))) }
+  _ = sitting.press("1?n2a{each(escape, " ", "\r", "?")}")
+  sitting.session.resize((80, 24))
+  expect sitting.press("") == screen_after("1")
+}
