@@ -838,3 +838,41 @@ test "Ctrl-Z doesn't wait if there's nothing to save, or nowhere" with scenarios
     expect read_file_bytes(usual_save) is none
   })
 }
+
+test "a hint doesn't choose the opening round after the date is set back" with scenarios {
+  time_before_hint = each(0s, 2h)
+  at_home(() => {
+    earlier = open()
+    play(earlier, "1")
+    quit(earlier)
+    move_clock(0s - 1h)
+    (first, second) = (open(), open())
+    play(first, "nn1")
+    quit(first)
+    move_clock(time_before_hint)
+    play(second, "h")
+    window = come_back(second)
+    expect_to_show(window, ["Round 3 of", "▲4 ▼0"])
+    play(window, "ppa a")
+    expect_to_show(window, ["☆············"])
+    quit(window)
+  })
+}
+
+test "a hint that comes during a save doesn't save that round's visit again" with scenarios {
+  at_home(() => {
+    earlier = open()
+    play(earlier, "1")
+    quit(earlier)
+    move_clock(0s - 1h)
+    (first, second) = (open(), open())
+    set_disk_fault(:stalled("/home"))
+    press(first, "n")
+    press(first, "h")
+    set_disk_fault(:ok)
+    wait(50ms)
+    play(second, "nn")
+    quit(first)
+    expect_to_show(come_back(second), ["Round 3 of"])
+  })
+}
