@@ -34,8 +34,11 @@ data Version {
   lapsed: Set<Help> = Set(),
 }
 
+// The round that the game opens on.
+data Visit { round: Size = 0, key: Size = 0, replaced: Set<Size> = Set.of([0]) }
+
 // Only the first two rounds are played.
-data Save { rounds: List<Version> = [Version {}, Version {}] }
+data Save { rounds: List<Version> = [Version {}, Version {}], visit: Visit = Visit {} }
 
 // A round as a window shows it, with the numbers of its helped tries.
 data Table { actions: List<Action>, helped: Set<Size> }
@@ -94,6 +97,13 @@ fn World.later(self, one: Version, other: Version, round: Size) -> Version {
   }
 }
 
+fn World.later_visit(self, one: Visit, other: Visit) -> Visit {
+  (early, late) = if one.key < other.key { (one, other) } else { (other, one) }
+  is_unknown = @was_date_set_back and not late.replaced.has(early.key)
+  kept = if is_unknown and real_save().visit.round != late.round { early } else { late }
+  Visit { ..kept, replaced: one.replaced.union(other.replaced) }
+}
+
 fn Version.let_help_lapse(edit self) {
   for help in @help {
     if help.try_number > last_try(@actions) { @lapsed.add(help) }
@@ -135,6 +145,12 @@ fn World.press(edit self, seat: Seat, key: Key) {
 
   for at in 0..2 {
     @file.rounds[at] = @later(@file.rounds[at], @windows[seat].known.rounds[at], at)
+  }
+
+  @file.visit = @later_visit(@file.visit, @windows[seat].known.visit)
+  if key is not :hint {
+    (@file.visit.round, @file.visit.key) = (@windows[seat].round, @key_count)
+    @file.visit.replaced.add(@key_count)
   }
 
   edit version = @file.rounds[round]
@@ -181,13 +197,14 @@ data Turn { step: Step, seat: Seat, key: Key }
 
 type Turns = List<Turn> where it.size <= 25
 
-test "the save has the latest steps and all the help that a window or the file had" (turns: Turns)
+test "the save has the latest round, steps and help that a window or the file had" (turns: Turns)
     with scenarios {
   set_time_limit(120s)
   at_home(() => {
     var world = World { windows: List.filled_by(3, _ => opened_on(Save {})) }
     for step in turns.flat_map(turn => [turn.step, :press(turn.seat, turn.key)]) {
       world.follow(step)
+      expect real_save().visit.round == world.file.visit.round
       for round, version in world.file.rounds {
         expect real_actions(round) == version.actions
         expect real_help(round).has_all(version.helped())
