@@ -53,7 +53,7 @@
 - Saved help stays with that try, however many changes come from a window that hasn't seen the hint. It lapses once the steps that are kept have won that try without it, or don't have that try. If the save was moved or replaced, help that has lapsed in one file may come back from the other.
 - Which window changed a round last goes by the date when the key was pressed, however late it's saved. In case the date was set back, a change also replaces whatever its window had already seen in the save, and anything that's dated in the future.
 - Whenever a window saves, each round gets the latest steps that the window or the file has, with their help. That goes for a save that was moved away, written anew by another window, or replaced by an older copy.
-- Saved steps are later than all that they replaced, whatever the date. Only steps that went to separate files are compared by date, and there one that's in the future counts as the earlier.
+- Saved steps are later than all that they replaced, whatever the date. Only steps that went to separate files are compared by date, and there one that's in the future counts as the earlier. The round that the game opens on is chosen in the same way.
 - The folder of a `--save` file isn't made. While it's missing, saving fails.
 - A folder, a pipe or a device in the save's place is refused. A path that leads through a plain file counts as missing.
 - With no `--save`, `$XDG_STATE_HOME` or `$HOME`, the header says "Not saved" from the start. Otherwise it says so once a save has failed.

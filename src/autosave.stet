@@ -41,14 +41,16 @@ default Autosave = Ledger.new(0, Progress {})
 // A game shares its past, so keeping one here takes constant time, however long it's been played.
 data Change { game: Game, at: Moment, number: Size }
 
+data NotedVisit { round: RoundIndex, at: Moment, number: Size }
+
 data Try { round: RoundIndex, try_number: Size }
 
 pub type Ledger {
   window: WindowId,
   // What the save held when this window last read or wrote it.
   known: Progress,
-  // Every change and hint sets this, so it's none just when everything is saved.
-  visit: Visit? = none,
+  // Every change sets this, and no hint does.
+  visit: NotedVisit? = none,
   changes: Map<RoundIndex, Change> = Map(),
   // The tries that are helped in this window. The save may have others.
   helped: Set<Try>,
@@ -63,7 +65,8 @@ pub type Ledger {
   is_hurried: Bool = false,
 }
 
-pub data Unsaved { changes: Progress, hints: Hints, known: Progress, last_number: Size }
+// There are no changes if the window has only given hints.
+pub data Unsaved { changes: Progress?, hints: Hints, known: Progress, last_number: Size }
 
 pub fn Ledger.new(window: WindowId, known: Progress) -> Ledger {
   var helped = Set<Try>()
@@ -79,7 +82,7 @@ pub fn Ledger.new(window: WindowId, known: Progress) -> Ledger {
 // Even if the date is set back, neither is dated before one that this window knows it follows.
 fn Ledger.note(edit self, round: RoundIndex, changed: Game?, now: Moment) {
   @last_number += 1
-  @visit = Visit { round, at: max(now, (@visit else @known.visit).at) }
+  @visit = NotedVisit { round, at: max(now, @visit?.at else @known.visit.at), number: @last_number }
   if changed is some(played) {
     previous = @changes.get(round)?.at else @known.entries.get(round)?.changed_at else now
     @changes[round] = Change { game: played, at: max(now, previous), number: @last_number }
@@ -96,10 +99,9 @@ fn Ledger.note(edit self, round: RoundIndex, changed: Game?, now: Moment) {
   noted.wake_all()
 }
 
-// Notes that a hint made a try helped. That's no visit, so the last one stands.
+// Notes that a hint made a try helped. That's no visit.
 fn Ledger.note_hint(edit self, round: RoundIndex, try_number: Size) {
   @last_number += 1
-  if @visit is none { @visit = @known.visit }
   @helped.add(Try { round, try_number })
   @hints[Try { round, try_number }] = @last_number
   noted.wake_all()
@@ -107,15 +109,21 @@ fn Ledger.note_hint(edit self, round: RoundIndex, try_number: Size) {
 
 fn Ledger.change_count(self) -> Size { @last_number }
 
+fn Ledger.is_all_saved(self) -> Bool { @visit is none and @hints.is_empty() }
+
 fn Ledger.hurry(edit self) {
-  @is_hurried = @visit is not none
+  @is_hurried = not @is_all_saved()
   noted.wake_all()
 }
 
 fn Ledger.is_hurried(self) -> Bool { @is_hurried }
 
-fn Ledger.unsaved(self) -> Unsaved? {
-  var changes = Progress { visit: try @visit }
+fn Ledger.unsaved_changes(self) -> Progress? {
+  NotedVisit { round: visited, at, number } = try @visit
+  var changes = Progress {
+    visit: Visit { round: visited, at, visits: lineage.of(@window, number) },
+  }
+
   for round, change in @changes {
     changes.entries[round] = Entry {
       transcript: transcript.of(change.game),
@@ -125,9 +133,14 @@ fn Ledger.unsaved(self) -> Unsaved? {
     }
   }
 
+  changes
+}
+
+fn Ledger.unsaved(self) -> Unsaved? {
+  if @is_all_saved() { return none }
   source = lineage.of(@window, @last_number)
   hints = Hints { given: by_round(@hints), undone: by_round(@undone), source }
-  Unsaved { changes, hints, known: @known, last_number: @last_number }
+  Unsaved { changes: @unsaved_changes(), hints, known: @known, last_number: @last_number }
 }
 
 fn by_round(noted_tries: Map<Try, Size>) -> Tries {
@@ -141,7 +154,8 @@ fn Ledger.mark_saved(edit self, number: Size, take written: Progress) {
   @changes.retain((_, change) => change.number > number)
   @hints.retain((_, noted_as) => noted_as > number)
   @undone.retain((_, noted_as) => noted_as > number)
-  if number == @last_number { (@visit, @is_hurried) = (none, false) }
+  if @visit is some(visit) and visit.number <= number { @visit = none }
+  if @is_all_saved() { @is_hurried = false }
 }
 
 fn Ledger.mark_failed(edit self, take why: Text) { (@failure, @is_hurried) = (why, false) }
@@ -150,7 +164,7 @@ fn Ledger.is_failing(self) -> Bool { @failure is not none }
 
 // Returns none if the failure has left nothing unsaved, or there's been none.
 fn Ledger.why_unsaved(self) -> Text? {
-  if @visit is none { none } else { @failure }
+  if @is_all_saved() { none } else { @failure }
 }
 
 // Runs `play`, and saves its changes as they come and once more when it ends.

@@ -7,7 +7,12 @@ import ./score { Score, better_of, is_better }
 import ./transcript { Transcript }
 
 // The round that was last gone to or changed.
-pub data Visit { round: RoundIndex = 0, at: Moment = Moment.epoch() }
+pub data Visit {
+  round: RoundIndex = 0,
+  at: Moment = Moment.epoch(),
+  // This visit, and those that it replaced.
+  visits: Lineage = Lineage {},
+}
 
 pub data Entry {
   transcript: Transcript,
@@ -76,8 +81,10 @@ pub fn Progress.add_changes(edit self, changes: Progress, undone: Tries, now: Mo
     @actions_in(index) == latest_actions(old self, changes, index, now)
   }
 
-  if not is_overtaken(changes.visit.at, @visit.at, now) {
-    @visit = Visit { ..changes.visit, at: min(changes.visit.at, now) }
+  @visit = if is_overtaken(changes.visit.at, @visit.at, now) {
+    @visit.replacing(changes.visit)
+  } else {
+    Visit { ..changes.visit, at: min(changes.visit.at, now) }.replacing(@visit)
   }
 
   for index, change in changes.entries {
@@ -140,8 +147,8 @@ pub spec fn restored_actions(
   }
 }
 
-// Puts back the steps and wins that a window knows of and this save lacks, as it does if the file
-// was moved away or replaced.
+// Puts back the visit, steps, help and wins that a window knows of and this save lacks, as it does
+// if the file was moved away or replaced.
 pub fn Progress.restore_from(edit self, known: Progress, now: Moment) {
   claim every index: RoundIndex {
     @time_in(index) == faster_of((old self).time_in(index), known.time_in(index))
@@ -153,6 +160,12 @@ pub fn Progress.restore_from(edit self, known: Progress, now: Moment) {
 
   claim every index: RoundIndex {
     @actions_in(index) == restored_actions(old self, known, index, now)
+  }
+
+  @visit = if is_later(known.visit.visits, known.visit.at, @visit.visits, @visit.at, now) {
+    known.visit.replacing(@visit)
+  } else {
+    @visit.replacing(known.visit)
   }
 
   for index, entry in known.entries {
@@ -171,6 +184,10 @@ pub fn Progress.restore_from(edit self, known: Progress, now: Moment) {
       some(saved) => saved.merged_with(entry, index)
     }
   }
+}
+
+fn Visit.replacing(take self, other: Visit) -> Visit {
+  Visit { ..self, visits: @visits.joined(other.visits) }
 }
 
 fn Entry.is_later_than(self, other: Entry, now: Moment) -> Bool {

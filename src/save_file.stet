@@ -36,7 +36,12 @@ pub fn SaveFile.refusal(self, why: Str) -> Text {
 
 // Adds a window's changes to the save, and its hints, and returns all that it
 // then holds. `known` is what it held when this window last read or wrote it.
-pub fn SaveFile.add(self, changes: Progress, known: Progress, hints: Hints = Hints {}) -> Progress {
+pub fn SaveFile.add(
+  self,
+  changes: Progress?,
+  known: Progress,
+  hints: Hints = Hints {},
+) -> Progress {
   if @folder is some(folder) and not io.exists(@path) { io.make_folders(folder) }
 
   var written = Progress {}
@@ -54,7 +59,7 @@ pub fn SaveFile.add(self, changes: Progress, known: Progress, hints: Hints = Hin
 // Fails if the game would refuse to start on what was found, so that it's never overwritten.
 fn merged(
   found: Progress,
-  changes: Progress,
+  changes: Progress?,
   known: Progress,
   hints: Hints,
   now: Moment,
@@ -62,7 +67,7 @@ fn merged(
   // No time gets worse, whether it's in the file, was seen there earlier or is this window's own.
   claim if succeeds {
     every index: RoundIndex {
-      every source in [found, known, changes] {
+      every source in [found, known, changes else known] {
         if source.time_in(index) is some(time) {
           result.time_in(index) is some(kept) and kept <= time
         }
@@ -75,7 +80,7 @@ fn merged(
     every index: RoundIndex {
       result.score_in(index) == better_of(
         better_of(found.score_in(index), known.score_in(index)),
-        changes.score_in(index),
+        changes?.score_in(index),
       )
     }
   }
@@ -88,7 +93,7 @@ fn merged(
 
   var saved = copy found
   saved.restore_from(known, now)
-  saved.add_changes(changes, hints.undone, now)
+  if changes is some(made) { saved.add_changes(made, hints.undone, now) }
   saved.add_hints(hints)
   saved
 }
