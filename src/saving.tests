@@ -876,3 +876,24 @@ test "a hint that comes during a save doesn't save that round's visit again" wit
     expect_to_show(come_back(second), ["Round 3 of"])
   })
 }
+
+test "a hint that retries a failed save doesn't make it the latest, after the date is set back"
+    with scenarios {
+  at_home(() => {
+    earlier = open()
+    play(earlier, "1")
+    quit(earlier)
+    move_clock(0s - 1h)
+    (first, second) = (open(), open())
+    set_disk_fault(:full)
+    play(first, "2n")
+    set_disk_fault(:ok)
+    play(second, "ann")
+    play(first, "h")
+    quit(first)
+    window = come_back(second)
+    expect_to_show(window, ["Round 3 of"])
+    play(window, "pp")
+    expect_to_show(window, ["▲0 ▼5", "steeped 0"])
+  })
+}
