@@ -39,9 +39,9 @@ pub shared port Autosave = Ledger {
 default Autosave = Ledger.new(0, Progress {})
 
 // A game shares its past, so keeping one here takes constant time, however long it's been played.
-data Change { game: Game, at: Moment, number: Size }
+data Change { game: Game, at: Moment, changes: Lineage, number: Size }
 
-data NotedVisit { round: RoundIndex, at: Moment, number: Size }
+data NotedVisit { visit: Visit, number: Size }
 
 data Try { round: RoundIndex, try_number: Size }
 
@@ -79,13 +79,15 @@ pub fn Ledger.new(window: WindowId, known: Progress) -> Ledger {
 
 // Notes that the player went to a round, or changed it into this game.
 //
-// Even if the date is set back, neither is dated before one that this window knows it follows.
+// Even if the date is set back, each replaces what this window has seen in the save.
 fn Ledger.note(edit self, round: RoundIndex, changed: Game?, now: Moment) {
   @last_number += 1
-  @visit = NotedVisit { round, at: max(now, @visit?.at else @known.visit.at), number: @last_number }
+  key = lineage.of(@window, @last_number)
+  visit = Visit { round, at: now, visits: key.joined(@known.visit.visits) }
+  @visit = NotedVisit { visit, number: @last_number }
   if changed is some(played) {
-    previous = @changes.get(round)?.at else @known.entries.get(round)?.changed_at else now
-    @changes[round] = Change { game: played, at: max(now, previous), number: @last_number }
+    changes = key.joined(@known.entries.get(round)?.changes else Lineage {})
+    @changes[round] = Change { game: played, at: now, changes, number: @last_number }
 
     // A change ends at most one try, by undoing its restart.
     ended = Try { round, try_number: played.try_number + 1 }
@@ -119,16 +121,12 @@ fn Ledger.hurry(edit self) {
 fn Ledger.is_hurried(self) -> Bool { @is_hurried }
 
 fn Ledger.unsaved_changes(self) -> Progress? {
-  NotedVisit { round: visited, at, number } = try @visit
-  var changes = Progress {
-    visit: Visit { round: visited, at, visits: lineage.of(@window, number) },
-  }
-
+  var changes = Progress { visit: (try @visit).visit }
   for round, change in @changes {
     changes.entries[round] = Entry {
       transcript: transcript.of(change.game),
       changed_at: change.at,
-      changes: lineage.of(@window, change.number),
+      changes: change.changes,
       hints: Lineage {},
     }
   }
@@ -154,7 +152,7 @@ fn Ledger.mark_saved(edit self, number: Size, take written: Progress) {
   @changes.retain((_, change) => change.number > number)
   @hints.retain((_, noted_as) => noted_as > number)
   @undone.retain((_, noted_as) => noted_as > number)
-  if @visit is some(visit) and visit.number <= number { @visit = none }
+  if @visit is some(last) and last.number <= number { @visit = none }
   if @is_all_saved() { @is_hurried = false }
 }
 

@@ -24,9 +24,13 @@ pub fn Lineage.includes(self, other: Lineage) -> Bool {
 }
 
 // Whether this is the work that the other kept, or has replaced it.
-pub fn Lineage.follows(self, other: Lineage) -> Bool {
+fn Lineage.follows(self, other: Lineage) -> Bool {
   author = other.author else return true
   @numbers.get(author) is some(own) and other.numbers.get(author) is some(number) and own >= number
+}
+
+pub fn Lineage.has_replaced(self, other: Lineage) -> Bool {
+  @follows(other) and not other.follows(self)
 }
 
 pub fn Lineage.joined(take self, other: Lineage) -> Lineage {
@@ -47,4 +51,16 @@ pub fn is_later(one: Lineage, at: Moment, other: Lineage, other_at: Moment, now:
     // They went to separate files. What's dated in the future came before the date was set back.
     (false, false) => (at <= now, at) > (other_at <= now, other_at)
   }
+}
+
+// Returns whether a key that's only now being saved was pressed before what's in the save. What's
+// dated in the future was saved before the date was set back, so it isn't later.
+pub fn is_overtaken(
+  key: Lineage,
+  at: Moment,
+  saved: Lineage,
+  saved_at: Moment,
+  now: Moment,
+) -> Bool {
+  at < saved_at <= now and not key.has_replaced(saved)
 }

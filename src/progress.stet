@@ -1,7 +1,7 @@
 // What a save holds, and how one window's changes are added to it.
 import bytes { Bytes }
 import ./game { Action, faster_of }
-import ./lineage { Lineage, is_later }
+import ./lineage { Lineage, is_later, is_overtaken }
 import ./rounds { RoundIndex, rounds }
 import ./score { Score, better_of, is_better }
 import ./transcript { Transcript }
@@ -51,6 +51,12 @@ pub spec fn Progress.actions_in(self, index: RoundIndex) -> [Action] {
   if @entries.get(index) is some(entry) { entry.transcript.actions } else { [] }
 }
 
+// This has steps in the round that replaced the other's, or the other has none.
+pub spec fn Progress.has_replaced(self, other: Progress, index: RoundIndex) -> Bool {
+  theirs = other.entries.get(index) else return true
+  @entries.get(index) is some(ours) and ours.changes.has_replaced(theirs.changes)
+}
+
 pub spec fn latest_actions(
   saved: Progress,
   changes: Progress,
@@ -58,7 +64,9 @@ pub spec fn latest_actions(
   now: Moment,
 ) -> [Action] {
   change = changes.entries.get(index) else return saved.actions_in(index)
-  if saved.entries.get(index) is some(entry) and change.changed_at < entry.changed_at <= now {
+  if saved.entries.get(index) is some(entry)
+      and change.changed_at < entry.changed_at <= now
+      and not change.changes.has_replaced(entry.changes) {
     entry.transcript.actions
   } else {
     change.transcript.actions
@@ -81,7 +89,7 @@ pub fn Progress.add_changes(edit self, changes: Progress, undone: Tries, now: Mo
     @actions_in(index) == latest_actions(old self, changes, index, now)
   }
 
-  @visit = if is_overtaken(changes.visit.at, @visit.at, now) {
+  @visit = if is_overtaken(changes.visit.visits, changes.visit.at, @visit.visits, @visit.at, now) {
     @visit.replacing(changes.visit)
   } else {
     Visit { ..changes.visit, at: min(changes.visit.at, now) }.replacing(@visit)
@@ -100,8 +108,7 @@ pub fn Progress.add_changes(edit self, changes: Progress, undone: Tries, now: Mo
     dated = Entry { ..change, changed_at: min(change.changed_at, now) }
     @entries[index] = match @entries.get(index) {
       none => dated
-      some(saved) if is_overtaken(change.changed_at, saved.changed_at, now) =>
-        saved.replacing(dated)
+      some(saved) if change.is_overtaken_by(saved, now) => saved.replacing(dated)
       some(saved) => dated.replacing(saved).with_help(
         saved.transcript.helped_tries().filter(number => undone.get(index)?.has(number) != true),
         index,
@@ -125,11 +132,6 @@ pub fn Progress.add_hints(edit self, hints: Hints) {
     entry.transcript.add_help(try_numbers.keys(), rounds[index].kitchen())
     entry.hints = entry.hints.joined(hints.source)
   }
-}
-
-// A save that's dated in the future was made before the date was set back, so it isn't later.
-fn is_overtaken(changed_at: Moment, saved_at: Moment, now: Moment) -> Bool {
-  changed_at < saved_at <= now
 }
 
 // The steps of whichever has a round's later change, out of a save and what was known of it.
@@ -190,6 +192,10 @@ fn Visit.replacing(take self, other: Visit) -> Visit {
   Visit { ..self, visits: @visits.joined(other.visits) }
 }
 
+fn Entry.is_overtaken_by(self, saved: Entry, now: Moment) -> Bool {
+  is_overtaken(@changes, @changed_at, saved.changes, saved.changed_at, now)
+}
+
 fn Entry.is_later_than(self, other: Entry, now: Moment) -> Bool {
   is_later(@changes, @changed_at, other.changes, other.changed_at, now)
 }
@@ -197,9 +203,8 @@ fn Entry.is_later_than(self, other: Entry, now: Moment) -> Bool {
 // Keeps these steps, with the earlier ones' help too. But if these replaced them, after every hint
 // that they'd had, then the help that's missing has lapsed, and stays out.
 fn Entry.merged_with(self, earlier: Entry, index: RoundIndex) -> Entry {
-  has_replaced = @changes.follows(earlier.changes) and not earlier.changes.follows(@changes)
   merged = @replacing(earlier)
-  if has_replaced and @hints.includes(earlier.hints) { return merged }
+  if @changes.has_replaced(earlier.changes) and @hints.includes(earlier.hints) { return merged }
   merged.with_help(earlier.transcript.helped_tries(), index)
 }
 

@@ -104,3 +104,11 @@ test "help from before there were lineages is kept, even by a game that began af
   afresh.entries[0].hints = Lineage {}
   expect restored(each(changed(0, 0, 10), afresh), known)[0].transcript.help == [true]
 }
+
+test "a change replaces what its window had seen, though that's dated later" {
+  saved = by_window(1, changed(0, 0, 90))
+  var change = by_window(2, changed(0, 1, 20))
+  expect added(saved, change).entries[0].transcript == saved.entries[0].transcript
+  change.entries[0].changes = change.entries[0].changes.joined(saved.entries[0].changes)
+  expect added(saved, change).entries[0].transcript == change.entries[0].transcript
+}

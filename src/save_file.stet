@@ -3,7 +3,7 @@ import cli
 import io
 import settings
 import ./app { App }
-import ./progress { Hints, Progress }
+import ./progress { Hints, Progress, restored_actions }
 import ./rounds { RoundIndex, rounds }
 import ./save_format { Refusal }
 import ./score { better_of }
@@ -82,6 +82,20 @@ fn merged(
         better_of(found.score_in(index), known.score_in(index)),
         changes?.score_in(index),
       )
+    }
+  }
+
+  // A window that has no change to save in a round takes no step from it. Whatever the date, it
+  // never puts back steps that the others have replaced.
+  claim if succeeds {
+    every index: RoundIndex {
+      if changes?.entries.has(index) != true {
+        result.actions_in(index) == restored_actions(found, known, index, now)
+          and (not found.has_replaced(known, index)
+            or result.actions_in(index) == found.actions_in(index))
+          and (not known.has_replaced(found, index)
+            or result.actions_in(index) == known.actions_in(index))
+      }
     }
   }
 
