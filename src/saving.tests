@@ -897,3 +897,20 @@ test "a hint that retries a failed save doesn't make it the latest, after the da
     expect_to_show(window, ["▲0 ▼5", "steeped 0"])
   })
 }
+
+test "help doesn't lapse for steps that the same save replaces" with scenarios {
+  (before_hint, without_try, with_try, rest) =
+    each(("1r", "2", "r", star), ("1", in_six, "u", "uuuuu{star}"))
+  at_home(() => {
+    (first, second) = (open(), open())
+    play(first, before_hint)
+    play(second, without_try)
+    remove_file(usual_save)
+    play(first, "h")
+    quit(first)
+    play(second, with_try)
+    window = come_back(second)
+    play(window, rest)
+    expect_to_show(window, ["☆············"])
+  })
+}
