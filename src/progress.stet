@@ -74,8 +74,8 @@ pub spec fn latest_actions(
 }
 
 // Adds a window's changes, except where another window has saved a later one. Each round keeps the
-// better win either way, and its saved help unless the window has undone that try.
-pub fn Progress.add_changes(edit self, changes: Progress, undone: Tries, now: Moment) {
+// better win either way.
+pub fn Progress.add_changes(edit self, changes: Progress, now: Moment) {
   claim every index: RoundIndex {
     @time_in(index) == faster_of((old self).time_in(index), changes.time_in(index))
   }
@@ -109,10 +109,7 @@ pub fn Progress.add_changes(edit self, changes: Progress, undone: Tries, now: Mo
     @entries[index] = match @entries.get(index) {
       none => dated
       some(saved) if change.is_overtaken_by(saved, now) => saved.replacing(dated)
-      some(saved) => dated.replacing(saved).with_help(
-        saved.transcript.helped_tries().filter(number => undone.get(index)?.has(number) != true),
-        index,
-      )
+      some(saved) => dated.replacing(saved)
     }
   }
 }
@@ -149,8 +146,8 @@ pub spec fn restored_actions(
   }
 }
 
-// Puts back the visit, steps, help and wins that a window knows of and this save lacks, as it does
-// if the file was moved away or replaced.
+// Puts back the visit, steps and wins that a window knows of and this save lacks, as it does if the
+// file was moved away or replaced.
 pub fn Progress.restore_from(edit self, known: Progress, now: Moment) {
   claim every index: RoundIndex {
     @time_in(index) == faster_of((old self).time_in(index), known.time_in(index))
@@ -182,10 +179,40 @@ pub fn Progress.restore_from(edit self, known: Progress, now: Moment) {
 
     @entries[index] = match @entries.get(index) {
       none => entry
-      some(saved) if entry.is_later_than(saved, now) => entry.merged_with(saved, index)
-      some(saved) => saved.merged_with(entry, index)
+      some(saved) if entry.is_later_than(saved, now) => entry.replacing(saved)
+      some(saved) => saved.replacing(entry)
     }
   }
+}
+
+// Adds the help from the file and from what a window knew of it, apart from the tries that the
+// window has undone. This comes once the steps are chosen, so that no others can make help lapse.
+pub fn Progress.keep_help(edit self, found: Progress, known: Progress, undone: Tries) {
+  claim @visit == old @visit
+  claim every index: RoundIndex {
+    @actions_in(index) == (old self).actions_in(index)
+      and @score_in(index) == (old self).score_in(index)
+  }
+
+  for index in 0..rounds.size {
+    edit entry = @entries.get(index) else continue
+    helped = found.standing_help(known, index) + known.standing_help(found, index)
+    kept = helped.filter(number => undone.get(index)?.has(number) != true)
+    entry.transcript.add_help(kept, rounds[index].kitchen())
+  }
+}
+
+// Returns a round's helped tries. But if the other's steps replaced these, after every hint that
+// they'd had, then whatever help the other lacks has lapsed, and none is returned.
+fn Progress.standing_help(self, other: Progress, index: RoundIndex) -> List<Size> {
+  ours = @entries.get(index) else return []
+  if other.entries.get(index) is some(theirs)
+      and theirs.changes.has_replaced(ours.changes)
+      and theirs.hints.includes(ours.hints) {
+    return []
+  }
+
+  ours.transcript.helped_tries()
 }
 
 fn Visit.replacing(take self, other: Visit) -> Visit {
@@ -198,19 +225,6 @@ fn Entry.is_overtaken_by(self, saved: Entry, now: Moment) -> Bool {
 
 fn Entry.is_later_than(self, other: Entry, now: Moment) -> Bool {
   is_later(@changes, @changed_at, other.changes, other.changed_at, now)
-}
-
-// Keeps these steps, with the earlier ones' help too. But if these replaced them, after every hint
-// that they'd had, then the help that's missing has lapsed, and stays out.
-fn Entry.merged_with(self, earlier: Entry, index: RoundIndex) -> Entry {
-  merged = @replacing(earlier)
-  if @changes.has_replaced(earlier.changes) and @hints.includes(earlier.hints) { return merged }
-  merged.with_help(earlier.transcript.helped_tries(), index)
-}
-
-fn Entry.with_help(take self, try_numbers: [Size], index: RoundIndex) -> Entry {
-  @transcript.add_help(try_numbers, rounds[index].kitchen())
-  self
 }
 
 // Keeps these steps in place of the other's, and the better win of the two.

@@ -15,8 +15,10 @@ fn changed(round: RoundIndex, glass: Size, second: u8, time: Size? = none) -> Pr
   }
 }
 
-fn added(take saved: Progress, changes: Progress) -> Progress {
-  saved.add_changes(changes, Map(), now)
+fn added(found: Progress, changes: Progress, undone: Tries = Map()) -> Progress {
+  var saved = copy found
+  saved.add_changes(changes, now)
+  saved.keep_help(found, found, undone)
   saved
 }
 
@@ -51,9 +53,11 @@ test "a save that's dated in the future doesn't hold back a change, or pass its 
   expect added(changed(0, 0, 250), changed(0, 1, 250)) == changed(0, 1, 100)
 }
 
-fn restored(take found: Progress, known: Progress) -> Map<RoundIndex, Entry> {
-  found.restore_from(known, now)
-  found.entries
+fn restored(found: Progress, known: Progress) -> Map<RoundIndex, Entry> {
+  var saved = copy found
+  saved.restore_from(known, now)
+  saved.keep_help(found, known, Map())
+  saved.entries
 }
 
 test "what a window knew gives back lost rounds, times and later steps" {
@@ -69,8 +73,8 @@ fn by_window(window: Int, take change: Progress) -> Progress {
 
 test "steps that replaced others are the later, whatever their dates" {
   early = by_window(1, changed(0, 0, each(10, 90, 250)))
-  var late = early
-  late.add_changes(by_window(2, changed(0, 1, 20)), Map(), Moment.from_seconds(20))
+  var late = copy early
+  late.add_changes(by_window(2, changed(0, 1, 20)), Moment.from_seconds(20))
   expect restored(early, late) == late.entries and restored(late, early) == late.entries
 }
 
@@ -89,13 +93,10 @@ test "a round's saved help stays with its try, unless the window has undone that
   expect added(saved, change).entries[0].transcript.help == [is_saved_helped or is_change_helped]
 
   undone: Tries = Map.of_pairs([(0, Set.of([0]))])
-  var replaced = copy saved
-  replaced.add_changes(change, undone, now)
-  expect replaced.entries[0].transcript.help == [is_change_helped]
+  expect added(saved, change, undone).entries[0].transcript.help == [is_change_helped]
 
   // A change that's overtaken takes no help from the steps that stay.
-  change.add_changes(saved, undone, now)
-  expect change.entries[0].transcript.help == [is_change_helped]
+  expect added(change, saved, undone).entries[0].transcript.help == [is_change_helped]
 }
 
 test "help from before there were lineages is kept, even by a game that began afresh" {

@@ -34,8 +34,8 @@ pub fn SaveFile.refusal(self, why: Str) -> Text {
   "can't use the save {@path.display()}: {why}. Moving it away starts a new game."
 }
 
-// Adds a window's changes to the save, and its hints, and returns all that it
-// then holds. `known` is what it held when this window last read or wrote it.
+// Adds a window's changes and hints to the save, and returns all that it then holds. `known` is
+// what it held when this window last read or wrote it.
 pub fn SaveFile.add(
   self,
   changes: Progress?,
@@ -107,7 +107,8 @@ fn merged(
 
   var saved = copy found
   saved.restore_from(known, now)
-  if changes is some(made) { saved.add_changes(made, hints.undone, now) }
+  if changes is some(made) { saved.add_changes(made, now) }
+  saved.keep_help(found, known, hints.undone)
   saved.add_hints(hints)
   saved
 }
