@@ -28,6 +28,8 @@ data Help { key: Size, try_number: Size }
 data Version {
   actions: List<Action> = [],
   key: Size = 0,
+  // The date that it was saved with. This only tells it from another with the same steps.
+  at: Moment = Moment.epoch(),
   replaced: Set<Size> = Set.of([0]),
   help: Set<Help> = Set(),
   // The help whose try has since been missing from the steps.
@@ -35,7 +37,12 @@ data Version {
 }
 
 // The round that the game opens on.
-data Visit { round: Size = 0, key: Size = 0, replaced: Set<Size> = Set.of([0]) }
+data Visit {
+  round: Size = 0,
+  key: Size = 0,
+  at: Moment = Moment.epoch(),
+  replaced: Set<Size> = Set.of([0]),
+}
 
 // Only the first two rounds are played.
 data Save { rounds: List<Version> = [Version {}, Version {}], visit: Visit = Visit {} }
@@ -72,6 +79,10 @@ fn real_actions(round: Size) -> List<Action> {
   real_save().entries.get(round)?.transcript.actions else []
 }
 
+fn real_date(round: Size) -> Moment {
+  real_save().entries.get(round)?.changed_at else Moment.epoch()
+}
+
 fn real_help(round: Size) -> Set<Size> {
   var helped = Set<Size>()
   for number, is_helped in real_save().entries.get(round)?.transcript.help else [] {
@@ -88,7 +99,7 @@ fn last_try(actions: [Action]) -> Size { actions.count(action => action is :rest
 fn World.later(self, one: Version, other: Version, round: Size) -> Version {
   (early, late) = if one.key < other.key { (one, other) } else { (other, one) }
   is_unknown = @was_date_set_back and not late.replaced.has(early.key)
-  kept = if is_unknown and real_actions(round) != late.actions { early } else { late }
+  kept = if is_unknown and real_date(round) != late.at { early } else { late }
   Version {
     ..kept,
     replaced: one.replaced.union(other.replaced),
@@ -100,7 +111,7 @@ fn World.later(self, one: Version, other: Version, round: Size) -> Version {
 fn World.later_visit(self, one: Visit, other: Visit) -> Visit {
   (early, late) = if one.key < other.key { (one, other) } else { (other, one) }
   is_unknown = @was_date_set_back and not late.replaced.has(early.key)
-  kept = if is_unknown and real_save().visit.round != late.round { early } else { late }
+  kept = if is_unknown and real_save().visit.at != late.at { early } else { late }
   Visit { ..kept, replaced: one.replaced.union(other.replaced) }
 }
 
@@ -150,6 +161,7 @@ fn World.press(edit self, seat: Seat, key: Key) {
   @file.visit = @later_visit(@file.visit, @windows[seat].known.visit)
   if key is not :hint {
     (@file.visit.round, @file.visit.key) = (@windows[seat].round, @key_count)
+    @file.visit.at = real_save().visit.at
     @file.visit.replaced.add(@key_count)
   }
 
@@ -159,7 +171,7 @@ fn World.press(edit self, seat: Seat, key: Key) {
   }
 
   if after.actions != before.actions {
-    (version.actions, version.key) = (after.actions, @key_count)
+    (version.actions, version.key, version.at) = (after.actions, @key_count, real_date(round))
     for try_number in after.helped { version.help.add(Help { key: @key_count, try_number }) }
     version.replaced.add(@key_count)
   }
@@ -197,12 +209,10 @@ data Turn { step: Step, seat: Seat, key: Key }
 
 type Turns = List<Turn> where it.size <= 25
 
-test "the save has the latest round, steps and help that a window or the file had" (turns: Turns)
-    with scenarios {
-  set_time_limit(120s)
+fn expect_to_match_model(steps: [Step]) {
   at_home(() => {
     var world = World { windows: List.filled_by(3, _ => opened_on(Save {})) }
-    for step in turns.flat_map(turn => [turn.step, :press(turn.seat, turn.key)]) {
+    for step in steps {
       world.follow(step)
       expect real_save().visit.round == world.file.visit.round
       for round, version in world.file.rounds {
@@ -214,6 +224,36 @@ test "the save has the latest round, steps and help that a window or the file ha
       }
     }
   })
+}
+
+test "the save has the latest round, steps and help that a window or the file had" (turns: Turns)
+    with scenarios {
+  set_time_limit(120s)
+  expect_to_match_model(turns.flat_map(turn => [turn.step, :press(turn.seat, turn.key)]))
+}
+
+test "the same steps from two windows are two changes" with scenarios {
+  expect_to_match_model([
+    :press(2, :flip),
+    :come_back(0),
+    :press(2, :restart),
+    :move_away,
+    :press(0, :hint),
+    :set_date_back,
+    :press(0, :restart),
+    :move_away,
+    :press(1, :other_round),
+    :move_away,
+    :press(0, :other_round),
+    :set_date_back,
+    :press(1, :other_round),
+    :set_date_back,
+    :press(2, :other_round),
+    :move_away,
+    :press(1, :flip),
+    :set_date_back,
+    :press(2, :other_round),
+  ])
 }
 
 type Presses = List<(Key, Bool)> where it.size <= 40
