@@ -46,7 +46,7 @@ pub fn is_later(one: Lineage, at: Moment, other: Lineage, other_at: Moment, now:
   match (one.follows(other), other.follows(one)) {
     (true, false) => true
     (false, true) => false
-    // They're the same, or were both saved before there were lineages.
+    // They're the same, or are older than lineages, or each was kept over the other in some file.
     (true, true) => at > other_at
     // They went to separate files. What's dated in the future came before the date was set back.
     (false, false) => (at <= now, at) > (other_at <= now, other_at)

@@ -95,10 +95,11 @@ fn real_help(round: Size) -> Set<Size> {
 fn last_try(actions: [Action]) -> Size { actions.count(action => action is :restart) }
 
 // Once the date has been set back, no program could order two changes that went to separate files.
-// So there the model takes whichever the game kept.
+// So there the model takes whichever the game kept, as it does if two saves chose differently.
 fn World.later(self, one: Version, other: Version, round: Size) -> Version {
   (early, late) = if one.key < other.key { (one, other) } else { (other, one) }
-  is_unknown = @was_date_set_back and not late.replaced.has(early.key)
+  is_unknown =
+    @was_date_set_back and (not late.replaced.has(early.key) or early.replaced.has(late.key))
   kept = if is_unknown and real_date(round) != late.at { early } else { late }
   Version {
     ..kept,
@@ -110,7 +111,8 @@ fn World.later(self, one: Version, other: Version, round: Size) -> Version {
 
 fn World.later_visit(self, one: Visit, other: Visit) -> Visit {
   (early, late) = if one.key < other.key { (one, other) } else { (other, one) }
-  is_unknown = @was_date_set_back and not late.replaced.has(early.key)
+  is_unknown =
+    @was_date_set_back and (not late.replaced.has(early.key) or early.replaced.has(late.key))
   kept = if is_unknown and real_save().visit.at != late.at { early } else { late }
   Visit { ..kept, replaced: one.replaced.union(other.replaced) }
 }
@@ -252,6 +254,23 @@ test "the same steps from two windows are two changes" with scenarios {
     :move_away,
     :press(1, :flip),
     :set_date_back,
+    :press(2, :other_round),
+  ])
+}
+
+test "two saves may order the same changes differently, once the date has caught up"
+    with scenarios {
+  expect_to_match_model([
+    :press(0, :flip),
+    :press(2, :other_round),
+    :set_date_back,
+    :move_away,
+    :press(1, :flip),
+    :press(2, :other_round),
+    :move_away,
+    :press(1, :other_round),
+    :wait_two_hours,
+    :press(0, :other_round),
     :press(2, :other_round),
   ])
 }
