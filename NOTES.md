@@ -1,7 +1,7 @@
 # Notes
 
 ## Open questions
-- A helped win can also be the one that gives every round a star. Which remark should it get? For now it's the one about the hint, so "the best time in every round" is only said after a win without help.
+- Two windows can change a round without either change reaching the other's file, if the save is moved in between. If the date is also set back in between, and has since caught up, nothing shows which came last. Is it enough to keep the one with the later date? For now that's what happens.
 
 ## Rules that must always hold
 1. Every round can be solved.
@@ -31,7 +31,7 @@
 - A try is helped once `h` has named keys in it, even if the terminal is too short to show them. Being told that the best time can't be matched isn't help, and nor is `h` after a win.
 - Undoing moves leaves a try helped. Undoing a restart goes back to the earlier try, helped or not as it was.
 - A round's mark and my time show its best win so far, and neither undo nor restart takes them away. The best time earns ☆ in a helped try and ★ in any other, and ★ is the better mark.
-- The remark on a win is about the try on the table. So a helped win in the best time says "with a hint", even in a round that has its ★.
+- The remark on a win is about the try on the table. So a helped win in the best time says "with a hint", even in a round that has its ★, or if it gives the last star.
 - A ★ that was saved before there were hollow stars stays a ★, and that save's tries aren't helped.
 - A round that's left is found as it was on coming back, with its own steps to undo.
 - Every round is open from the start. A hint costs no time, and adds no step to undo.
@@ -43,19 +43,18 @@
 - On a short terminal, the two header lines and the whole list come first. Blank rows give way, then the line of keys, and then the remark, which never has more than three rows. Those two give way a row at a time, and end in "…" if they're cut.
 - With too few rows for the header and the whole list, the screen says "Make the window taller", under the header if that fits too. It shows nothing else, and the keys work as ever.
 - The help is drawn over the screen, and may cover the header and the list until it's closed.
-- A help that doesn't fit names the arrow keys in its title. Down or `n` scrolls it on a row and Up or `p` back, stopping at the ends. The page keys, Home and End work too, and it always opens at the top.
+- A help that doesn't fit names the arrow keys in its title. Scrolling stops at the ends, Home and End work too, and it always opens at the top.
 - The line of keys closes up to single spaces if that keeps it on one row.
 - Spare rows are shared evenly above the pictures and below their captions, and an odd one goes above.
 - The menu takes the place of everything under the header. On a short terminal its line of keys gives way, then it scrolls, and the header goes only if no round would show under it.
 - Closing the menu leaves a hint or a refusal showing. Enter clears it, and counts as going to that round, even if it's the one on the table.
 - A change is a move, an undo or a restart that does something, or going to a round. Starting the game, a hint and a refused move aren't changes. Nothing is written until there's a change, or a try becomes helped.
 - The hint that makes a try helped is saved as promptly as a change, but it never replaces another window's steps, or chooses the round that the game opens on. It helps the saved try that has as many restarts before it, if there is one and it isn't won.
-- Saved help stays with that try, however many changes come from a window that hasn't seen the hint. It lapses once the steps that are kept have won that try without it, or don't have that try. If the save was moved or replaced, help that has lapsed in one file may come back from the other.
+- Help lapses only for steps that are written to the save. If the save was moved or replaced, help that has lapsed in one file may come back from the other.
 - Which window changed a round last goes by the date when the key was pressed, however late it's saved. In case the date was set back, a change also replaces whatever its window had already seen in the save, and anything that's dated in the future.
-- Whenever a window saves, each round gets the latest steps that the window or the file has, with their help. That goes for a save that was moved away, written anew by another window, or replaced by an older copy.
 - Saved steps are later than all that they replaced, whatever the date. Only steps that went to separate files are compared by date, and there one that's in the future counts as the earlier. The round that the game opens on is chosen in the same way.
 - The folder of a `--save` file isn't made. While it's missing, saving fails.
 - A folder, a pipe or a device in the save's place is refused. A path that leads through a plain file counts as missing.
 - With no `--save`, `$XDG_STATE_HOME` or `$HOME`, the header says "Not saved" from the start. Otherwise it says so once a save has failed.
-- Ctrl-Z saves everything first, and tries again if the last save failed. A signal that comes while it waits ends the game as usual.
+- A signal that comes while Ctrl-Z waits for a save ends the game as usual.
 - `q` saves and quits, without asking. It exits with 1 only if a change or a try's help is unsaved. Ctrl-C and signals say why too, but end with their usual codes.

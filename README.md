@@ -19,7 +19,9 @@ Time stands still at the start and whenever a glass runs out. Under each glass, 
 | `h` | Gives a hint, which makes this try's star a hollow one, or says that the best time is out of reach |
 | `n` `p` | Goes to the next or the previous round. After a win, Enter goes on too |
 | `m` | Opens the menu of rounds |
-| `?` `q` | Shows the help, and quits |
+| `?` | Shows the help. If it doesn't fit, Down or `n` scrolls it on a row, Up or `p` back, and the page keys work too |
+| `q` | Saves and quits |
+| Ctrl-Z | Saves, and suspends the game |
 
 A capital does what its small letter does, in the help and the menu too, and Ctrl-H is a Backspace.
 
@@ -39,12 +41,14 @@ A try runs from the start of a round, or from a restart, to the next restart. It
 The menu lists each round with its mark and your time. It says "under way" if the round isn't won, and has a move standing since its start or last restart. Up and Down, or `p` and `n`, choose a round, and Enter opens it as it was left. Esc or `m` closes the menu.
 
 ## Saving
-The game saves by itself, within a second of each change and when it ends. It opens on the round that you left, and every round keeps its position, its time, its mark, all its steps to undo and which of its tries were helped.
+The game saves by itself, within a second of each change, before Ctrl-Z suspends it, and when it ends. It opens on the round that you left, and every round keeps its position, its time, its mark, all its steps to undo and which of its tries were helped.
 
-The save is `tea-by-sandglass/progress`, under `$XDG_STATE_HOME` or else `~/.local/state`. `--save FILE` uses another file, in a folder that exists. With no file, it's a new game.
+The save is `tea-by-sandglass/progress`, under `$XDG_STATE_HOME` or else `~/.local/state`. `--save FILE` uses another file, in a folder that exists. With no file, it's a new game. The usual save can't be a link into another folder, so use `--save` for that.
 
-- **Two windows** can share a save. Each round keeps the faster time and the better mark, and the position, steps and help from the window that last changed it. A hint is saved too, but never replaces the other window's steps. The game next opens on the round that was last gone to or changed. A window sees the other's work only when it's started again.
-- **If saving fails,** or there's nowhere to save, play goes on and the header begins "Not saved". So it does if a save is held up for ten seconds. The game tries again at each change and on quitting. If progress is still unsaved at `q`, it says why and exits with 1.
+- **Two windows** can share a save. Each round keeps the faster time and the better mark. The last window to change a round replaces its steps, and undo can't bring the other's back. A window that never changed a round takes no step from it. The game next opens on the round that was last gone to or changed. A hint is saved too, but never replaces steps or chooses that round. A window sees the other's work only when it's started again.
+- **Saved help** stays with its try, the one with as many restarts before it, however many changes come from a window that hasn't seen the hint. There are two limits. It may lapse once the steps that are kept have won that try, or don't have it. And a window that's already open doesn't learn of the hint, so a win there can still be ★.
+- **If the save is moved away or replaced** during play, the window's next save gives each round the latest steps that the window or the file has, with their help. So quit every window before restoring a backup.
+- **If saving fails,** or there's nowhere to save, play goes on and the header begins "Not saved". So it does if a save is held up for ten seconds. The game tries again at each change, at Ctrl-Z and on quitting. If that fails at Ctrl-Z, it's suspended anyway, and says "Not saved" after `fg`. If progress is still unsaved at `q`, it says why and exits with 1.
 - **A bad save** is one that's unreadable, empty, cut short or damaged, or holds what no play could reach. The game names it, says why, and exits with 1. It's never overwritten, even if it goes bad during play. Move it away to start a new game.
 
 ## What's proved
@@ -72,12 +76,13 @@ The save is `tea-by-sandglass/progress`, under `$XDG_STATE_HOME` or else `~/.loc
 - A round that's written down and read straight back is accepted. It has the same position, time, mark and steps to undo, and the same help in each try (src/transcript.stet, src/save_format.stet, src/app.stet).
 - Each command tells the saving code truly whether it changed a round, or made a try helped (src/app.stet).
 - Saving merges your changes into the file, even with one window. A merge makes no time worse, and leaves each round its best win. Of two that are as fast, that's the one without help (src/save_file.stet).
-- A round keeps the steps from its latest change, unless that's dated in the future, and a hint replaces none. That's proved for adding changes and for adding hints, each by itself, but not for the whole merge (src/progress.stet). It can fail if the save is moved away or replaced during play (REVIEWS.md).
+- Where a window has no change to save in a round, a merge keeps the file's steps or those that the window knew, whole. It never picks the ones that the others are recorded as having replaced, whatever their dates (src/save_file.stet). That this record is right, and so that the latest steps are kept, is only tested.
+- A change replaces a round's steps, unless they're dated between its key and now, and aren't recorded as seen by its window. Adding help changes no steps or marks, and not the opening round. Those are proved for each part of the merge by itself (src/progress.stet).
 
 ## Where the proofs stop
 - They begin at the command that a key was turned into, and end at the state that the screen is drawn from. Of the screen itself they cover only the best time and yours in the header, the sum that scrolls the menu, and when a caption is "ready!". The clock, the marks, the keys that a hint names and every other remark are only tested. So is drawing each caption for the right pot and instant.
 - Of saving, they cover writing a round down, merging and loading, each by itself. So it's only tested that quitting keeps your steps and a try's help, and that the game accepts the merged save when it next starts. Noting each change and hint, dating it and writing the file are only tested too.
-- "No command in a helped try earns a ★" is about the hints that the window knows of. Another window's save can drop a try's help, and that try can then earn ★ when you come back.
+- "No command in a helped try earns a ★" is about the hints that the window knows of. That a merge keeps a try's help is only tested.
 - They're about calls that return. Nothing proves that the search for a best time or a hint ends.
 - Opening a new round is proved not to panic, except in the two functions that add minutes to the clock and to a pot. Those sums are checked at run time, as are the indexes and sizes in the drawing.
 
@@ -87,8 +92,10 @@ The save is `tea-by-sandglass/progress`, under `$XDG_STATE_HOME` or else `~/.loc
 - That the search ends. Each round is solved, checked against a minute-by-minute model, and played to its best time from the keyboard, both by the solver's moves and by typing what the hints say.
 - That a list is whole. Every round is drawn at five widths and at every height up to 24 rows, and its list, remark and keys are read back (src/view.tests).
 - Saving. The real program runs on a simulated machine, with two windows, kills, power cuts, a full or hung disk and a date that's set back (src/saving.tests). The generated keys also quit and come back, and the built program comes back to 20,001 steps (test/run.stet).
+- That the save has the latest steps, help and opening round. Generated keys in three windows are compared with a model, while the save is moved away and replaced and the date is set back. Others check that every key is saved before Ctrl-Z, `q` or a signal gives the terminal back (src/windows.tests).
 - That a save from before the hollow star opens with its stars (src/save_file.tests).
 - That a damaged save is refused. One is cut at every length and changed at every bit (src/save_format.tests).
 - The menu's rows and keys, and how spare rows are shared around the pictures.
 - Capitals. Each is compared with its small letter in play, after a win, in the menu and in the help.
-- The rest of the animation, the help, and putting the terminal back.
+- That all of the help can be read, at generated sizes from 40 by 8 up, and that it names the arrow keys just when it doesn't fit (src/view.tests).
+- The rest of the animation, and putting the terminal back.
