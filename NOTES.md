@@ -1,8 +1,5 @@
 # Notes
 
-## Open questions
-- Two windows can change a round without either change reaching the other's file, if the save is moved in between. If the date is also set back in between, and has since caught up, nothing shows which came last. Is it enough to keep the one with the later date? For now that's what happens.
-
 ## Rules that must always hold
 1. Every round can be solved.
 2. The best time is honest: I can match it with the keys that I have, and I can never beat it.

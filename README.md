@@ -48,6 +48,8 @@ The save is `tea-by-sandglass/progress`, under `$XDG_STATE_HOME` or else `~/.loc
 - **Two windows** can share a save. Each round keeps the faster time and the better mark. The last window to change a round replaces its steps, and undo can't bring the other's back. A window that never changed a round takes no step from it. The game next opens on the round that was last gone to or changed. A hint is saved too, but never replaces steps or chooses that round. A window sees the other's work only when it's started again.
 - **Saved help** stays with its try, the one with as many restarts before it, however many changes come from a window that hasn't seen the hint. There are two limits. It may lapse once the steps that are kept have won that try, or don't have it. And a window that's already open doesn't learn of the hint, so a win there can still be ★.
 - **If the save is moved away or replaced** during play, the window's next save gives each round the latest steps that the window or the file has, with their help. So quit every window before restoring a backup.
+- **If nothing else shows which change came last,** the one with the later date wins. That can be the wrong one if the save was moved between two windows' changes, and the date was set back in between and has since caught up.
+- **Before upgrading,** quit every window. An older build refuses a newer save.
 - **If saving fails,** or there's nowhere to save, play goes on and the header begins "Not saved". So it does if a save is held up for ten seconds. The game tries again at each change, at Ctrl-Z and on quitting. If that fails at Ctrl-Z, it's suspended anyway, and says "Not saved" after `fg`. If progress is still unsaved at `q`, it says why and exits with 1.
 - **A bad save** is one that's unreadable, empty, cut short or damaged, or holds what no play could reach. The game names it, says why, and exits with 1. It's never overwritten, even if it goes bad during play. Move it away to start a new game.
 
