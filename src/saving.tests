@@ -1,4 +1,5 @@
 // These tests run the real main on a simulated machine, with a terminal for each window.
+import codec
 import system
 import extra/tui
 import server/scenarios {
@@ -912,5 +913,94 @@ test "help doesn't lapse for steps that the same save replaces" with scenarios {
     window = come_back(second)
     play(window, rest)
     expect_to_show(window, ["☆············"])
+  })
+}
+
+// The game wrote this before its saving code was tidied, after "h1a a", "n12 a a" and "n1rh2".
+const save_with_lineages = [
+  "5465612062792053616e64676c6173732070726f67726573730a824c0aabed83ee00ad4230ad82ba392cf5621f4a",
+  "6116ecb66ca53e111f4a6116ecb66ca53e1eb836ddd572640602660084c831767cd88363ec1eae59bed572640682",
+  "ba392cf5621f4a6116ecb66ca53e04e085d90484308b9bd8c6d1f30164c1b1a600c151ba00c08ec5c10b0f004101",
+  "0364c123b7c1b1a600c123b7c151ba00c123b7c08ec5c123b7c10b0f0082ba392cf5621f4a6116ecb66ca53e051f",
+  "4a6116ecb66ca53e0184c831767cd88363ec1e86b1cdd572640682ba392cf560e085d90484308b9bd8c6d1f30066",
+  "c1b1a600c1b1a601c08ec5c151ba00c08ec5c10b0f0041000566c123b7c1b1a600c123b7c1b1a601c123b7c08ec5",
+  "c123b7c151ba00c123b7c08ec5c123b7c10b0f0082ba392cf5621f4a6116ecb66ca53e0c1f4a6116ecb66ca53e02",
+  "84c831767cd88363ec1eb836ddd572640682ba392cf5621f4a6116ecb66ca53e10e085d90484308b9bd8c6d1f300",
+  "60420001e063c123b7c1b1a600c070efc123b7c1b1a60182ba392cf5621f4a6116ecb66ca53e111f4a6116ecb66c",
+  "a53e9a819617",
+]
+
+test "a save from before the tidying opens with its marks, its steps and each try's help"
+    with scenarios {
+  finish = "b2c a1b a c"
+  at_home(() => {
+    write_file(usual_save, codec.from_hex(save_with_lineages.join("")) else panic("it's hex"))
+    window = open()
+    expect_to_show(window, ["Round 3 of", "☆★···········"])
+    expect glasses(window) == "▲0 ▼4 ▲7 ▼0"
+    play(window, "u1{finish}")
+    expect_to_show(window, ["☆★☆··········"])
+    play(window, "u".repeat(13))
+    expect glasses(window) == "▲4 ▼0 ▲0 ▼7"
+    play(window, finish)
+    expect_to_show(window, ["☆★★··········"])
+    quit(window)
+  })
+}
+
+// Returns the sand in the two glasses, from left to right.
+fn glasses(window: HostProcess) -> Text {
+  shown = screen(window)
+  captions = shown.lines().first_where(line => line.contains("▲")) else panic("there's no sand")
+  captions.words().list()[..4].join(" ")
+}
+
+test "a missing folder for --save isn't made, and saving works once it's there" with scenarios {
+  at_home(() => {
+    var window = open("--save missing/tea")
+    wait(1s)
+    expect not is_warning(window)
+    play(window, star)
+    expect is_warning(window)
+    expect not main_host().edit_disk((edit disk) => disk.is_folder("missing"))
+    main_host().edit_disk((edit disk) => disk.folders["missing"] = true)
+    play(window, "n")
+    expect not is_warning(window)
+    window = come_back(window, "--save missing/tea")
+    expect_to_show(window, ["Round 2 of", "★············"])
+    quit(window)
+  })
+}
+
+test "Ctrl-C says why progress is still unsaved, and exits with 130" with scenarios {
+  at_home(() => {
+    window = open("--save missing/tea")
+    play(window, "1")
+    window.type_text("\x03")
+    expect window.wait_for_exit(1s) == 130
+    expect window.terminal_output()
+      .trim()
+      .ends_with("tea: progress wasn't saved: missing/tea: {system.FsError.missing}")
+  })
+}
+
+test "closing the menu keeps a hint and goes nowhere, but Enter goes to the round on the table"
+    with scenarios {
+  at_home(() => {
+    (first, second) = (open(), open())
+    play(first, "nn")
+    quit(first)
+    play(second, "hmm")
+    expect_to_show(second, ["Hint: press"])
+    third = open()
+    expect_to_show(third, ["Round 3 of"])
+    play(second, "m\r")
+    expect not screen(second).contains("Hint")
+    quit(third)
+    window = come_back(second)
+    expect_to_show(window, ["Round 1 of"])
+    play(window, star)
+    expect_to_show(window, ["☆············"])
+    quit(window)
   })
 }

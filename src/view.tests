@@ -661,6 +661,15 @@ test "the star is that of the try that won" {
   }
 }
 
+test "a hint that there's no room to show still helps its try" {
+  var sitting = Sitting { session: ui.Session.new((80, 5)) }
+  before = sitting.press("")
+  expect sitting.press("h") == before
+  expect sitting.press("1a a").contains("☆············")
+}
+
+const home_key = "\x1b[H"
+const end_key = "\x1b[F"
 const page_up = "\x1b[5~"
 const page_down = "\x1b[6~"
 const arrow_keys = "↑/↓ scroll"
@@ -689,6 +698,13 @@ test "a help that doesn't fit names the arrow keys, and scrolls by a row" {
 
   expect help_rows(sitting.press(page_down))[0].starts_with("u undo")
   expect sitting.press(page_up) == top
+}
+
+test "End and Home go to the ends of a help that doesn't fit" {
+  var sitting = Sitting { session: ui.Session.new((60, 12)) }
+  top = sitting.press("?")
+  expect help_rows(sitting.press(end_key)).last() == "Press Esc to go back."
+  expect sitting.press(home_key) == top
 }
 
 test "a help that fits doesn't scroll" {
