@@ -9,6 +9,7 @@ import ./progress { Entry, Hints, Progress, Tries, Visit }
 import ./rounds { RoundIndex }
 import ./save_file { SaveFile }
 import ./save_format { Refusal }
+import ./stamp { Stamp }
 import ./transcript
 
 // A save has failed if the disk or another window holds it up for this long.
@@ -39,7 +40,7 @@ pub shared port Autosave = Ledger {
 default Autosave = Ledger.new(0, Progress {})
 
 // A game shares its past, so keeping one here takes constant time, however long it's been played.
-data Change { game: Game, at: Moment, changes: Lineage, number: Size }
+data Change { game: Game, stamp: Stamp, number: Size }
 
 data NotedVisit { visit: Visit, number: Size }
 
@@ -83,11 +84,12 @@ pub fn Ledger.new(window: WindowId, known: Progress) -> Ledger {
 fn Ledger.note(edit self, round: RoundIndex, changed: Game?, now: Moment) {
   @last_number += 1
   key = lineage.of(@window, @last_number)
-  visit = Visit { round, at: now, visits: key.joined(@known.visit.visits) }
+  visit = Visit(round, Stamp { at: now, lineage: key.joined(@known.visit.lineage) })
   @visit = NotedVisit { visit, number: @last_number }
   if changed is some(played) {
-    changes = key.joined(@known.entries.get(round)?.changes else Lineage {})
-    @changes[round] = Change { game: played, at: now, changes, number: @last_number }
+    seen = @known.entries.get(round)?.lineage else Lineage {}
+    stamp = Stamp { at: now, lineage: key.joined(seen) }
+    @changes[round] = Change { game: played, stamp, number: @last_number }
 
     // A change ends at most one try, by undoing its restart.
     ended = Try { round, try_number: played.try_number + 1 }
@@ -123,12 +125,7 @@ fn Ledger.is_hurried(self) -> Bool { @is_hurried }
 fn Ledger.unsaved_changes(self) -> Progress? {
   var changes = Progress { visit: (try @visit).visit }
   for round, change in @changes {
-    changes.entries[round] = Entry {
-      transcript: transcript.of(change.game),
-      changed_at: change.at,
-      changes: change.changes,
-      hints: Lineage {},
-    }
+    changes.entries[round] = Entry(transcript.of(change.game), change.stamp)
   }
 
   changes

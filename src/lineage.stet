@@ -1,4 +1,4 @@
-// Tells which of two saved things came after the other. Dates can't, once they've been set back.
+// Records what each saved thing replaced. Dates can't show that, once they've been set back.
 
 pub type WindowId = Int
 
@@ -16,7 +16,8 @@ pub fn of(window: WindowId, number: Size) -> Lineage {
   Lineage { numbers: Map.of_pairs([(window, number)]), author: window }
 }
 
-// This stands for whatever was done before lineages were saved.
+// This stands for whatever was done before lineages were saved. It's filed under window -1 because
+// no real window has a negative id. So only what was merged with such a save can include it.
 pub const of_older_saves = Lineage { numbers: Map.of_pairs([(-1, 0)]) }
 
 pub fn Lineage.includes(self, other: Lineage) -> Bool {
@@ -24,7 +25,7 @@ pub fn Lineage.includes(self, other: Lineage) -> Bool {
 }
 
 // Whether this is the work that the other kept, or has replaced it.
-fn Lineage.follows(self, other: Lineage) -> Bool {
+pub fn Lineage.follows(self, other: Lineage) -> Bool {
   author = other.author else return true
   @numbers.get(author) is some(own) and other.numbers.get(author) is some(number) and own >= number
 }
@@ -39,28 +40,4 @@ pub fn Lineage.joined(take self, other: Lineage) -> Lineage {
   }
 
   self
-}
-
-// Returns whether the first came after the second.
-pub fn is_later(one: Lineage, at: Moment, other: Lineage, other_at: Moment, now: Moment) -> Bool {
-  match (one.follows(other), other.follows(one)) {
-    (true, false) => true
-    (false, true) => false
-    // They're the same, or are older than lineages, or each was kept over the other in some file.
-    (true, true) => at > other_at
-    // They went to separate files. What's dated in the future came before the date was set back.
-    (false, false) => (at <= now, at) > (other_at <= now, other_at)
-  }
-}
-
-// Returns whether a key that's only now being saved was pressed before what's in the save. What's
-// dated in the future was saved before the date was set back, so it isn't later.
-pub fn is_overtaken(
-  key: Lineage,
-  at: Moment,
-  saved: Lineage,
-  saved_at: Moment,
-  now: Moment,
-) -> Bool {
-  at < saved_at <= now and not key.has_replaced(saved)
 }

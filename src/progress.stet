@@ -1,27 +1,48 @@
 // What a save holds, and how one window's changes are added to it.
 import bytes { Bytes }
 import ./game { Action, faster_of }
-import ./lineage { Lineage, is_later, is_overtaken }
+import ./lineage { Lineage, of_older_saves }
 import ./rounds { RoundIndex, rounds }
 import ./score { Score, better_of, is_better }
+import ./stamp { Stamp }
 import ./transcript { Transcript }
 
 // The round that was last gone to or changed.
-pub data Visit {
-  round: RoundIndex = 0,
-  at: Moment = Moment.epoch(),
-  // This visit, and those that it replaced.
-  visits: Lineage = Lineage {},
-}
+pub data Visit { round: RoundIndex = 0, at: Moment = Moment.epoch(), lineage: Lineage = Lineage {} }
 
+// A round as its last change left it.
 pub data Entry {
   transcript: Transcript,
-  changed_at: Moment,
-  // The change that left these steps, and those that it replaced.
-  changes: Lineage = Lineage {},
+  at: Moment,
+  lineage: Lineage = Lineage {},
   // The hints that the help takes into account, even those whose help has lapsed.
-  hints: Lineage = lineage.of_older_saves,
+  //
+  // The default is for reading a save from before this field, whose help came from hints that no
+  // lineage names. If it were empty, any later steps would seem to have taken those into account,
+  // and that help would lapse. `Entry.new` starts with none, as a new entry has met no such hints.
+  hint_lineage: Lineage = of_older_saves,
 }
+
+// The save's format keeps each stamp as two fields, and under these names.
+pub Visit is Bytes { lineage as "visits" }
+
+pub Entry is Bytes {
+  at as "changed_at"
+  lineage as "changes"
+  hint_lineage as "hints"
+}
+
+pub fn Visit.new(round: RoundIndex, take stamp: Stamp) -> Visit {
+  Visit { round, at: stamp.at, lineage: stamp.lineage }
+}
+
+pub fn Entry.new(take transcript: Transcript, take stamp: Stamp) -> Entry {
+  Entry { transcript, at: stamp.at, lineage: stamp.lineage, hint_lineage: Lineage {} }
+}
+
+pub fn Visit.stamp(self) -> Stamp { Stamp { at: @at, lineage: @lineage } }
+
+pub fn Entry.stamp(self) -> Stamp { Stamp { at: @at, lineage: @lineage } }
 
 // A round that has never been changed or helped has no entry.
 pub data Progress { visit: Visit = Visit {}, entries: Map<RoundIndex, Entry> = Map() }
@@ -54,7 +75,7 @@ pub spec fn Progress.actions_in(self, index: RoundIndex) -> [Action] {
 // This has steps in the round that replaced the other's, or the other has none.
 pub spec fn Progress.has_replaced(self, other: Progress, index: RoundIndex) -> Bool {
   theirs = other.entries.get(index) else return true
-  @entries.get(index) is some(ours) and ours.changes.has_replaced(theirs.changes)
+  @entries.get(index) is some(ours) and ours.lineage.has_replaced(theirs.lineage)
 }
 
 pub spec fn latest_actions(
@@ -65,8 +86,8 @@ pub spec fn latest_actions(
 ) -> [Action] {
   change = changes.entries.get(index) else return saved.actions_in(index)
   if saved.entries.get(index) is some(entry)
-      and change.changed_at < entry.changed_at <= now
-      and not change.changes.has_replaced(entry.changes) {
+      and change.at < entry.at <= now
+      and not change.lineage.has_replaced(entry.lineage) {
     entry.transcript.actions
   } else {
     change.transcript.actions
@@ -89,7 +110,7 @@ pub fn Progress.add_changes(edit self, changes: Progress, now: Moment) {
     @actions_in(index) == latest_actions(old self, changes, index, now)
   }
 
-  @visit = if is_overtaken(changes.visit.visits, changes.visit.at, @visit.visits, @visit.at, now) {
+  @visit = if changes.visit.stamp().is_overtaken_by(@visit.stamp(), now) {
     @visit.replacing(changes.visit)
   } else {
     Visit { ..changes.visit, at: min(changes.visit.at, now) }.replacing(@visit)
@@ -105,10 +126,10 @@ pub fn Progress.add_changes(edit self, changes: Progress, now: Moment) {
       }
     }
 
-    dated = Entry { ..change, changed_at: min(change.changed_at, now) }
+    dated = Entry { ..change, at: min(change.at, now) }
     @entries[index] = match @entries.get(index) {
       none => dated
-      some(saved) if change.is_overtaken_by(saved, now) => saved.replacing(dated)
+      some(saved) if change.stamp().is_overtaken_by(saved.stamp(), now) => saved.replacing(dated)
       some(saved) => dated.replacing(saved)
     }
   }
@@ -123,11 +144,11 @@ pub fn Progress.add_hints(edit self, hints: Hints) {
       and @score_in(index) == (old self).score_in(index)
   }
 
-  unplayed = Entry { transcript: Transcript {}, changed_at: Moment.epoch(), hints: Lineage {} }
+  unplayed = Entry(Transcript {}, Stamp {})
   for index, try_numbers in hints.given {
     edit entry = @entries.get_or_insert(index, unplayed)
     entry.transcript.add_help(try_numbers.keys(), rounds[index].kitchen())
-    entry.hints = entry.hints.joined(hints.source)
+    entry.hint_lineage = entry.hint_lineage.joined(hints.source)
   }
 }
 
@@ -139,7 +160,8 @@ pub spec fn restored_actions(
   now: Moment,
 ) -> [Action] {
   entry = known.entries.get(index) else return found.actions_in(index)
-  if found.entries.get(index) is some(saved) and not entry.is_later_than(saved, now) {
+  if found.entries.get(index) is some(saved)
+      and not entry.stamp().is_later_than(saved.stamp(), now) {
     saved.transcript.actions
   } else {
     entry.transcript.actions
@@ -161,7 +183,7 @@ pub fn Progress.restore_from(edit self, known: Progress, now: Moment) {
     @actions_in(index) == restored_actions(old self, known, index, now)
   }
 
-  @visit = if is_later(known.visit.visits, known.visit.at, @visit.visits, @visit.at, now) {
+  @visit = if known.visit.stamp().is_later_than(@visit.stamp(), now) {
     known.visit.replacing(@visit)
   } else {
     @visit.replacing(known.visit)
@@ -179,7 +201,7 @@ pub fn Progress.restore_from(edit self, known: Progress, now: Moment) {
 
     @entries[index] = match @entries.get(index) {
       none => entry
-      some(saved) if entry.is_later_than(saved, now) => entry.replacing(saved)
+      some(saved) if entry.stamp().is_later_than(saved.stamp(), now) => entry.replacing(saved)
       some(saved) => saved.replacing(entry)
     }
   }
@@ -207,8 +229,8 @@ pub fn Progress.keep_help(edit self, found: Progress, known: Progress, undone: T
 fn Progress.standing_help(self, other: Progress, index: RoundIndex) -> List<Size> {
   ours = @entries.get(index) else return []
   if other.entries.get(index) is some(theirs)
-      and theirs.changes.has_replaced(ours.changes)
-      and theirs.hints.includes(ours.hints) {
+      and theirs.lineage.has_replaced(ours.lineage)
+      and theirs.hint_lineage.includes(ours.hint_lineage) {
     return []
   }
 
@@ -216,15 +238,7 @@ fn Progress.standing_help(self, other: Progress, index: RoundIndex) -> List<Size
 }
 
 fn Visit.replacing(take self, other: Visit) -> Visit {
-  Visit { ..self, visits: @visits.joined(other.visits) }
-}
-
-fn Entry.is_overtaken_by(self, saved: Entry, now: Moment) -> Bool {
-  is_overtaken(@changes, @changed_at, saved.changes, saved.changed_at, now)
-}
-
-fn Entry.is_later_than(self, other: Entry, now: Moment) -> Bool {
-  is_later(@changes, @changed_at, other.changes, other.changed_at, now)
+  Visit { ..self, lineage: @lineage.joined(other.lineage) }
 }
 
 // Keeps these steps in place of the other's, and the better win of the two.
@@ -234,7 +248,7 @@ fn Entry.replacing(self, other: Entry) -> Entry {
   Entry {
     ..self,
     transcript: Transcript { ..winner.transcript, actions, help },
-    changes: @changes.joined(other.changes),
-    hints: @hints.joined(other.hints),
+    lineage: @lineage.joined(other.lineage),
+    hint_lineage: @hint_lineage.joined(other.hint_lineage),
   }
 }

@@ -11,7 +11,7 @@ fn changed(round: RoundIndex, glass: Size, second: u8, time: Size? = none) -> Pr
 
   Progress {
     visit: Visit { round, at },
-    entries: Map.of_pairs([(round, Entry { transcript, changed_at: at })]),
+    entries: Map.of_pairs([(round, Entry { transcript, at })]),
   }
 }
 
@@ -67,7 +67,7 @@ test "what a window knew gives back lost rounds, times and later steps" {
 }
 
 fn by_window(window: Int, take change: Progress) -> Progress {
-  change.entries[0].changes = lineage.of(window, 1)
+  change.entries[0].lineage = lineage.of(window, 1)
   change
 }
 
@@ -102,7 +102,7 @@ test "a round's saved help stays with its try, unless the window has undone that
 test "help from before there were lineages is kept, even by a game that began afresh" {
   var known = changed(0, 0, 10), afresh = by_window(1, changed(0, 1, 20))
   known.entries[0].transcript.help = [true]
-  afresh.entries[0].hints = Lineage {}
+  afresh.entries[0].hint_lineage = Lineage {}
   expect restored(each(changed(0, 0, 10), afresh), known)[0].transcript.help == [true]
 }
 
@@ -110,6 +110,6 @@ test "a change replaces what its window had seen, though that's dated later" {
   saved = by_window(1, changed(0, 0, 90))
   var change = by_window(2, changed(0, 1, 20))
   expect added(saved, change).entries[0].transcript == saved.entries[0].transcript
-  change.entries[0].changes = change.entries[0].changes.joined(saved.entries[0].changes)
+  change.entries[0].lineage = change.entries[0].lineage.joined(saved.entries[0].lineage)
   expect added(saved, change).entries[0].transcript == change.entries[0].transcript
 }

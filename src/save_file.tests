@@ -13,7 +13,7 @@ const starred = Transcript { time: 3, winning_moves: [:flip(0), :steep(0), :wait
 fn change(round: RoundIndex, transcript: Transcript) -> Progress {
   Progress {
     visit: Visit { round, at: Clock.now() },
-    entries: Map.of_pairs([(round, Entry { transcript, changed_at: Clock.now() })]),
+    entries: Map.of_pairs([(round, Entry { transcript, at: Clock.now() })]),
   }
 }
 

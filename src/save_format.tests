@@ -3,9 +3,7 @@ import ./transcript { Transcript }
 
 fn sample() -> List<u8> {
   transcript = Transcript { actions: [:make(:flip(0)), :restart] }
-  encode(Progress {
-    entries: Map.of_pairs([(3, Entry { transcript, changed_at: Moment.epoch() })]),
-  })
+  encode(Progress { entries: Map.of_pairs([(3, Entry { transcript, at: Moment.epoch() })]) })
 }
 
 test "any progress reads back" (saved: Progress) { expect decode(encode(saved)) == saved }

@@ -930,6 +930,11 @@ const save_with_lineages = [
   "a53e9a819617",
 ]
 
+test "a save from before the tidying is written back byte for byte" {
+  contents = codec.from_hex(save_with_lineages.join("")) else panic("it's hex")
+  expect save_format.encode(save_format.decode(contents)) == contents
+}
+
 test "a save from before the tidying opens with its marks, its steps and each try's help"
     with scenarios {
   finish = "b2c a1b a c"

@@ -79,9 +79,7 @@ fn real_actions(round: Size) -> List<Action> {
   real_save().entries.get(round)?.transcript.actions else []
 }
 
-fn real_date(round: Size) -> Moment {
-  real_save().entries.get(round)?.changed_at else Moment.epoch()
-}
+fn real_date(round: Size) -> Moment { real_save().entries.get(round)?.at else Moment.epoch() }
 
 fn real_help(round: Size) -> Set<Size> {
   var helped = Set<Size>()
