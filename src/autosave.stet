@@ -5,7 +5,8 @@ import screen_io { ScreenIo }
 import tasks
 import ./game { Game }
 import ./lineage { Lineage, WindowId }
-import ./progress { Entry, Hints, Progress, Tries, Visit }
+import ./merge { Hints, Tries }
+import ./progress { Entry, Progress, Visit }
 import ./rounds { RoundIndex }
 import ./save_file { SaveFile }
 import ./save_format { Refusal }

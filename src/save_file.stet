@@ -3,10 +3,10 @@ import cli
 import io
 import settings
 import ./app { App }
-import ./progress { Hints, Progress, restored_actions }
-import ./rounds { RoundIndex, rounds }
+import ./merge { Hints, merged }
+import ./progress { Progress }
+import ./rounds { rounds }
 import ./save_format { Refusal }
-import ./score { better_of }
 
 // The folder is given if it's the game's own, to be made when it's needed.
 pub data SaveFile { path: Path, folder: Path? = none }
@@ -47,6 +47,7 @@ pub fn SaveFile.add(
   var written = Progress {}
   io.update(@path, contents => {
     found = if contents is some(saved) { save_format.decode(saved) } else { Progress {} }
+    refuse_if_impossible(found, known)
 
     // The date is read in this window's turn, so that no other's change seems to be in the future.
     written = merged(found, changes, known, hints, Clock.now())
@@ -57,58 +58,10 @@ pub fn SaveFile.add(
 }
 
 // Fails if the game would refuse to start on what was found, so that it's never overwritten.
-fn merged(
-  found: Progress,
-  changes: Progress?,
-  known: Progress,
-  hints: Hints,
-  now: Moment,
-) -> Progress {
-  // No time gets worse, whether it's in the file, was seen there earlier or is this window's own.
-  claim if succeeds {
-    every index: RoundIndex {
-      every source in [found, known, changes else known] {
-        if source.time_in(index) is some(time) {
-          result.time_in(index) is some(kept) and kept <= time
-        }
-      }
-    }
-  }
-
-  // Each round has the best of those scores, so no star is hollowed, or filled in for nothing.
-  claim if succeeds {
-    every index: RoundIndex {
-      result.score_in(index) == better_of(
-        better_of(found.score_in(index), known.score_in(index)),
-        changes?.score_in(index),
-      )
-    }
-  }
-
-  // A window that has no change to save in a round takes no step from it. Whatever the date, it
-  // never puts back steps that the others have replaced.
-  claim if succeeds {
-    every index: RoundIndex {
-      if changes?.entries.has(index) != true {
-        result.actions_in(index) == restored_actions(found, known, index, now)
-          and (not found.has_replaced(known, index)
-            or result.actions_in(index) == found.actions_in(index))
-          and (not known.has_replaced(found, index)
-            or result.actions_in(index) == known.actions_in(index))
-      }
-    }
-  }
-
+fn refuse_if_impossible(found: Progress, known: Progress) {
   for index, entry in found.entries {
     // A long round isn't checked again at every save.
     if known.entries.get(index)?.transcript == entry.transcript { continue }
     if not entry.transcript.is_possible(rounds[index].kitchen()) { fail Refusal.impossible }
   }
-
-  var saved = copy found
-  saved.restore_from(known, now)
-  if changes is some(made) { saved.add_changes(made, now) }
-  saved.keep_help(found, known, hints.undone)
-  saved.add_hints(hints)
-  saved
 }

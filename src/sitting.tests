@@ -8,7 +8,8 @@ import extra/tui
 import ./app { App }
 import ./autosave { Autosave }
 import ./kitchen { Glass, Kitchen, Pot }
-import ./progress { Hints, Progress }
+import ./merge { Hints, merged }
+import ./progress { Progress }
 import ./rounds { Round, rounds }
 import ./save_format
 import ./solver
@@ -316,9 +317,9 @@ fn frame_of(edit session: ui.Session, edit state: view.State) -> tui.Frame {
 
 // Returns the sitting that a new game would open with, once the changes so far had been saved.
 fn after_coming_back() -> App {
-  var changes = Autosave.unsaved()?.changes else Progress {}
-  changes.add_hints(Autosave.unsaved()?.hints else Hints {})
-  App.resumed(save_format.decode(save_format.encode(changes))) else panic("the save was refused")
+  (changes, hints) = (Autosave.unsaved()?.changes, Autosave.unsaved()?.hints else Hints {})
+  saved = merged(Progress {}, changes, Progress {}, hints, Clock.now())
+  App.resumed(save_format.decode(save_format.encode(saved))) else panic("the save was refused")
 }
 
 // A q quits and comes back, which makes no difference to the model.

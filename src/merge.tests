@@ -16,10 +16,7 @@ fn changed(round: RoundIndex, glass: Size, second: u8, time: Size? = none) -> Pr
 }
 
 fn added(found: Progress, changes: Progress, undone: Tries = Map()) -> Progress {
-  var saved = copy found
-  saved.add_changes(changes, now)
-  saved.keep_help(found, found, undone)
-  saved
+  merged(found, changes, found, Hints { undone }, now)
 }
 
 test "a round keeps the later steps and the faster win, whichever is saved first" {
@@ -54,10 +51,7 @@ test "a save that's dated in the future doesn't hold back a change, or pass its 
 }
 
 fn restored(found: Progress, known: Progress) -> Map<RoundIndex, Entry> {
-  var saved = copy found
-  saved.restore_from(known, now)
-  saved.keep_help(found, known, Map())
-  saved.entries
+  merged(found, none, known, Hints {}, now).entries
 }
 
 test "what a window knew gives back lost rounds, times and later steps" {
@@ -73,8 +67,7 @@ fn by_window(window: Int, take change: Progress) -> Progress {
 
 test "steps that replaced others are the later, whatever their dates" {
   early = by_window(1, changed(0, 0, each(10, 90, 250)))
-  var late = copy early
-  late.add_changes(by_window(2, changed(0, 1, 20)), Moment.from_seconds(20))
+  late = merged(early, by_window(2, changed(0, 1, 20)), early, Hints {}, Moment.from_seconds(20))
   expect restored(early, late) == late.entries and restored(late, early) == late.entries
 }
 
