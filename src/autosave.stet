@@ -1,17 +1,11 @@
-// Keeps track of this window's changes, and saves them in a task beside the view.
+// Saves what the player does, in a task beside the view.
 import cores
 import io
-import screen_io { ScreenIo }
 import tasks
-import ./game { Game }
-import ./lineage { Lineage, WindowId }
-import ./merge { Hints, Tries }
-import ./progress { Entry, Progress, Visit }
-import ./rounds { RoundIndex }
+import ./app { App, Command, Effect }
+import ./ledger { Unsaved }
 import ./save_file { SaveFile }
 import ./save_format { Refusal }
-import ./stamp { Stamp }
-import ./transcript
 
 // A save has failed if the disk or another window holds it up for this long.
 const time_to_save = 10s
@@ -24,143 +18,58 @@ const noted = tasks.Notify.new()
 // This is woken after each try at saving, which may have raised the warning or cleared it.
 pub const tried = tasks.Notify.new()
 
-pub shared port Autosave = Ledger {
-  note,
-  note_hint,
-  change_count,
+pub shared port Autosave = Status {
   hurry,
   is_hurried,
-  unsaved,
   mark_saved,
   mark_failed,
   is_failing,
-  why_unsaved,
+  failure,
 }
 
-// A view that's run with no save, as in a test, just collects its changes.
-default Autosave = Ledger.new(0, Progress {})
+default Autosave = Status {}
 
-// A game shares its past, so keeping one here takes constant time, however long it's been played.
-data Change { game: Game, stamp: Stamp, number: Size }
-
-data NotedVisit { visit: Visit, number: Size }
-
-data Try { round: RoundIndex, try_number: Size }
-
-pub type Ledger {
-  window: WindowId,
-  // What the save held when this window last read or wrote it.
-  known: Progress,
-  // Every change sets this, and no hint does.
-  visit: NotedVisit? = none,
-  changes: Map<RoundIndex, Change> = Map(),
-  // The tries that are helped in this window. The save may have others.
-  helped: Set<Try>,
-  // The tries that a hint has helped since the last save, and the helped ones that undo has ended.
-  hints: Map<Try, Size> = Map(),
-  undone: Map<Try, Size> = Map(),
-  // Those and the changes are numbered, to tell which came while a save was being written.
-  last_number: Size = 0,
+// How saving is going.
+pub type Status {
   // Why the last try at saving failed, if it did.
   failure: Text? = none,
   // Ctrl-Z is waiting for everything to be saved, or for a try at that to fail.
   is_hurried: Bool = false,
 }
 
-// There are no changes if the window has only given hints.
-pub data Unsaved { changes: Progress?, hints: Hints, known: Progress, last_number: Size }
+fn Status.hurry(edit self) { @is_hurried = true }
 
-pub fn Ledger.new(window: WindowId, known: Progress) -> Ledger {
-  var helped = Set<Try>()
-  for round, entry in known.entries {
-    for try_number in entry.transcript.helped_tries() { helped.add(Try { round, try_number }) }
-  }
+fn Status.is_hurried(self) -> Bool { @is_hurried }
 
-  Ledger { window, known, helped }
+fn Status.mark_saved(edit self, is_all_saved: Bool) {
+  @failure = none
+  if is_all_saved { @is_hurried = false }
 }
 
-// Notes that the player went to a round, or changed it into this game.
-//
-// Even if the date is set back, each replaces what this window has seen in the save.
-fn Ledger.note(edit self, round: RoundIndex, changed: Game?, now: Moment) {
-  @last_number += 1
-  key = lineage.of(@window, @last_number)
-  visit = Visit(round, Stamp { at: now, lineage: key.joined(@known.visit.lineage) })
-  @visit = NotedVisit { visit, number: @last_number }
-  if changed is some(played) {
-    seen = @known.entries.get(round)?.lineage else Lineage {}
-    stamp = Stamp { at: now, lineage: key.joined(seen) }
-    @changes[round] = Change { game: played, stamp, number: @last_number }
+fn Status.mark_failed(edit self, take why: Text) { (@failure, @is_hurried) = (why, false) }
 
-    // A change ends at most one try, by undoing its restart.
-    ended = Try { round, try_number: played.try_number + 1 }
-    if @helped.has(ended) {
-      @helped.swap_remove(ended)
-      _ = @hints.swap_remove(ended)
-      @undone[ended] = @last_number
-    }
-  }
+fn Status.is_failing(self) -> Bool { @failure is not none }
 
-  noted.wake_all()
-}
-
-// Notes that a hint made a try helped. That's no visit.
-fn Ledger.note_hint(edit self, round: RoundIndex, try_number: Size) {
-  @last_number += 1
-  @helped.add(Try { round, try_number })
-  @hints[Try { round, try_number }] = @last_number
-  noted.wake_all()
-}
-
-fn Ledger.change_count(self) -> Size { @last_number }
-
-fn Ledger.is_all_saved(self) -> Bool { @visit is none and @hints.is_empty() }
-
-fn Ledger.hurry(edit self) {
-  @is_hurried = not @is_all_saved()
-  noted.wake_all()
-}
-
-fn Ledger.is_hurried(self) -> Bool { @is_hurried }
-
-fn Ledger.unsaved_changes(self) -> Progress? {
-  var changes = Progress { visit: (try @visit).visit }
-  for round, change in @changes {
-    changes.entries[round] = Entry(transcript.of(change.game), change.stamp)
-  }
-
-  changes
-}
-
-fn Ledger.unsaved(self) -> Unsaved? {
-  if @is_all_saved() { return none }
-  source = lineage.of(@window, @last_number)
-  hints = Hints { given: by_round(@hints), undone: by_round(@undone), source }
-  Unsaved { changes: @unsaved_changes(), hints, known: @known, last_number: @last_number }
-}
-
-fn by_round(noted_tries: Map<Try, Size>) -> Tries {
-  var tries: Tries = Map()
-  for at, _ in noted_tries { tries.get_or_insert(at.round, Set()).add(at.try_number) }
-  tries
-}
-
-fn Ledger.mark_saved(edit self, number: Size, take written: Progress) {
-  (@known, @failure) = (written, none)
-  @changes.retain((_, change) => change.number > number)
-  @hints.retain((_, noted_as) => noted_as > number)
-  @undone.retain((_, noted_as) => noted_as > number)
-  if @visit is some(last) and last.number <= number { @visit = none }
-  if @is_all_saved() { @is_hurried = false }
-}
-
-fn Ledger.mark_failed(edit self, take why: Text) { (@failure, @is_hurried) = (why, false) }
-
-fn Ledger.is_failing(self) -> Bool { @failure is not none }
+fn Status.failure(self) -> Text? { @failure }
 
 // Returns none if the failure has left nothing unsaved, or there's been none.
-fn Ledger.why_unsaved(self) -> Text? {
-  if @is_all_saved() { none } else { @failure }
+pub fn why_unsaved() -> Text? {
+  if Unsaved.is_all_saved() { none } else { Autosave.failure() }
+}
+
+// Has the sitting obey a command, and notes whatever that leaves to be saved.
+pub fn obey(edit sitting: App, command: Command) -> Effect {
+  effect = sitting.obey(command)
+  round = sitting.round_index
+  match effect {
+    :nothing => return effect
+    :went_to_round => Unsaved.note(round, none, Clock.now())
+    :helped => Unsaved.note_hint(round, sitting.game.try_number)
+    :moved | :rewound => Unsaved.note(round, sitting.game, Clock.now())
+  }
+
+  noted.wake_all()
+  effect
 }
 
 // Runs `play`, and saves its changes as they come and once more when it ends.
@@ -175,25 +84,20 @@ pub fn during<R>(place: SaveFile?, play: fn() -> R) -> R {
   ending
 }
 
-// Stands between the view and the terminal, to save before Ctrl-Z suspends the game.
-pub data SavingScreen { can_save: Bool }
-
-pub SavingScreen is ScreenIo {
-  forward size, palette, is_full_screen, hold, release, draw, write, read, wait_for_resize
-
-  // The task that saves does the work, so none of its saves is left half done, holding the lock.
-  fn suspend(self) -> ScreenIo.suspend {
-    if @can_save { Autosave.hurry() }
-    if not tried.wait_until(forever, () => not Autosave.is_hurried()) { return :canceled }
-    ScreenIo.suspend()
-  }
+// Waits until everything is saved, or a try at that has failed. Returns false if it's canceled.
+//
+// The task that saves does the work, so none of its saves is left half done, holding the lock.
+pub fn save_now() -> Bool {
+  if not Unsaved.is_all_saved() { Autosave.hurry() }
+  noted.wake_all()
+  tried.wait_until(forever, () => not Autosave.is_hurried())
 }
 
 // A save that fails is tried again at the next change, or at Ctrl-Z.
 fn save_each_change(file: SaveFile) {
   var seen = 0
-  while noted.wait_until(forever, () => Autosave.change_count() > seen or Autosave.is_hurried()) {
-    seen = Autosave.change_count()
+  while noted.wait_until(forever, () => Unsaved.note_count() > seen or Autosave.is_hurried()) {
+    seen = Unsaved.note_count()
     save(file)
     tried.wake_all()
     _ = noted.wait_until(time_between_saves, () => Autosave.is_hurried())
@@ -202,7 +106,7 @@ fn save_each_change(file: SaveFile) {
 }
 
 fn save(file: SaveFile) {
-  unsaved = Autosave.unsaved() else return
+  unsaved = Unsaved.unsaved() else return
 
   // A signal doesn't stop the save, and a disk that hangs doesn't stop the game.
   written = tasks.uncanceled(time_to_save, () => {
@@ -215,5 +119,6 @@ fn save(file: SaveFile) {
     })
   }
 
-  Autosave.mark_saved(unsaved.last_number, written)
+  Unsaved.mark_saved(unsaved.last_number, written)
+  Autosave.mark_saved(Unsaved.is_all_saved())
 }

@@ -8,11 +8,13 @@ import system
 import terminal
 import extra/term_ui as ui
 import ./app { App }
-import ./autosave { Autosave, Ledger, SavingScreen }
+import ./autosave
+import ./ledger { Ledger, Unsaved }
 import ./lineage
 import ./progress { Progress }
 import ./save_file { SaveFile }
 import ./save_format { Refusal }
+import ./saving_screen { SavingScreen }
 import ./view
 
 // Tea by Sandglass: steep each pot for exactly the right time, with mismatched sandglasses.
@@ -70,7 +72,7 @@ fn play(take sitting: App, place: SaveFile?) -> u8 {
     io.report(1, "tea: can't use the terminal: {e}")
   }
 
-  why = Autosave.why_unsaved() else return code
+  why = autosave.why_unsaved() else return code
   complain("progress wasn't saved: {why}")
   if code == 0 { 1 } else { code }
 }
@@ -79,5 +81,5 @@ fn main() -> u8 {
   options = cli.read<Options>("tea") catch e { return cli.report(e) }
   place = save_file.find(options.save)
   (sitting, known) = load(place) else return 1
-  with Autosave = Ledger.new(lineage.new_window_id(), known) { play(sitting, place) }
+  with Unsaved = Ledger.new(lineage.new_window_id(), known) { play(sitting, place) }
 }

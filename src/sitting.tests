@@ -6,8 +6,8 @@
 import extra/term_ui as ui
 import extra/tui
 import ./app { App }
-import ./autosave { Autosave }
 import ./kitchen { Glass, Kitchen, Pot }
+import ./ledger { Unsaved }
 import ./merge { Hints, merged }
 import ./progress { Progress }
 import ./rounds { Round, rounds }
@@ -317,7 +317,7 @@ fn frame_of(edit session: ui.Session, edit state: view.State) -> tui.Frame {
 
 // Returns the sitting that a new game would open with, once the changes so far had been saved.
 fn after_coming_back() -> App {
-  (changes, hints) = (Autosave.unsaved()?.changes, Autosave.unsaved()?.hints else Hints {})
+  (changes, hints) = (Unsaved.unsaved()?.changes, Unsaved.unsaved()?.hints else Hints {})
   saved = merged(Progress {}, changes, Progress {}, hints, Clock.now())
   App.resumed(save_format.decode(save_format.encode(saved))) else panic("the save was refused")
 }

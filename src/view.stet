@@ -98,14 +98,8 @@ fn handle_menu_keys(edit state: State, selected: RoundIndex) {
 }
 
 fn State.obey(edit self, command: Command) {
-  effect = @app.obey(command)
+  effect = autosave.obey(edit @app, command)
   @moved_at = if effect is :moved { ui.elapsed() } else { none }
-  match effect {
-    :moved | :rewound => Autosave.note(@app.round_index, @app.game, Clock.now())
-    :went_to_round => Autosave.note(@app.round_index, none, Clock.now())
-    :helped => Autosave.note_hint(@app.round_index, @app.game.try_number)
-    :nothing => {}
-  }
 }
 
 fn pressed_command(app: App) -> Command? {
