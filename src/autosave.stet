@@ -59,13 +59,21 @@ pub fn why_unsaved() -> Text? {
 
 // Has the sitting obey a command, and notes whatever that leaves to be saved.
 pub fn obey(edit sitting: App, command: Command) -> Effect {
+  (earlier_try, was_helped) = (sitting.game.try_number, sitting.game.is_helped)
   effect = sitting.obey(command)
   round = sitting.round_index
   match effect {
     :nothing => return effect
-    :went_to_round => Unsaved.note(round, none, Clock.now())
+    :went_to_round => Unsaved.note_visit(round, Clock.now())
     :helped => Unsaved.note_hint(round, sitting.game.try_number)
-    :moved | :rewound => Unsaved.note(round, sitting.game, Clock.now())
+    :moved | :rewound => {
+      Unsaved.note_change(round, sitting.game, Clock.now())
+
+      // Undoing a restart ends the try that it began.
+      if was_helped and sitting.game.try_number < earlier_try {
+        Unsaved.note_undone_help(round, earlier_try)
+      }
+    }
   }
 
   noted.wake_all()
@@ -106,11 +114,11 @@ fn save_each_change(file: SaveFile) {
 }
 
 fn save(file: SaveFile) {
-  unsaved = Unsaved.unsaved() else return
+  work = Unsaved.begin_save() else return
 
   // A signal doesn't stop the save, and a disk that hangs doesn't stop the game.
   written = tasks.uncanceled(time_to_save, () => {
-    cores.without_blocking(() => file.add(unsaved.changes, unsaved.known, unsaved.hints))
+    cores.without_blocking(() => file.add(work))
   }) catch e {
     return Autosave.mark_failed(match e {
       io.Error(error) => error.unquoted()
@@ -119,6 +127,6 @@ fn save(file: SaveFile) {
     })
   }
 
-  Unsaved.mark_saved(unsaved.last_number, written)
+  Unsaved.finish_save(written)
   Autosave.mark_saved(Unsaved.is_all_saved())
 }

@@ -18,26 +18,37 @@ import ./progress { Entry, Progress, Visit }
 import ./rounds { RoundIndex, rounds }
 import ./score { better_of }
 import ./stamp { Stamp }
-import ./transcript { Transcript }
+import ./transcript { Transcript, Tries }
 
-// The numbers of some tries in each round.
-pub type Tries = Map<RoundIndex, Set<Size>>
-
-// What one window has done to the help since it last saved.
-pub data Hints {
-  given: Tries = Map(),
-  // Helped tries that it ended by undoing their restarts. Their numbers may now be new tries'.
-  undone: Tries = Map(),
-  source: Lineage = Lineage {},
+// What a window has done to one round's help since it last saved.
+pub data HelpNews {
+  // The tries that a hint has made helped.
+  hinted: Tries = Set(),
+  // The helped tries that it ended by undoing their restarts. Their numbers may now be new tries'.
+  undone: Tries = Set(),
 }
 
-pub fn merged(
-  found: Progress,
-  changes: Progress?,
-  known: Progress,
-  hints: Hints,
-  now: Moment,
-) -> Progress {
+pub fn HelpNews.append(edit self, later: HelpNews) {
+  for number in later.undone { _ = @hinted.swap_remove(number) }
+  @hinted.add_all(later.hinted)
+  @undone.add_all(later.undone)
+}
+
+// All that one window brings to a merge.
+pub data Work {
+  // What the save held when the window last read or wrote it.
+  known: Progress = Progress {},
+  // Its last visit and the rounds that it has changed since, or none if it has only given hints.
+  changes: Progress? = none,
+  help: Map<RoundIndex, HelpNews> = Map(),
+  // This stands for every hint that the window has given so far.
+  hint_lineage: Lineage = Lineage {},
+}
+
+pub fn merged(found: Progress, work: Work, now: Moment) -> Progress {
+  spec known = work.known
+  spec changes = work.changes
+
   // No time gets worse, whether it's in the file, was seen there earlier or is this window's own.
   claim every index: RoundIndex {
     every source in [found, known, changes else known] {
@@ -68,10 +79,10 @@ pub fn merged(
   }
 
   var saved = copy found
-  keep_later(edit saved, known, :known, now)
-  if changes is some(made) { keep_later(edit saved, made, :changed, now) }
-  keep_help(edit saved, found, known, hints.undone)
-  add_hints(edit saved, hints)
+  keep_later(edit saved, work.known, :known, now)
+  if work.changes is some(made) { keep_later(edit saved, made, :changed, now) }
+  keep_help(edit saved, found, work)
+  add_hints(edit saved, work)
   saved
 }
 
@@ -183,7 +194,7 @@ fn keep_later(edit saved: Progress, own: Progress, origin: Origin, now: Moment) 
 
 // Adds the help from the file and from what a window knew of it, apart from the tries that the
 // window has undone.
-fn keep_help(edit saved: Progress, found: Progress, known: Progress, undone: Tries) {
+fn keep_help(edit saved: Progress, found: Progress, work: Work) {
   claim saved.visit == old saved.visit
   claim every index: RoundIndex {
     saved.actions_in(index) == (old saved).actions_in(index)
@@ -192,20 +203,20 @@ fn keep_help(edit saved: Progress, found: Progress, known: Progress, undone: Tri
 
   for index in 0..rounds.size {
     edit entry = saved.entries.get(index) else continue
-    helped = standing_help(found, known, index) + standing_help(known, found, index)
-    kept = helped.filter(number => undone.get(index)?.has(number) != true)
+    helped = standing_help(found, work.known, index).union(standing_help(work.known, found, index))
+    kept = if work.help.get(index) is some(news) { helped.difference(news.undone) } else { helped }
     entry.transcript.add_help(kept, rounds[index].kitchen())
   }
 }
 
 // Returns a round's helped tries on one side. But if the other's steps replaced these, after every
 // hint that they'd had, then whatever help the other lacks has lapsed, and none is returned.
-fn standing_help(side: Progress, other: Progress, index: RoundIndex) -> List<Size> {
-  ours = side.entries.get(index) else return []
+fn standing_help(side: Progress, other: Progress, index: RoundIndex) -> Tries {
+  ours = side.entries.get(index) else return Set()
   if other.entries.get(index) is some(theirs)
       and theirs.lineage.has_replaced(ours.lineage)
       and theirs.hint_lineage.includes(ours.hint_lineage) {
-    return []
+    return Set()
   }
 
   ours.transcript.helped_tries()
@@ -213,7 +224,7 @@ fn standing_help(side: Progress, other: Progress, index: RoundIndex) -> List<Siz
 
 // A hint isn't a change. So it leaves a round's steps and their stamp, which may be another
 // window's.
-fn add_hints(edit saved: Progress, hints: Hints) {
+fn add_hints(edit saved: Progress, work: Work) {
   claim saved.visit == old saved.visit
   claim every index: RoundIndex {
     saved.actions_in(index) == (old saved).actions_in(index)
@@ -221,9 +232,10 @@ fn add_hints(edit saved: Progress, hints: Hints) {
   }
 
   unplayed = Entry(Transcript {}, Stamp {})
-  for index, try_numbers in hints.given {
+  for index, news in work.help {
+    if news.hinted.is_empty() { continue }
     edit entry = saved.entries.get_or_insert(index, unplayed)
-    entry.transcript.add_help(try_numbers.keys(), rounds[index].kitchen())
-    entry.hint_lineage = entry.hint_lineage.joined(hints.source)
+    entry.transcript.add_help(news.hinted, rounds[index].kitchen())
+    entry.hint_lineage = entry.hint_lineage.joined(work.hint_lineage)
   }
 }

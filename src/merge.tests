@@ -15,8 +15,9 @@ fn changed(round: RoundIndex, glass: Size, second: u8, time: Size? = none) -> Pr
   }
 }
 
-fn added(found: Progress, changes: Progress, undone: Tries = Map()) -> Progress {
-  merged(found, changes, found, Hints { undone }, now)
+fn added(found: Progress, changes: Progress, undone: Tries = Set()) -> Progress {
+  help: Map<RoundIndex, HelpNews> = Map.of_pairs([(0, HelpNews { undone })])
+  merged(found, Work { known: found, changes, help }, now)
 }
 
 test "a round keeps the later steps and the faster win, whichever is saved first" {
@@ -51,7 +52,7 @@ test "a save that's dated in the future doesn't hold back a change, or pass its 
 }
 
 fn restored(found: Progress, known: Progress) -> Map<RoundIndex, Entry> {
-  merged(found, none, known, Hints {}, now).entries
+  merged(found, Work { known }, now).entries
 }
 
 test "what a window knew gives back lost rounds, times and later steps" {
@@ -67,7 +68,8 @@ fn by_window(window: Int, take change: Progress) -> Progress {
 
 test "steps that replaced others are the later, whatever their dates" {
   early = by_window(1, changed(0, 0, each(10, 90, 250)))
-  late = merged(early, by_window(2, changed(0, 1, 20)), early, Hints {}, Moment.from_seconds(20))
+  work = Work { known: early, changes: by_window(2, changed(0, 1, 20)) }
+  late = merged(early, work, Moment.from_seconds(20))
   expect restored(early, late) == late.entries and restored(late, early) == late.entries
 }
 
@@ -85,7 +87,7 @@ test "a round's saved help stays with its try, unless the window has undone that
   change.entries[0].transcript.help = [is_change_helped]
   expect added(saved, change).entries[0].transcript.help == [is_saved_helped or is_change_helped]
 
-  undone: Tries = Map.of_pairs([(0, Set.of([0]))])
+  undone: Tries = Set.of([0])
   expect added(saved, change, undone).entries[0].transcript.help == [is_change_helped]
 
   // A change that's overtaken takes no help from the steps that stay.

@@ -3,7 +3,7 @@ import cli
 import io
 import settings
 import ./app { App }
-import ./merge { Hints, merged }
+import ./merge { Work, merged }
 import ./progress { Progress }
 import ./rounds { rounds }
 import ./save_format { Refusal }
@@ -34,23 +34,17 @@ pub fn SaveFile.refusal(self, why: Str) -> Text {
   "can't use the save {@path.display()}: {why}. Moving it away starts a new game."
 }
 
-// Adds a window's changes and hints to the save, and returns all that it then holds. `known` is
-// what it held when this window last read or wrote it.
-pub fn SaveFile.add(
-  self,
-  changes: Progress?,
-  known: Progress,
-  hints: Hints = Hints {},
-) -> Progress {
+// Adds a window's work to the save, and returns all that it then holds.
+pub fn SaveFile.add(self, work: Work) -> Progress {
   if @folder is some(folder) and not io.exists(@path) { io.make_folders(folder) }
 
   var written = Progress {}
   io.update(@path, contents => {
     found = if contents is some(saved) { save_format.decode(saved) } else { Progress {} }
-    refuse_if_impossible(found, known)
+    refuse_if_impossible(found, work.known)
 
     // The date is read in this window's turn, so that no other's change seems to be in the future.
-    written = merged(found, changes, known, hints, Clock.now())
+    written = merged(found, work, Clock.now())
     save_format.encode(written)
   })
 

@@ -24,26 +24,26 @@ test "a missing file is a new game, even if its folder can't be made" {
 }
 
 test "what two windows add is loaded together" {
-  _ = file.add(change(0, starred), Progress {})
-  _ = file.add(change(3, flipped), Progress {})
+  _ = file.add(Work { changes: change(0, starred) })
+  _ = file.add(Work { changes: change(3, flipped) })
   (loaded, _) = file.load()
   expect loaded.round_index == 3 and loaded.game.play.kitchen.glasses[0].top == 4
   expect loaded.medal(0) == :matched_best and loaded.own_time(0) == 3
 }
 
 test "a save that's moved away is written again in full" {
-  known = file.add(change(0, starred), Progress {})
+  known = file.add(Work { changes: change(0, starred) })
   io.remove_tree("state")
-  _ = file.add(change(3, flipped), known)
+  _ = file.add(Work { known, changes: change(3, flipped) })
   expect file.load().0.own_time(0) == 3
 }
 
 test "a time under the best is neither loaded nor overwritten, though its checksum is right" {
-  known = file.add(change(0, starred), Progress {})
+  known = file.add(Work { changes: change(0, starred) })
   forged = save_format.encode(change(0, Transcript { ..starred, time: 2 }))
   io.save(file.path, forged)
   expect file.load() fails Refusal.impossible
-  expect file.add(change(each(0, 1), flipped), known) fails Refusal.impossible
+  expect file.add(Work { known, changes: change(each(0, 1), flipped) }) fails Refusal.impossible
   expect io.read(file.path) == forged
 }
 
@@ -72,6 +72,6 @@ test "an older save keeps its stars and its steps, and none of its tries is help
 
   expect loaded.game.is_won() and not loaded.game.is_helped
 
-  _ = file.add(change(0, Transcript { ..starred, is_win_helped: true }), Progress {})
+  _ = file.add(Work { changes: change(0, Transcript { ..starred, is_win_helped: true }) })
   expect file.load().0.medal(0) == :matched_best
 }

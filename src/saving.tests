@@ -708,6 +708,21 @@ test "undoing a restart still ends its try's help" with scenarios {
   })
 }
 
+test "help that's undone while its save hangs or fails goes to no new try" with scenarios {
+  is_hung = each(false, true)
+  (keys, help) = each(("ur", [false, false]), ("urh", [false, true]))
+  at_home(() => {
+    window = open()
+    play(window, "1r")
+    set_disk_fault(if is_hung { :stalled("/home") } else { :full })
+    play(window, "h")
+    play(window, keys)
+    set_disk_fault(:ok)
+    quit(window)
+    expect saved_help() == help
+  })
+}
+
 test "neither an idle window nor an older copy brings back the help of a try that was undone"
     with scenarios {
   is_copy_put_back = each(false, true)

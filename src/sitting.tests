@@ -8,7 +8,7 @@ import extra/tui
 import ./app { App }
 import ./kitchen { Glass, Kitchen, Pot }
 import ./ledger { Unsaved }
-import ./merge { Hints, merged }
+import ./merge { Work, merged }
 import ./progress { Progress }
 import ./rounds { Round, rounds }
 import ./save_format
@@ -317,8 +317,7 @@ fn frame_of(edit session: ui.Session, edit state: view.State) -> tui.Frame {
 
 // Returns the sitting that a new game would open with, once the changes so far had been saved.
 fn after_coming_back() -> App {
-  (changes, hints) = (Unsaved.unsaved()?.changes, Unsaved.unsaved()?.hints else Hints {})
-  saved = merged(Progress {}, changes, Progress {}, hints, Clock.now())
+  saved = merged(Progress {}, Unsaved.begin_save() else Work {}, Clock.now())
   App.resumed(save_format.decode(save_format.encode(saved))) else panic("the save was refused")
 }
 

@@ -110,17 +110,20 @@ fn Transcript.is_help_possible(self, tries: [Play]) -> Bool {
   true
 }
 
-pub fn Transcript.helped_tries(self) -> List<Size> {
-  var numbers = List<Size>()
+// Some of a round's tries, by their numbers.
+pub type Tries = Set<Size>
+
+pub fn Transcript.helped_tries(self) -> Tries {
+  var numbers: Tries = Set()
   for number, is_helped in @help {
-    if is_helped { numbers.push(number) }
+    if is_helped { numbers.add(number) }
   }
 
   numbers
 }
 
 // Marks each of these tries as helped, unless there's no such try or it's past helping.
-pub fn Transcript.add_help(edit self, try_numbers: [Size], start: Kitchen) {
+pub fn Transcript.add_help(edit self, try_numbers: Tries, start: Kitchen) {
   claim self == Transcript { ..old self, help: @help }
   claim every number, is_helped in old @help {
     if is_helped { @help.get(number) == true }

@@ -30,7 +30,7 @@ test "any game is played back with its position, its time, its help and all its 
   // Another window's hint can name any try, and mustn't get the save refused.
   var hinted = of(played)
   for try_number in reverse 0..played.try_number + 2 {
-    hinted.add_help([try_number], start)
+    hinted.add_help(Set.of([try_number]), start)
     expect hinted.is_possible(start)
   }
 
