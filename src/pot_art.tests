@@ -1,7 +1,4 @@
-fn brightness(color: Color) -> Int {
-  :rgb(red, green, blue) = color else panic("tea colors are RGB")
-  Int(red) + green + blue
-}
+import ./reading { brightness }
 
 test "every tea darkens with each minute, and goes on darkening once it's bitter" {
   tea = each(Tea.all)

@@ -1,67 +1,30 @@
 // These tests run the real main on a simulated machine, with a terminal for each window.
 import codec
 import system
-import extra/tui
 import server/scenarios {
-  HostProcess, main_host, move_clock, read_file_bytes, remove_file, set_disk_fault, start_command,
-  wait, write_file,
+  HostProcess, main_host, move_clock, read_file_bytes, remove_file, set_disk_fault, wait,
+  write_file,
+}
+import ./machine {
+  at_home, come_back, copy_of_save, ctrl_z, cut_power, in_six, is_suspended, is_warning, open,
+  press, quit, saved_help, screen, star, until_drawn, until_saved, usual_save, wait_for_suspension,
 }
 import ./main
+import ./reading { expect_to_show, squeezed }
 import ./save_format
-
-pub const usual_save = "/home/me/.local/state/tea-by-sandglass/progress"
-const star = "1a a"
-const in_six = "1 1a a"
-
-pub fn at_home(scene: fn()) {
-  scenarios.run(main.main, autostart: false, settings: ["HOME=/home/me"], scene)
-}
-
-fn screen(window: HostProcess) -> Text {
-  var pane = tui.Pane.new(80, 24, 0)
-  _ = pane.push(window.terminal_output().bytes)
-  pane.frame(0).text()
-}
-
-// This waits for the frame after the keys too, which is the first that can show how a save went.
-fn press(window: HostProcess, keys: Str) {
-  window.type_text(keys)
-  wait(20ms)
-}
-
-pub fn open(arguments: Str = "") -> HostProcess {
-  window = start_command(arguments, has_terminal: true)
-  wait(10ms)
-  window
-}
-
-pub fn quit(window: HostProcess) {
-  window.type_text("q")
-  expect window.wait_for_exit(1s) == 0
-}
-
-fn come_back(window: HostProcess, arguments: Str = "") -> HostProcess {
-  quit(window)
-  open(arguments)
-}
-
-fn expect_to_show(window: HostProcess, texts: [Str]) {
-  shown = screen(window)
-  for text in texts { expect shown.contains(text) }
-}
 
 test "coming back finds the round, the marks and every step to undo" with scenarios {
   at_home(() => {
     var window = open()
-    press(window, "{star}nnn12 ar2")
+    press(window, "{star}nnn12 ar2", until_drawn)
     window = come_back(window)
-    expect_to_show(window, ["Round 4 of", "Clock 0 min", "▲0 ▼4", "▲7 ▼0", "★············"])
-    press(window, "uu")
-    expect_to_show(window, ["Clock 4 min", "▲0 ▼4", "▲3 ▼4", "steeped 0"])
-    press(window, "uuu")
-    expect_to_show(window, ["Clock 0 min", "▲4 ▼0", "▲0 ▼7"])
-    press(window, "u")
-    expect_to_show(window, ["▲0 ▼4", "▲0 ▼7"])
+    expect_to_show(screen(window), ["Round 4 of", "Clock 0 min", "▲0 ▼4", "▲7 ▼0", "★············"])
+    press(window, "uu", until_drawn)
+    expect_to_show(screen(window), ["Clock 4 min", "▲0 ▼4", "▲3 ▼4", "steeped 0"])
+    press(window, "uuu", until_drawn)
+    expect_to_show(screen(window), ["Clock 0 min", "▲4 ▼0", "▲0 ▼7"])
+    press(window, "u", until_drawn)
+    expect_to_show(screen(window), ["▲0 ▼4", "▲0 ▼7"])
     quit(window)
   })
 }
@@ -69,16 +32,16 @@ test "coming back finds the round, the marks and every step to undo" with scenar
 test "my time is kept, and only a faster win changes it" with scenarios {
   at_home(() => {
     var window = open()
-    press(window, in_six)
-    expect_to_show(window, ["Best 3 min   Yours 6 min", "•············"])
+    press(window, in_six, until_drawn)
+    expect_to_show(screen(window), ["Best 3 min   Yours 6 min", "•············"])
     before = screen(window)
     window = come_back(window)
     expect screen(window) == before
-    press(window, "r{star}")
-    expect_to_show(window, ["Yours 3 min", "★············"])
-    press(window, "r{in_six}u")
+    press(window, "r{star}", until_drawn)
+    expect_to_show(screen(window), ["Yours 3 min", "★············"])
+    press(window, "r{in_six}u", until_drawn)
     window = come_back(window)
-    expect_to_show(window, ["ready!", "Clock 6 min", "Yours 3 min", "★············"])
+    expect_to_show(screen(window), ["ready!", "Clock 6 min", "Yours 3 min", "★············"])
     quit(window)
   })
 }
@@ -86,10 +49,10 @@ test "my time is kept, and only a faster win changes it" with scenarios {
 test "the game opens with no hint, refusal, help or menu" with scenarios {
   at_home(() => {
     var window = open()
-    press(window, "a")
+    press(window, "a", until_drawn)
     before = screen(window)
     for key in ["h", " ", "?", "mn"] {
-      press(window, key)
+      press(window, key, until_drawn)
       expect screen(window) != before
       window = come_back(window)
       expect screen(window) == before
@@ -103,8 +66,8 @@ test "the last keys are saved when the terminal closes or a signal comes" with s
   ending = each(0..3)
   at_home(() => {
     var window = open()
-    press(window, "1a")
-    press(window, " a")
+    press(window, "1a", until_drawn)
+    press(window, " a", until_drawn)
     if ending == 0 {
       window.close_input()
     } else {
@@ -113,7 +76,7 @@ test "the last keys are saved when the terminal closes or a signal comes" with s
 
     expect window.wait_for_exit(1s) is not none
     window = open()
-    expect_to_show(window, ["perfect", "★············"])
+    expect_to_show(screen(window), ["perfect", "★············"])
     quit(window)
   })
 }
@@ -121,13 +84,18 @@ test "the last keys are saved when the terminal closes or a signal comes" with s
 test "two windows keep the faster time, and the steps from the later change" with scenarios {
   at_home(() => {
     (first, second) = (open(), open())
-    press(first, "{star}n12 a a")
+    press(first, "{star}n12 a a", until_drawn)
     quit(first)
-    press(second, "{in_six}n")
+    press(second, "{in_six}n", until_drawn)
     window = come_back(second)
-    expect_to_show(window, ["Round 2 of", "Served in 5 minutes", "Yours 5 min", "★★···········"])
-    press(window, "p")
-    expect_to_show(window, ["Served in 6 minutes", "Clock 6 min", "Yours 3 min"])
+    expect_to_show(screen(window), [
+      "Round 2 of",
+      "Served in 5 minutes",
+      "Yours 5 min",
+      "★★···········",
+    ])
+    press(window, "p", until_drawn)
+    expect_to_show(screen(window), ["Served in 6 minutes", "Clock 6 min", "Yours 3 min"])
     quit(window)
   })
 }
@@ -135,28 +103,23 @@ test "two windows keep the faster time, and the steps from the later change" wit
 test "a window whose keys change nothing leaves the save alone" with scenarios {
   at_home(() => {
     (first, second) = (open(), open())
-    press(first, "1an")
+    press(first, "1an", until_drawn)
     quit(first)
-    saved = read_file_bytes(usual_save) else panic("nothing was saved")
-    press(second, "ur 3mnm")
+    saved = copy_of_save()
+    press(second, "ur 3mnm", until_drawn)
     quit(second)
     expect read_file_bytes(usual_save) == saved
   })
-}
-
-fn saved_help() -> List<Bool> {
-  contents = read_file_bytes(usual_save) else panic("nothing was saved")
-  (save_format.decode(contents) catch _ { panic("it's refused") }).entries[0].transcript.help
 }
 
 test "a hint that helps no new try leaves the save alone" with scenarios {
   keys = each("2a ", star, "h1")
   at_home(() => {
     var window = open()
-    press(window, keys)
+    press(window, keys, until_drawn)
     window = come_back(window)
     remove_file(usual_save)
-    press(window, "h")
+    press(window, "h", until_drawn)
     quit(window)
     expect read_file_bytes(usual_save) is none
   })
@@ -172,7 +135,7 @@ test "a try's help is saved within a second, and not as a later try's" with scen
   ]
   (keys, help) = each(cases)
   at_home(() => {
-    press(open(), keys)
+    press(open(), keys, until_drawn)
     wait(1s)
     cut_power()
     expect saved_help() == help
@@ -189,13 +152,13 @@ test "a hint keeps another window's steps and round, and helps the try that they
   (keys, position, help) = each(cases)
   at_home(() => {
     (first, second) = (open(), open())
-    press(first, "{keys}n")
+    press(first, "{keys}n", until_drawn)
     quit(first)
-    press(second, "h")
+    press(second, "h", until_drawn)
     window = come_back(second)
-    expect_to_show(window, ["Round 2 of"])
-    press(window, "p")
-    expect_to_show(window, [position])
+    expect_to_show(screen(window), ["Round 2 of"])
+    press(window, "p", until_drawn)
+    expect_to_show(screen(window), [position])
     quit(window)
     expect saved_help() == help
   })
@@ -204,10 +167,10 @@ test "a hint keeps another window's steps and round, and helps the try that they
 test "a hint in a try that another window's steps replaced helps no other" with scenarios {
   at_home(() => {
     (first, second) = (open(), open())
-    press(second, "1r")
-    press(first, "2")
+    press(second, "1r", until_drawn)
+    press(first, "2", until_drawn)
     quit(first)
-    press(second, "h")
+    press(second, "h", until_drawn)
     quit(second)
     expect saved_help() == [false]
   })
@@ -216,10 +179,10 @@ test "a hint in a try that another window's steps replaced helps no other" with 
 test "help that can't be saved is warned of, and is saved once that works" with scenarios {
   at_home(() => {
     window = open()
-    press(window, "1")
+    press(window, "1", until_drawn)
     wait(1s)
     set_disk_fault(:full)
-    press(window, "h")
+    press(window, "h", until_drawn)
     expect is_warning(window)
     set_disk_fault(:ok)
     quit(window)
@@ -241,10 +204,10 @@ test "coming back changes no star, earned or still to be earned" with scenarios 
   )
   at_home(() => {
     var window = open()
-    press(window, before)
+    press(window, before, until_drawn)
     window = come_back(window)
-    press(window, after)
-    expect_to_show(window, ["{mark}············"])
+    press(window, after, until_drawn)
+    expect_to_show(screen(window), ["{mark}············"])
     shown = screen(window)
     window = come_back(window)
     expect screen(window) == shown
@@ -257,11 +220,11 @@ test "two windows keep the better mark, whichever is saved first" with scenarios
   (early, late) = each((better, worse), (worse, better))
   at_home(() => {
     (first, second) = (open(), open())
-    press(first, early)
+    press(first, early, until_drawn)
     quit(first)
-    press(second, late)
+    press(second, late, until_drawn)
     window = come_back(second)
-    expect_to_show(window, ["{mark}············", "Yours 3 min"])
+    expect_to_show(screen(window), ["{mark}············", "Yours 3 min"])
     quit(window)
   })
 }
@@ -269,17 +232,17 @@ test "two windows keep the better mark, whichever is saved first" with scenarios
 test "a hint that comes while a save is being written is saved too" with scenarios {
   at_home(() => {
     var window = open()
-    press(window, "1")
+    press(window, "1", until_drawn)
     wait(1s)
     set_disk_fault(:stalled("/home"))
-    press(window, "a")
-    press(window, "h")
+    press(window, "a", until_drawn)
+    press(window, "h", until_drawn)
     set_disk_fault(:ok)
     wait(1s)
     window.signal(:kill)
     window = open()
-    press(window, " a")
-    expect_to_show(window, ["☆············"])
+    press(window, " a", until_drawn)
+    expect_to_show(screen(window), ["☆············"])
     quit(window)
   })
 }
@@ -294,8 +257,8 @@ test "a hint and a win that are saved at the same moment lose nothing" with scen
     })
 
     window = open()
-    press(window, "m")
-    expect_to_show(window, ["★☆···········"])
+    press(window, "m", until_drawn)
+    expect_to_show(screen(window), ["★☆···········"])
     quit(window)
     expect saved_help() == [false]
   })
@@ -311,9 +274,9 @@ fn expect_refusal(arguments: Str, path: Str, why: Str) {
 test "a bad save is refused and left as it is" with scenarios {
   at_home(() => {
     window = open()
-    press(window, star)
+    press(window, star, until_drawn)
     quit(window)
-    saved = read_file_bytes(usual_save) else panic("nothing was saved")
+    saved = copy_of_save()
     cases: List<(Text, Text, List<u8>, Text)> = [
       ("", usual_save, saved[..saved.size - 1], "it's cut short or damaged"),
       ("", usual_save, [], "it's empty"),
@@ -335,13 +298,13 @@ test "a bad save is refused and left as it is" with scenarios {
 test "--save with a new name starts a new game, and leaves the usual save alone" with scenarios {
   at_home(() => {
     var window = open()
-    press(window, star)
+    press(window, star, until_drawn)
     window = come_back(window, "--save other")
-    saved = read_file_bytes(usual_save) else panic("nothing was saved")
-    expect_to_show(window, ["·············"])
-    press(window, "n")
+    saved = copy_of_save()
+    expect_to_show(screen(window), ["·············"])
+    press(window, "n", until_drawn)
     window = come_back(window, "--save other")
-    expect_to_show(window, ["Round 2 of"])
+    expect_to_show(screen(window), ["Round 2 of"])
     quit(window)
     expect read_file_bytes(usual_save) == saved
   })
@@ -355,7 +318,7 @@ test "the save is under XDG_STATE_HOME, unless that's empty" with scenarios {
     settings: ["HOME=/home/me", "XDG_STATE_HOME={state}"],
     () => {
       window = open()
-      press(window, "n")
+      press(window, "n", until_drawn)
       quit(window)
       expect read_file_bytes(path) is not none
     },
@@ -367,43 +330,36 @@ test "Ctrl-C saves while the sand falls, and a kill loses nothing that's a secon
   loses_power = each(false, true)
   at_home(() => {
     var window = open()
-    press(window, "2a")
-    press(window, " ")
-    expect_to_show(window, ["The sand falls"])
+    press(window, "2a", until_drawn)
+    press(window, " ", until_drawn)
+    expect_to_show(screen(window), ["The sand falls"])
     window.type_text("\x03")
     expect window.wait_for_exit(1s) == 130
     window = open()
-    expect_to_show(window, ["Clock 5 min", "bitter at 5", "The green tea is bitter"])
-    press(window, "1")
+    expect_to_show(screen(window), ["Clock 5 min", "bitter at 5", "The green tea is bitter"])
+    press(window, "1", until_drawn)
     window.type_text("uu")
     wait(1s)
     if loses_power { cut_power() } else { window.signal(:kill) }
     window = open()
-    expect_to_show(window, ["Clock 0 min", "steeped 0"])
+    expect_to_show(screen(window), ["Clock 0 min", "steeped 0"])
     quit(window)
   })
 }
-
-fn cut_power() {
-  main_host().power_loss()
-  main_host().start()
-}
-
-fn is_warning(window: HostProcess) -> Bool { screen(window).starts_with("Not saved") }
 
 test "play goes on while saving fails, and everything is saved once it works" with scenarios {
   keys = each("n", "")
   at_home(() => {
     var window = open("--save tea")
     set_disk_fault(:full)
-    press(window, star)
+    press(window, star, until_drawn)
     expect is_warning(window)
     wait(1s)
     set_disk_fault(:ok)
-    press(window, keys)
+    press(window, keys, until_drawn)
     expect is_warning(window) == keys.is_empty()
     window = come_back(window, "--save tea")
-    expect_to_show(window, ["Round {1 + keys.size} of", "★············"])
+    expect_to_show(screen(window), ["Round {1 + keys.size} of", "★············"])
     quit(window)
   })
 }
@@ -418,7 +374,7 @@ test "q says why progress is still unsaved, and exits with 1" with scenarios {
   at_home(() => {
     window = open("--save tea")
     set_disk_fault(:full)
-    press(window, star)
+    press(window, star, until_drawn)
     expect_unsaved_at_quit(window, "tea: {system.FsError.full}")
   })
 }
@@ -428,7 +384,7 @@ test "with nowhere to save, the game warns from the start" with scenarios {
     var window = open()
     expect is_warning(window)
     window = come_back(window)
-    press(window, "{star}m")
+    press(window, "{star}m", until_drawn)
     expect is_warning(window)
     expect_unsaved_at_quit(window, "there's nowhere to save it, so set HOME or use --save FILE")
   })
@@ -438,16 +394,16 @@ test "a save that goes bad during play is left alone until it's moved away" with
   is_moved = each(false, true)
   at_home(() => {
     var window = open()
-    press(window, star)
+    press(window, star, until_drawn)
     wait(1s)
     write_file(usual_save, "milk")
-    press(window, "n1")
+    press(window, "n1", until_drawn)
     wait(1s)
     expect is_warning(window)
     if is_moved {
       remove_file(usual_save)
       window = come_back(window)
-      expect_to_show(window, ["Round 2 of", "▲3 ▼0", "★············"])
+      expect_to_show(screen(window), ["Round 2 of", "▲3 ▼0", "★············"])
       quit(window)
     } else {
       expect_unsaved_at_quit(
@@ -464,12 +420,12 @@ test "keys work while the disk hangs, and those pressed during a save are saved 
   delay = each(2s, 15s)
   at_home(() => {
     var window = open()
-    press(window, "1")
+    press(window, "1", until_drawn)
     wait(1s)
     set_disk_fault(:stalled("/home"))
-    press(window, "a")
-    press(window, " a")
-    expect_to_show(window, ["perfect"])
+    press(window, "a", until_drawn)
+    press(window, " a", until_drawn)
+    expect_to_show(screen(window), ["perfect"])
     wait(delay)
     expect is_warning(window) == (delay > 10s)
     set_disk_fault(:ok)
@@ -477,7 +433,7 @@ test "keys work while the disk hangs, and those pressed during a save are saved 
     expect not is_warning(window)
     window.signal(:kill)
     window = open()
-    expect_to_show(window, ["perfect"])
+    expect_to_show(screen(window), ["perfect"])
     quit(window)
   })
 }
@@ -486,13 +442,13 @@ test "a change that's saved late doesn't replace a later one, but its time count
   at_home(() => {
     (first, second) = (open(), open())
     set_disk_fault(:full)
-    press(first, "{star}n")
+    press(first, "{star}n", until_drawn)
     wait(1s)
     set_disk_fault(:ok)
-    press(second, "2")
+    press(second, "2", until_drawn)
     quit(second)
     window = come_back(first)
-    expect_to_show(window, ["Round 1 of", "▲5 ▼0", "waiting", "Yours 3 min"])
+    expect_to_show(screen(window), ["Round 1 of", "▲5 ▼0", "waiting", "Yours 3 min"])
     quit(window)
   })
 }
@@ -501,13 +457,13 @@ test "setting the date back loses nothing" with scenarios {
   by = each(50ms, 24h)
   at_home(() => {
     var window = open()
-    press(window, "1")
+    press(window, "1", until_drawn)
     move_clock(0s - by)
-    press(window, "2n")
+    press(window, "2n", until_drawn)
     wait(1s)
     window = come_back(window)
-    press(window, "p")
-    expect_to_show(window, ["Round 1 of", "▲3 ▼0", "▲5 ▼0"])
+    press(window, "p", until_drawn)
+    expect_to_show(screen(window), ["Round 1 of", "▲3 ▼0", "▲5 ▼0"])
     quit(window)
   })
 }
@@ -522,8 +478,8 @@ test "two windows that save at the same moment lose nothing" with scenarios {
     })
 
     window = open()
-    press(window, "m")
-    rows = screen(window).lines()[2..5].map(line => line.words().list().join(" "))
+    press(window, "m", until_drawn)
+    rows = screen(window).lines()[2..5].map(line => squeezed(line))
     expect rows == ["★ 1 First cup 3 min", "★ 2 Mind the gap 5 min", "· 3 Three guests under way"]
     quit(window)
   })
@@ -534,7 +490,7 @@ test "no kill, power cut or disk fault takes a saved star away, with two windows
   set_time_limit(120s)
   at_home(() => {
     (first, second) = (open(), open())
-    press(first, star)
+    press(first, star, until_drawn)
     wait(1s)
     simulate(() => {
       first.type_text("r{in_six}q")
@@ -544,43 +500,35 @@ test "no kill, power cut or disk fault takes a saved star away, with two windows
 
     cut_power()
     window = open()
-    expect_to_show(window, ["Yours 3 min", "★············"])
+    expect_to_show(screen(window), ["Yours 3 min", "★············"])
 
     // A window that was killed or couldn't save may have lost its last keys.
     if first.exit_code() == 0 and second.exit_code() == 0 {
-      expect_to_show(window, ["Served in 6 minutes"])
+      expect_to_show(screen(window), ["Served in 6 minutes"])
     }
 
     quit(window)
   })
 }
 
-// Leaves time for the keys to be saved.
-pub fn play(window: HostProcess, keys: Str) {
-  window.type_text(keys)
-  wait(1s)
-}
-
-fn copy_of_save() -> List<u8> { read_file_bytes(usual_save) else panic("nothing was saved") }
-
 test "a hint in a save that's written anew doesn't wipe a round" with scenarios {
   set_back_by = each(0s, 1h)
   at_home(() => {
     (first, second) = (open(), open())
-    play(first, "1a n")
+    press(first, "1a n", until_saved)
     remove_file(usual_save)
     move_clock(0s - set_back_by)
-    play(second, "h")
-    play(first, "1")
+    press(second, "h", until_saved)
+    press(first, "1", until_saved)
     quit(second)
     window = come_back(first)
-    expect_to_show(window, ["Round 2 of", "▲3 ▼0"])
-    play(window, "p")
-    expect_to_show(window, ["Clock 3 min", "ready!"])
-    play(window, "uu")
-    expect_to_show(window, ["Clock 0 min", "▲3 ▼0", "waiting"])
-    play(window, "u")
-    expect_to_show(window, ["Clock 0 min", "▲0 ▼3", "waiting"])
+    expect_to_show(screen(window), ["Round 2 of", "▲3 ▼0"])
+    press(window, "p", until_saved)
+    expect_to_show(screen(window), ["Clock 3 min", "ready!"])
+    press(window, "uu", until_saved)
+    expect_to_show(screen(window), ["Clock 0 min", "▲3 ▼0", "waiting"])
+    press(window, "u", until_saved)
+    expect_to_show(screen(window), ["Clock 0 min", "▲0 ▼3", "waiting"])
     quit(window)
   })
 }
@@ -588,21 +536,21 @@ test "a hint in a save that's written anew doesn't wipe a round" with scenarios 
 test "a save that's written anew with older steps gets the later ones back" with scenarios {
   at_home(() => {
     first = open()
-    play(first, "1")
+    press(first, "1", until_saved)
     second = open()
-    play(first, "ha n")
+    press(first, "ha n", until_saved)
     remove_file(usual_save)
-    play(second, "nn1")
+    press(second, "nn1", until_saved)
     quit(second)
-    play(first, "1")
+    press(first, "1", until_saved)
     window = come_back(first)
-    expect_to_show(window, ["Round 2 of"])
-    play(window, "m")
+    expect_to_show(screen(window), ["Round 2 of"])
+    press(window, "m", until_saved)
     expect screen(window).lines()[4].contains("under way")
-    play(window, "mp")
-    expect_to_show(window, ["ready!"])
-    play(window, "a")
-    expect_to_show(window, ["☆············"])
+    press(window, "mp", until_saved)
+    expect_to_show(screen(window), ["ready!"])
+    press(window, "a", until_saved)
+    expect_to_show(screen(window), ["☆············"])
     quit(window)
   })
 }
@@ -610,16 +558,16 @@ test "a save that's written anew with older steps gets the later ones back" with
 test "an older copy that's put back during play costs no step or help" with scenarios {
   at_home(() => {
     var window = open()
-    play(window, "1")
+    press(window, "1", until_saved)
     older = copy_of_save()
-    play(window, "han")
+    press(window, "han", until_saved)
     write_file(usual_save, older)
-    play(window, "2")
+    press(window, "2", until_saved)
     window = come_back(window)
-    play(window, "p")
-    expect_to_show(window, ["steeped 0"])
-    play(window, " a")
-    expect_to_show(window, ["☆············"])
+    press(window, "p", until_saved)
+    expect_to_show(screen(window), ["steeped 0"])
+    press(window, " a", until_saved)
+    expect_to_show(screen(window), ["☆············"])
     quit(window)
   })
 }
@@ -628,18 +576,18 @@ test "steps from before the date was set back don't return once it has caught up
   is_moved = each(false, true)
   at_home(() => {
     var first = open()
-    play(first, "1")
+    press(first, "1", until_saved)
     move_clock(0s - 1h)
     first = come_back(first)
     second = open()
-    play(first, "a")
+    press(first, "a", until_saved)
     move_clock(2h)
     if is_moved { remove_file(usual_save) }
-    play(second, "np")
+    press(second, "np", until_saved)
     quit(second)
-    if is_moved { play(first, "np") }
+    if is_moved { press(first, "np", until_saved) }
     window = come_back(first)
-    expect_to_show(window, ["steeped 0"])
+    expect_to_show(screen(window), ["steeped 0"])
     quit(window)
   })
 }
@@ -656,13 +604,16 @@ test "help stays through the changes of a window that hasn't seen the hint" with
   )
   at_home(() => {
     (first, second) = (open(), open())
-    play(first, hinted)
+    press(first, hinted, until_saved)
     quit(first)
-    for keys in changes.split('|') { play(second, keys) }
+    for keys in changes.split('|') { press(second, keys, until_saved) }
     window = come_back(second)
-    if changes == "1|a" { expect_to_show(window, ["▲3 ▼0", "▲0 ▼5", "steeped 0"]) }
-    play(window, rest)
-    expect_to_show(window, ["{mark}············"])
+    if changes == "1|a" {
+      expect_to_show(screen(window), ["▲3 ▼0", "▲0 ▼5", "steeped 0"])
+    }
+
+    press(window, rest, until_saved)
+    expect_to_show(screen(window), ["{mark}············"])
     quit(window)
   })
 }
@@ -671,12 +622,12 @@ test "help that went to another file is added to the later steps" with scenarios
   is_copy_put_back = each(false, true)
   at_home(() => {
     first = open()
-    play(first, "1")
+    press(first, "1", until_saved)
     (second, older) = (open(), copy_of_save())
-    play(first, "h")
+    press(first, "h", until_saved)
     if is_copy_put_back { write_file(usual_save, older) } else { remove_file(usual_save) }
-    play(second, "a")
-    play(first, "n")
+    press(second, "a", until_saved)
+    press(first, "n", until_saved)
     expect saved_help() == [true]
   })
 }
@@ -685,9 +636,9 @@ test "a hint is kept though the change after it is saved too late to count" with
   at_home(() => {
     (first, second) = (open(), open())
     set_disk_fault(:full)
-    play(first, "h2")
+    press(first, "h2", until_saved)
     set_disk_fault(:ok)
-    play(second, "1")
+    press(second, "1", until_saved)
     quit(first)
     expect saved_help() == [true]
   })
@@ -698,12 +649,16 @@ test "undoing a restart still ends its try's help" with scenarios {
   at_home(() => {
     var window = open()
     for some_keys in keys.split('|') {
-      if some_keys == "q" { window = come_back(window) } else { play(window, some_keys) }
+      if some_keys == "q" {
+        window = come_back(window)
+      } else {
+        press(window, some_keys, until_saved)
+      }
     }
 
     window = come_back(window)
-    play(window, star)
-    expect_to_show(window, ["★············"])
+    press(window, star, until_saved)
+    expect_to_show(screen(window), ["★············"])
     quit(window)
   })
 }
@@ -713,10 +668,10 @@ test "help that's undone while its save hangs or fails goes to no new try" with 
   (keys, help) = each(("ur", [false, false]), ("urh", [false, true]))
   at_home(() => {
     window = open()
-    play(window, "1r")
+    press(window, "1r", until_saved)
     set_disk_fault(if is_hung { :stalled("/home") } else { :full })
-    play(window, "h")
-    play(window, keys)
+    press(window, "h", until_saved)
+    press(window, keys, until_saved)
     set_disk_fault(:ok)
     quit(window)
     expect saved_help() == help
@@ -728,11 +683,11 @@ test "neither an idle window nor an older copy brings back the help of a try tha
   is_copy_put_back = each(false, true)
   at_home(() => {
     first = open()
-    play(first, "1rh")
+    press(first, "1rh", until_saved)
     (second, older) = (open(), copy_of_save())
-    play(first, "ur")
+    press(first, "ur", until_saved)
     if is_copy_put_back { write_file(usual_save, older) }
-    play(if is_copy_put_back { first } else { second }, "n")
+    press(if is_copy_put_back { first } else { second }, "n", until_saved)
     expect saved_help() == [false, false]
   })
 }
@@ -741,55 +696,37 @@ test "steps don't lose to those that they replaced, though those had replaced a 
     with scenarios {
   at_home(() => {
     (first, second) = (open(), open())
-    play(first, "2")
+    press(first, "2", until_saved)
     remove_file(usual_save)
-    play(second, "1")
-    play(first, "np")
+    press(second, "1", until_saved)
+    press(first, "np", until_saved)
     remove_file(usual_save)
     move_clock(0s - 1h)
-    play(second, "a")
+    press(second, "a", until_saved)
     move_clock(each(2h, 0s - 1h))
-    play(first, "np")
-    expect_to_show(come_back(first), ["steeped 0"])
+    press(first, "np", until_saved)
+    expect_to_show(screen(come_back(first)), ["steeped 0"])
   })
-}
-
-pub const ctrl_z = "\x1a"
-
-// The game gives the terminal back to the shell as it's suspended.
-fn is_suspended(window: HostProcess) -> Bool {
-  window.terminal_output().split_text("\x1b[?1049").last()?.starts_with("l") == true
-}
-
-// On this machine its other tasks would run on, so this stops them as a real one does.
-pub fn wait_for_suspension(window: HostProcess, limit: Duration) {
-  for _ in 0..limit.ms() / 5 {
-    if is_suspended(window) { break }
-    wait(5ms)
-  }
-
-  expect is_suspended(window)
-  window.signal(:stop)
 }
 
 test "a win just before Ctrl-Z is saved" with scenarios {
   is_killed = each(false, true)
   at_home(() => {
     first = open()
-    press(first, "1a ")
+    press(first, "1a ", until_drawn)
     first.type_text("a{ctrl_z}")
     wait_for_suspension(first, 1s)
     wait(2s)
-    expect_to_show(open(), ["★············", "Yours 3 min"])
+    expect_to_show(screen(open()), ["★············", "Yours 3 min"])
     if is_killed {
       first.signal(:kill)
-      expect_to_show(open(), ["★············", "Yours 3 min"])
+      expect_to_show(screen(open()), ["★············", "Yours 3 min"])
     } else {
       first.signal(:cont)
       wait(1s)
-      expect_to_show(first, ["perfect"])
-      play(first, "u")
-      expect_to_show(first, ["ready!"])
+      expect_to_show(screen(first), ["perfect"])
+      press(first, "u", until_saved)
+      expect_to_show(screen(first), ["ready!"])
     }
   })
 }
@@ -798,9 +735,9 @@ test "Ctrl-Z suspends the game though saving fails or hangs, and it then warns" 
   (is_hung, delay) = each((false, 0s), (true, 0s), (true, 4s))
   at_home(() => {
     window = open()
-    play(window, "1")
+    press(window, "1", until_saved)
     set_disk_fault(if is_hung { :stalled("/home") } else { :full })
-    press(window, "a")
+    press(window, "a", until_drawn)
     wait(delay)
     window.type_text(" a{ctrl_z}")
     if is_hung {
@@ -813,35 +750,35 @@ test "Ctrl-Z suspends the game though saving fails or hangs, and it then warns" 
     wait(1s)
     expect is_warning(window)
     set_disk_fault(:ok)
-    expect_to_show(come_back(window), ["★············"])
+    expect_to_show(screen(come_back(window)), ["★············"])
   })
 }
 
 test "Ctrl-Z waits for a slow save, and then for the keys that came during it" with scenarios {
   at_home(() => {
     window = open()
-    play(window, "1")
+    press(window, "1", until_saved)
     set_disk_fault(:stalled("/home"))
-    play(window, "a")
-    play(window, " a{ctrl_z}")
+    press(window, "a", until_saved)
+    press(window, " a{ctrl_z}", until_saved)
     expect not is_suspended(window)
     set_disk_fault(:ok)
     wait_for_suspension(window, 100ms)
-    expect_to_show(open(), ["★············"])
+    expect_to_show(screen(open()), ["★············"])
   })
 }
 
 test "a signal ends a game whose Ctrl-Z is waiting for a save" with scenarios {
   at_home(() => {
     window = open()
-    play(window, "1")
+    press(window, "1", until_saved)
     set_disk_fault(:stalled("/home"))
-    play(window, "a a{ctrl_z}")
+    press(window, "a a{ctrl_z}", until_saved)
     window.signal(:term)
     wait(1s)
     set_disk_fault(:ok)
     expect window.wait_for_exit(1s) is not none
-    expect_to_show(open(), ["★············"])
+    expect_to_show(screen(open()), ["★············"])
   })
 }
 
@@ -859,18 +796,18 @@ test "a hint doesn't choose the opening round after the date is set back" with s
   time_before_hint = each(0s, 2h)
   at_home(() => {
     earlier = open()
-    play(earlier, "1")
+    press(earlier, "1", until_saved)
     quit(earlier)
     move_clock(0s - 1h)
     (first, second) = (open(), open())
-    play(first, "nn1")
+    press(first, "nn1", until_saved)
     quit(first)
     move_clock(time_before_hint)
-    play(second, "h")
+    press(second, "h", until_saved)
     window = come_back(second)
-    expect_to_show(window, ["Round 3 of", "▲4 ▼0"])
-    play(window, "ppa a")
-    expect_to_show(window, ["☆············"])
+    expect_to_show(screen(window), ["Round 3 of", "▲4 ▼0"])
+    press(window, "ppa a", until_saved)
+    expect_to_show(screen(window), ["☆············"])
     quit(window)
   })
 }
@@ -878,18 +815,18 @@ test "a hint doesn't choose the opening round after the date is set back" with s
 test "a hint that comes during a save doesn't save that round's visit again" with scenarios {
   at_home(() => {
     earlier = open()
-    play(earlier, "1")
+    press(earlier, "1", until_saved)
     quit(earlier)
     move_clock(0s - 1h)
     (first, second) = (open(), open())
     set_disk_fault(:stalled("/home"))
-    press(first, "n")
-    press(first, "h")
+    press(first, "n", until_drawn)
+    press(first, "h", until_drawn)
     set_disk_fault(:ok)
     wait(50ms)
-    play(second, "nn")
+    press(second, "nn", until_saved)
     quit(first)
-    expect_to_show(come_back(second), ["Round 3 of"])
+    expect_to_show(screen(come_back(second)), ["Round 3 of"])
   })
 }
 
@@ -897,20 +834,20 @@ test "a hint that retries a failed save doesn't make it the latest, after the da
     with scenarios {
   at_home(() => {
     earlier = open()
-    play(earlier, "1")
+    press(earlier, "1", until_saved)
     quit(earlier)
     move_clock(0s - 1h)
     (first, second) = (open(), open())
     set_disk_fault(:full)
-    play(first, "2n")
+    press(first, "2n", until_saved)
     set_disk_fault(:ok)
-    play(second, "ann")
-    play(first, "h")
+    press(second, "ann", until_saved)
+    press(first, "h", until_saved)
     quit(first)
     window = come_back(second)
-    expect_to_show(window, ["Round 3 of"])
-    play(window, "pp")
-    expect_to_show(window, ["▲0 ▼5", "steeped 0"])
+    expect_to_show(screen(window), ["Round 3 of"])
+    press(window, "pp", until_saved)
+    expect_to_show(screen(window), ["▲0 ▼5", "steeped 0"])
   })
 }
 
@@ -919,15 +856,15 @@ test "help doesn't lapse for steps that the same save replaces" with scenarios {
     each(("1r", "2", "r", star), ("1", in_six, "u", "uuuuu{star}"))
   at_home(() => {
     (first, second) = (open(), open())
-    play(first, before_hint)
-    play(second, without_try)
+    press(first, before_hint, until_saved)
+    press(second, without_try, until_saved)
     remove_file(usual_save)
-    play(first, "h")
+    press(first, "h", until_saved)
     quit(first)
-    play(second, with_try)
+    press(second, with_try, until_saved)
     window = come_back(second)
-    play(window, rest)
-    expect_to_show(window, ["☆············"])
+    press(window, rest, until_saved)
+    expect_to_show(screen(window), ["☆············"])
   })
 }
 
@@ -956,14 +893,14 @@ test "a save from before the tidying opens with its marks, its steps and each tr
   at_home(() => {
     write_file(usual_save, codec.from_hex(save_with_lineages.join("")) else panic("it's hex"))
     window = open()
-    expect_to_show(window, ["Round 3 of", "☆★···········"])
+    expect_to_show(screen(window), ["Round 3 of", "☆★···········"])
     expect glasses(window) == "▲0 ▼4 ▲7 ▼0"
-    play(window, "u1{finish}")
-    expect_to_show(window, ["☆★☆··········"])
-    play(window, "u".repeat(13))
+    press(window, "u1{finish}", until_saved)
+    expect_to_show(screen(window), ["☆★☆··········"])
+    press(window, "u".repeat(13), until_saved)
     expect glasses(window) == "▲4 ▼0 ▲0 ▼7"
-    play(window, finish)
-    expect_to_show(window, ["☆★★··········"])
+    press(window, finish, until_saved)
+    expect_to_show(screen(window), ["☆★★··········"])
     quit(window)
   })
 }
@@ -980,14 +917,14 @@ test "a missing folder for --save isn't made, and saving works once it's there" 
     var window = open("--save missing/tea")
     wait(1s)
     expect not is_warning(window)
-    play(window, star)
+    press(window, star, until_saved)
     expect is_warning(window)
     expect not main_host().edit_disk((edit disk) => disk.is_folder("missing"))
     main_host().edit_disk((edit disk) => disk.folders["missing"] = true)
-    play(window, "n")
+    press(window, "n", until_saved)
     expect not is_warning(window)
     window = come_back(window, "--save missing/tea")
-    expect_to_show(window, ["Round 2 of", "★············"])
+    expect_to_show(screen(window), ["Round 2 of", "★············"])
     quit(window)
   })
 }
@@ -995,7 +932,7 @@ test "a missing folder for --save isn't made, and saving works once it's there" 
 test "Ctrl-C says why progress is still unsaved, and exits with 130" with scenarios {
   at_home(() => {
     window = open("--save missing/tea")
-    play(window, "1")
+    press(window, "1", until_saved)
     window.type_text("\x03")
     expect window.wait_for_exit(1s) == 130
     expect window.terminal_output()
@@ -1008,19 +945,19 @@ test "closing the menu keeps a hint and goes nowhere, but Enter goes to the roun
     with scenarios {
   at_home(() => {
     (first, second) = (open(), open())
-    play(first, "nn")
+    press(first, "nn", until_saved)
     quit(first)
-    play(second, "hmm")
-    expect_to_show(second, ["Hint: press"])
+    press(second, "hmm", until_saved)
+    expect_to_show(screen(second), ["Hint: press"])
     third = open()
-    expect_to_show(third, ["Round 3 of"])
-    play(second, "m\r")
+    expect_to_show(screen(third), ["Round 3 of"])
+    press(second, "m\r", until_saved)
     expect not screen(second).contains("Hint")
     quit(third)
     window = come_back(second)
-    expect_to_show(window, ["Round 1 of"])
-    play(window, star)
-    expect_to_show(window, ["☆············"])
+    expect_to_show(screen(window), ["Round 1 of"])
+    press(window, star, until_saved)
+    expect_to_show(screen(window), ["☆············"])
     quit(window)
   })
 }

@@ -3,6 +3,7 @@
 import extra/tui { Color }
 import ./animation { Motion }
 import ./kitchen { Kitchen, Pot }
+import ./reading { brightness }
 import ./rounds { rounds }
 
 // The counter as it's drawn: the text of each row, and the color of each pixel that has one.
@@ -131,11 +132,6 @@ fn tea_seen(
   }
 
   counts.entry_list().max_by(entry => entry.value)?.key else panic("no tea is drawn")
-}
-
-fn brightness(color: Color) -> Int {
-  :rgb(red, green, blue) = color else panic("tea colors are RGB")
-  Int(red) + green + blue
 }
 
 test "each pot is drawn darker with every minute, and its cup gets the same tea" {

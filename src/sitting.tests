@@ -10,6 +10,7 @@ import ./kitchen { Glass, Kitchen, Pot }
 import ./ledger { Unsaved }
 import ./merge { Work, merged }
 import ./progress { Progress }
+import ./reading { squeezed }
 import ./rounds { Round, rounds }
 import ./save_format
 import ./solver
@@ -164,7 +165,7 @@ fn Model.press(edit self, key: Char) {
 }
 
 fn expect_to_match(screen: Str, model: Model, has_pictures: Bool) {
-  lines = screen.lines().map(line => line.words().list().join(" "))
+  lines = screen.lines().map(line => squeezed(line))
   expect lines[0]
     == "Round {model.round + 1} of 13: {rounds[model.round].title} {model.marks().join("")}"
   yours = if model.times[model.round] is some(time) { " Yours {time} min" } else { "" }
@@ -269,7 +270,7 @@ fn Model.bears_out(self, said: Str) -> Bool {
 fn remark_on(screen: Str) -> Text {
   lines = screen.lines()
   end = lines.find_where(line => line.contains("Space let it fall")) else panic("no list of keys")
-  lines[end - 3..end].join(" ").words().list().join(" ")
+  squeezed(lines[end - 3..end].join(" "))
 }
 
 // Whatever the game chooses to say has to be true, and a win or a spoiled pot can't go unsaid.

@@ -1,5 +1,6 @@
 // A Session runs the view with no terminal.
 import ./kitchen { Move }
+import ./reading { expect_to_show, squeezed }
 import ./solver
 
 type Sitting { state: State = State {}, session: ui.Session = ui.Session.new((80, 24)) }
@@ -162,11 +163,6 @@ test "Enter moves on only after a win" {
 test "undo and restart put the screen back" {
   expect screen_after(each("12a u", "12a \x7f", "12a \x08")) == screen_after("12a")
   expect screen_after("12a r") == screen_after("") and screen_after("u") == screen_after("")
-}
-
-// Each of these has to be on the screen.
-fn expect_to_show(screen: Str, texts: [Str]) {
-  for text in texts { expect screen.contains(text) }
 }
 
 test "undo takes a restart back, and then the moves before it" {
@@ -503,8 +499,6 @@ test "no keys break the game, or win it ahead of the best time" (choices: List<u
 const up = "\x1b[A"
 const down = "\x1b[B"
 const escape = "\x1b"
-
-fn squeezed(line: Str) -> Text { line.words().list().join(" ") }
 
 fn menu_rows(screen: Str) -> List<Text> {
   screen.lines()[2..2 + rounds.size].map(line => squeezed(line))

@@ -4,9 +4,9 @@ import server/scenarios {
   HostProcess, move_clock, read_file_bytes, remove_file, set_disk_fault, wait, write_file,
 }
 import ./game { Action }
-import ./progress { Progress }
-import ./save_format
-import ./saving { at_home, ctrl_z, open, quit, usual_save, wait_for_suspension }
+import ./machine {
+  at_home, ctrl_z, open, quit, real_save, saved_help, usual_save, wait_for_suspension,
+}
 
 // Flips can't win a round, or put its best time out of reach.
 type Key = flip | undo | restart | hint | other_round
@@ -61,16 +61,14 @@ data World {
   was_save_replaced: Bool = false,
 }
 
-fn real_save() -> Progress {
-  contents = read_file_bytes(usual_save) else return Progress {}
-  save_format.decode(contents) catch _ { panic("it's refused") }
-}
-
 fn opened_on(file: Save) -> Window {
   Window {
     process: open(),
     round: real_save().visit.round,
-    tables: List.filled_by(2, at => Table { actions: real_actions(at), helped: real_help(at) }),
+    tables: List.filled_by(2, at => Table {
+      actions: real_actions(at),
+      helped: helped_in_save(at),
+    }),
     known: file,
   }
 }
@@ -81,9 +79,9 @@ fn real_actions(round: Size) -> List<Action> {
 
 fn real_date(round: Size) -> Moment { real_save().entries.get(round)?.at else Moment.epoch() }
 
-fn real_help(round: Size) -> Set<Size> {
+fn helped_in_save(round: Size) -> Set<Size> {
   var helped = Set<Size>()
-  for number, is_helped in real_save().entries.get(round)?.transcript.help else [] {
+  for number, is_helped in saved_help(round) {
     if is_helped { helped.add(number) }
   }
 
@@ -217,10 +215,10 @@ fn expect_to_match_model(steps: [Step]) {
       expect real_save().visit.round == world.file.visit.round
       for round, version in world.file.rounds {
         expect real_actions(round) == version.actions
-        expect real_help(round).has_all(version.helped())
+        expect helped_in_save(round).has_all(version.helped())
 
         // Help that has lapsed in one file may come back from another.
-        if not world.was_save_replaced { expect real_help(round) == version.helped() }
+        if not world.was_save_replaced { expect helped_in_save(round) == version.helped() }
       }
     }
   })
@@ -284,7 +282,7 @@ test "one window's save has just its own help, however its keys fall into saves"
       window.press(key)
       if not pauses { continue }
       wait(1s)
-      for round, shown in window.tables { expect real_help(round) == shown.helped }
+      for round, shown in window.tables { expect helped_in_save(round) == shown.helped }
     }
   })
 }
@@ -336,7 +334,7 @@ test "every key is saved by the time that the shell has the terminal back" (
 
     expect real_save().visit.round == window.round
     for round, shown in window.tables {
-      expect Table { actions: real_actions(round), helped: real_help(round) } == shown
+      expect Table { actions: real_actions(round), helped: helped_in_save(round) } == shown
     }
   })
 }
