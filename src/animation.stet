@@ -3,6 +3,7 @@ import math
 import ./kitchen { Kitchen }
 import ./play { Play }
 
+pub const frame_time = 33ms
 const time_to_turn = 240ms
 const time_per_minute = 300ms
 

@@ -6,6 +6,7 @@
 import extra/term_ui as ui
 import extra/tui
 import ./app { App }
+import ./fake_screen { Sitting }
 import ./kitchen { Glass, Kitchen, Pot }
 import ./ledger { Unsaved }
 import ./merge { Work, merged }
@@ -312,10 +313,6 @@ fn expect_true_readiness(frame: tui.Frame, counter: Counter) {
   }
 }
 
-fn frame_of(edit session: ui.Session, edit state: view.State) -> tui.Frame {
-  session.render((edit provider) => with ui.View = edit provider { view.show(edit state) })
-}
-
 // Returns the sitting that a new game would open with, once the changes so far had been saved.
 fn after_coming_back() -> App {
   saved = merged(Progress {}, Unsaved.begin_save() else Work {}, Clock.now())
@@ -324,28 +321,28 @@ fn after_coming_back() -> App {
 
 // A q quits and comes back, which makes no difference to the model.
 fn play_on_both(keys: Str, has_pictures: Bool) {
-  var model = Model.new(), state = view.State {}
-  var session = ui.Session.new(if has_pictures { (80, 24) } else { (60, 16) })
+  var model = Model.new()
+  var sitting = Sitting { session: ui.Session.new(if has_pictures { (80, 24) } else { (60, 16) }) }
   for key in keys.chars {
     is_move = model.counter().after(key) is not none
     model.press(key)
     if key == 'q' {
-      state = view.State { app: after_coming_back() }
+      sitting.state = view.State { app: after_coming_back() }
     } else {
-      session.send_keys("{key}")
+      sitting.session.send_keys("{key}")
     }
 
-    var frame = frame_of(edit session, edit state)
+    var frame = sitting.frame()
 
     // This is often enough to see every minute go by, and both halves of a turn.
-    while session.next_timeout() is not none {
+    while sitting.session.next_timeout() is not none {
       expect_true_readiness(frame, model.counter())
-      session.advance(200ms)
-      frame = frame_of(edit session, edit state)
+      sitting.session.advance(200ms)
+      frame = sitting.frame()
     }
 
-    session.advance(10s)
-    frame = frame_of(edit session, edit state)
+    sitting.session.advance(10s)
+    frame = sitting.frame()
     expect_to_match(frame.text(), model, has_pictures)
     expect_true_remark(frame.text(), model, is_move)
   }

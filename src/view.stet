@@ -1,7 +1,7 @@
 // What the screen shows, and what each key does.
 import extra/term_ui as ui
 import extra/tui { Run }
-import ./animation { Snapshot }
+import ./animation { Snapshot, frame_time }
 import ./app { App, Command, Medal }
 import ./autosave { Autosave }
 import ./captions { Caption }
@@ -24,7 +24,6 @@ pub data State {
   selected: RoundIndex? = none,
 }
 
-const frame_time = 33ms
 const header_rows = 2
 const max_remark_rows = 3
 const remark_margin = 2
