@@ -24,25 +24,25 @@ type Step =
 // A try's help, as it was saved after one key. Keys are numbered in the order they were pressed.
 data Help { key: Size, try_number: Size }
 
+// The key that left a round's steps, or chose the round that the game opens on.
+data Cause {
+  key: Size = 0,
+  // The date that it was saved with. This only tells it from another that left the same thing.
+  at: Moment = Moment.epoch(),
+  replaced: Set<Size> = Set.of([0]),
+}
+
 // A round as one change left it.
 data Version {
   actions: List<Action> = [],
-  key: Size = 0,
-  // The date that it was saved with. This only tells it from another with the same steps.
-  at: Moment = Moment.epoch(),
-  replaced: Set<Size> = Set.of([0]),
+  cause: Cause = Cause {},
   help: Set<Help> = Set(),
   // The help whose try has since been missing from the steps.
   lapsed: Set<Help> = Set(),
 }
 
 // The round that the game opens on.
-data Visit {
-  round: Size = 0,
-  key: Size = 0,
-  at: Moment = Moment.epoch(),
-  replaced: Set<Size> = Set.of([0]),
-}
+data Visit { round: Size = 0, cause: Cause = Cause {} }
 
 // Only the first two rounds are played.
 data Save { rounds: List<Version> = [Version {}, Version {}], visit: Visit = Visit {} }
@@ -90,27 +90,36 @@ fn helped_in_save(round: Size) -> Set<Size> {
 
 fn last_try(actions: [Action]) -> Size { actions.count(action => action is :restart) }
 
-// Once the date has been set back, no program could order two changes that went to separate files.
-// So there the model takes whichever the game kept, as it does if two saves chose differently.
-fn World.later(self, one: Version, other: Version, round: Size) -> Version {
+// Once the date has been set back, no program could order two keys that went to separate files. So
+// there the model takes whichever the game kept, as it does if two saves chose differently.
+fn World.later(self, one: Cause, other: Cause, kept_at: Moment) -> Cause {
   (early, late) = if one.key < other.key { (one, other) } else { (other, one) }
   is_unknown =
     @was_date_set_back and (not late.replaced.has(early.key) or early.replaced.has(late.key))
-  kept = if is_unknown and real_date(round) != late.at { early } else { late }
-  Version {
-    ..kept,
-    replaced: one.replaced.union(other.replaced),
-    help: one.help.union(other.help),
-    lapsed: one.lapsed.union(other.lapsed),
-  }
+  kept = if is_unknown and kept_at != late.at { early } else { late }
+  Cause { ..kept, replaced: one.replaced.union(other.replaced) }
 }
 
-fn World.later_visit(self, one: Visit, other: Visit) -> Visit {
-  (early, late) = if one.key < other.key { (one, other) } else { (other, one) }
-  is_unknown =
-    @was_date_set_back and (not late.replaced.has(early.key) or early.replaced.has(late.key))
-  kept = if is_unknown and real_save().visit.at != late.at { early } else { late }
-  Visit { ..kept, replaced: one.replaced.union(other.replaced) }
+fn Cause.replaced_by(self, key: Size, at: Moment) -> Cause {
+  Cause { key, at, replaced: @replaced.union(Set.of([key])) }
+}
+
+// Gives the file whatever a window knew that's later, and all the help that it knew of.
+fn World.put_back(edit self, known: Save) {
+  for round, theirs in known.rounds {
+    ours = @file.rounds[round]
+    cause = @later(ours.cause, theirs.cause, real_date(round))
+    @file.rounds[round] = Version {
+      actions: if cause.key == ours.cause.key { ours.actions } else { theirs.actions },
+      cause,
+      help: ours.help.union(theirs.help),
+      lapsed: ours.lapsed.union(theirs.lapsed),
+    }
+  }
+
+  cause = @later(@file.visit.cause, known.visit.cause, real_save().visit.at)
+  if cause.key != @file.visit.cause.key { @file.visit.round = known.visit.round }
+  @file.visit.cause = cause
 }
 
 fn Version.let_help_lapse(edit self) {
@@ -152,15 +161,10 @@ fn World.press(edit self, seat: Seat, key: Key) {
   after = copy @windows[seat].tables[round]
   if after == before and key is not :other_round { return }
 
-  for at in 0..2 {
-    @file.rounds[at] = @later(@file.rounds[at], @windows[seat].known.rounds[at], at)
-  }
-
-  @file.visit = @later_visit(@file.visit, @windows[seat].known.visit)
+  @put_back(@windows[seat].known)
   if key is not :hint {
-    (@file.visit.round, @file.visit.key) = (@windows[seat].round, @key_count)
-    @file.visit.at = real_save().visit.at
-    @file.visit.replaced.add(@key_count)
+    cause = @file.visit.cause.replaced_by(@key_count, real_save().visit.at)
+    @file.visit = Visit { round: @windows[seat].round, cause }
   }
 
   edit version = @file.rounds[round]
@@ -169,9 +173,9 @@ fn World.press(edit self, seat: Seat, key: Key) {
   }
 
   if after.actions != before.actions {
-    (version.actions, version.key, version.at) = (after.actions, @key_count, real_date(round))
+    version.actions = after.actions
+    version.cause = version.cause.replaced_by(@key_count, real_date(round))
     for try_number in after.helped { version.help.add(Help { key: @key_count, try_number }) }
-    version.replaced.add(@key_count)
   }
 
   for edit saved in @file.rounds { saved.let_help_lapse() }
