@@ -10,7 +10,7 @@ import ./solvable { every_round_can_be_solved }
 import ./solver { solves }
 
 // The best that the player has done in a round, from worst to best.
-pub type Medal = unserved | served | matched_with_help | matched_best
+pub type Mark = unserved | served | matched_with_help | matched_best
 
 pub type Command =
   | make(Move)
@@ -45,7 +45,7 @@ pub type App {
   // Nobody is told what to press in a try that could still earn a solid star.
   claim if @notice is some(:hint(_)) { @game.is_helped or @game.is_won() }
 
-  // Nothing makes the player's time or score in a round worse, so nothing takes a medal away.
+  // Nothing makes the player's time or score in a round worse, so nothing takes a mark away.
   claim every method {
     every index: RoundIndex {
       @own_time(index) == faster_of(@own_time(index), (old self).own_time(index))
@@ -54,7 +54,7 @@ pub type App {
   }
 
 // What a win deserves. Either star is for a time that no play could beat.
-pub spec fn medal_for(best_win: Score?, index: RoundIndex) -> Medal {
+pub spec fn mark_for(best_win: Score?, index: RoundIndex) -> Mark {
   win = best_win else return :unserved
   is_unbeaten = every other: Play {
     if solves(other, rounds[index].kitchen()) { other.clock >= win.time }
@@ -155,8 +155,8 @@ pub fn App.own_time(self, index: RoundIndex) -> Size? {
 
 pub spec fn App.score_in(self, index: RoundIndex) -> Score? { (try @game_in(index)).own_score() }
 
-pub fn App.medal(self, index: RoundIndex) -> Medal {
-  claim result == medal_for(@score_in(index), index)
+pub fn App.mark(self, index: RoundIndex) -> Mark {
+  claim result == mark_for(@score_in(index), index)
 
   opened = @game_in(index) else return :unserved
   time = opened.own_time() else return :unserved
@@ -164,7 +164,7 @@ pub fn App.medal(self, index: RoundIndex) -> Medal {
   if opened.is_win_helped { :matched_with_help } else { :matched_best }
 }
 
-pub fn App.medals(self) -> List<Medal> { List.filled_by(rounds.size, index => @medal(index)) }
+pub fn App.marks(self) -> List<Mark> { List.filled_by(rounds.size, index => @mark(index)) }
 
 // The round isn't won, and has a move standing since its start or its last restart.
 pub fn App.is_under_way(self, index: RoundIndex) -> Bool {
@@ -254,8 +254,8 @@ pub fn App.obey(edit self, command: Command) -> Effect {
 
   // A helped try never earns a solid star, in its own round or any other.
   claim every at: RoundIndex {
-    if medal_for(@score_in(at), at) is :matched_best and (at != index or help.last() == true) {
-      medal_for((old self).score_in(at), at) is :matched_best
+    if mark_for(@score_in(at), at) is :matched_best and (at != index or help.last() == true) {
+      mark_for((old self).score_in(at), at) is :matched_best
     }
   }
 

@@ -35,7 +35,7 @@ test "a restart is a step even if the moves before it changed nothing" {
   expect screen_after("11ruu") == screen_after("1")
 }
 
-test "a win can be undone too, and its medal and time stay" {
+test "a win can be undone too, and its mark and time stay" {
   expect screen_after("12a auu")
     == screen_after("12a")
       .replace("·············", "★············")

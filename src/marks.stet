@@ -1,8 +1,8 @@
-// The mark that stands for a round's medal, in the header and in the menu.
-import ./app { Medal }
+// How each mark is drawn, in the header and in the menu.
+import ./app { Mark }
 import ./tone { Tone }
 
-pub table of(medal: Medal) -> (Str, Tone) {
+pub table look_of(mark: Mark) -> (Str, Tone) {
   :unserved          => ("·", :quiet)
   :served            => ("•", :good)
   :matched_with_help => ("☆", :active)

@@ -9,7 +9,7 @@ test "a weak or a bitter pot earns nothing" {
   expect screen_after(each("aa\r", "2a a\r")).contains("·············")
 }
 
-test "a slow win earns less, and doesn't take a better medal away" {
+test "a slow win earns less, and doesn't take a better mark away" {
   expect screen_after("{to_green_and_black}{in_twelve}").contains("···•·")
   expect screen_after("{to_green_and_black}{in_twelve}r{in_nine}").contains("···★·")
   expect screen_after("{to_green_and_black}{in_nine}r{in_twelve}").contains("···★·")

@@ -30,9 +30,9 @@ pub fn show(app: App, selected: RoundIndex, columns: Size, rows: Size) {
 
 // The title gets only the columns that the rest of its row leaves.
 fn show_row(app: App, index: RoundIndex, is_selected: Bool, columns: Size) {
-  (mark, tone) = marks.of(app.medal(index))
+  (symbol, tone) = marks.look_of(app.mark(index))
   number = "{index + 1}".pad_start(2)
-  start: List<Run> = [run(mark, tone, is_selected), run(" {number}", :plain, is_selected)]
+  start: List<Run> = [run(symbol, tone, is_selected), run(" {number}", :plain, is_selected)]
   var end = List<Run>()
   if app.own_time(index) is some(time) { end.push(run("  {time} min", :strong, is_selected)) }
   if app.is_under_way(index) { end.push(run("  under way", :active, is_selected)) }

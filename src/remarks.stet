@@ -66,7 +66,7 @@ fn on_win(app: App) -> Remark {
     "{served}, but it can be done in {best}. Press r to try again, or Enter to go on."
   } else if app.game.is_helped {
     "{served}, the best time, with a hint. Press r to try without, or Enter to go on."
-  } else if app.medals().all(medal => medal is :matched_with_help | :matched_best) {
+  } else if app.marks().all(mark => mark is :matched_with_help | :matched_best) {
     "{served}, and that's the best time in every round. Sit down and have a cup yourself."
   } else {
     "{served}, and nobody could do it faster. Press Enter to go on."

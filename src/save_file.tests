@@ -28,7 +28,7 @@ test "what two windows add is loaded together" {
   _ = file.add(Work { changes: change(3, flipped) })
   (loaded, _) = file.load()
   expect loaded.round_index == 3 and loaded.game.play.kitchen.glasses[0].top == 4
-  expect loaded.medal(0) == :matched_best and loaded.own_time(0) == 3
+  expect loaded.mark(0) == :matched_best and loaded.own_time(0) == 3
 }
 
 test "a save that's moved away is written again in full" {
@@ -65,7 +65,7 @@ const save_without_help = [
 test "an older save keeps its stars and its steps, and none of its tries is helped" {
   Fs.files["state/tea/progress"] = codec.from_hex(save_without_help.join("")) else panic("it's hex")
   var loaded = file.load().0
-  expect loaded.medals()[..3] == [:matched_best, :served, :unserved] and loaded.own_time(1) == 7
+  expect loaded.marks()[..3] == [:matched_best, :served, :unserved] and loaded.own_time(1) == 7
   for _ in 0..2 {
     expect not loaded.game.is_helped and loaded.obey(:undo) == :rewound
   }
@@ -73,5 +73,5 @@ test "an older save keeps its stars and its steps, and none of its tries is help
   expect loaded.game.is_won() and not loaded.game.is_helped
 
   _ = file.add(Work { changes: change(0, Transcript { ..starred, is_win_helped: true }) })
-  expect file.load().0.medal(0) == :matched_best
+  expect file.load().0.mark(0) == :matched_best
 }

@@ -2,7 +2,7 @@
 import extra/term_ui as ui
 import extra/tui { Run }
 import ./animation { Snapshot, frame_time }
-import ./app { App, Command, Medal }
+import ./app { App, Command, Mark }
 import ./autosave { Autosave }
 import ./captions { Caption }
 import ./help
@@ -202,9 +202,9 @@ fn title_row(app: App, columns: Size) {
   }
 
   var round_marks = List<Run>()
-  for at, medal in app.medals() {
-    (mark, tone) = marks.of(medal)
-    round_marks.push(run(mark, tone, is_selected: at == app.round_index))
+  for at, mark in app.marks() {
+    (symbol, tone) = marks.look_of(mark)
+    round_marks.push(run(symbol, tone, is_selected: at == app.round_index))
   }
 
   ui.row(gap: 1, () => {

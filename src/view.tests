@@ -27,7 +27,7 @@ test "every round's best time can be matched from the keyboard" {
     best = solver.fastest(round.kitchen()) else panic("it has a solution")
     screen = sitting.press(best.moves().map(move => "{key_for(move)}").join(""))
     expect screen.contains("Clock {best.clock} min   Best {best.clock} min")
-    expect sitting.state.app.medal(index) == :matched_best
+    expect sitting.state.app.mark(index) == :matched_best
     expect screen.contains("best time in every round") == (index == rounds.size - 1)
     _ = sitting.press("\r")
   }
