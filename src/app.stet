@@ -1,6 +1,6 @@
 // A sitting: which round is on the table, and how the others were left. It knows nothing about
 // the screen.
-import ./game { Game, faster_of }
+import ./game { Game }
 import ./kitchen { Move, Pot }
 import ./play { Play }
 import ./progress { Progress }
@@ -45,11 +45,10 @@ pub type App {
   // Nobody is told what to press in a try that could still earn a solid star.
   claim if @notice is some(:hint(_)) { @game.is_helped or @game.is_won() }
 
-  // Nothing makes the player's time or score in a round worse, so nothing takes a mark away.
+  // Nothing makes the player's score in a round worse, so nothing takes a time or a mark away.
   claim every method {
     every index: RoundIndex {
-      @own_time(index) == faster_of(@own_time(index), (old self).own_time(index))
-        and @score_in(index) == better_of(@score_in(index), (old self).score_in(index))
+      @score_in(index) == better_of(@score_in(index), (old self).score_in(index))
     }
   }
 
@@ -145,6 +144,8 @@ fn App.game_in(self, index: RoundIndex) -> read Game? {
 
 // Returns the time of the player's fastest win in any round.
 pub fn App.own_time(self, index: RoundIndex) -> Size? {
+  claim result == @score_in(index)?.time
+
   // Some play serves the round in just that time, so it's never under the best.
   claim if result is some(time) {
     any play: Play { solves(play, rounds[index].kitchen()) and play.clock == time }
@@ -239,14 +240,7 @@ pub fn App.obey(edit self, command: Command) -> Effect {
     }
   }
 
-  // The player's time only changes when a move wins its round faster.
-  claim every at: RoundIndex {
-    has_won = result is :moved and at == index and @game.is_won()
-    @own_time(at)
-      == faster_of((old self).own_time(at), if has_won { @game.play.clock } else { none })
-  }
-
-  // So does their score, when a move wins faster, or as fast and without help.
+  // The player's score only changes when a move wins its round faster, or as fast and without help.
   claim every at: RoundIndex {
     earned = if result is :moved and at == index { @game.winning_score() } else { none }
     @score_in(at) == better_of((old self).score_in(at), earned)

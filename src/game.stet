@@ -107,6 +107,7 @@ pub fn Game.best_time(self) -> Size {
 
 // Returns the time of the player's fastest win, or none before the first.
 pub fn Game.own_time(self) -> Size? {
+  claim result == @own_score()?.time
   claim if result is some(time) { time >= @best_time() }
 
   @fastest_win?.clock
@@ -119,16 +120,6 @@ pub spec fn Game.winning_score(self) -> Score? {
   if @is_won() { Score { time: @play.clock, is_helped: @is_helped } } else { none }
 }
 
-// Any time is faster than none.
-pub fn is_faster(time: Size?, other: Size?) -> Bool {
-  minutes = time else return false
-  other is not some(other_minutes) or minutes < other_minutes
-}
-
-pub spec fn faster_of(time: Size?, other: Size?) -> Size? {
-  if time is some(first) and other is some(second) { min(first, second) } else { time else other }
-}
-
 // Returns false if the move isn't possible. A win stops the clock, so no move follows one.
 pub fn Game.make(edit self, move: Move) -> Bool {
   claim result == ((old @play).kitchen.allows(move) and not (old self).is_won())
@@ -137,9 +128,6 @@ pub fn Game.make(edit self, move: Move) -> Bool {
   } else {
     self == old self
   }
-
-  claim @own_time()
-    == faster_of((old self).own_time(), if result and @is_won() { @play.clock } else { none })
 
   // A win is scored by the help of its own try, which no move changes.
   claim @own_score()

@@ -12,7 +12,7 @@
 // 4. It adds the window's new hints, which wait for the chosen steps for the same reason.
 //
 // So a round's steps come whole from one side, and its best win and its help from any.
-import ./game { Action, faster_of }
+import ./game { Action }
 import ./lineage { Lineage }
 import ./progress { Entry, Progress, Visit }
 import ./rounds { RoundIndex, rounds }
@@ -151,10 +151,6 @@ spec fn later_actions(
 // Keeps the later visit and each round's later steps, out of the save's and a window's own. Each
 // round keeps the better win either way.
 fn keep_later(edit saved: Progress, own: Progress, origin: Origin, now: Moment) {
-  claim every index: RoundIndex {
-    saved.time_in(index) == faster_of((old saved).time_in(index), own.time_in(index))
-  }
-
   claim every index: RoundIndex {
     saved.score_in(index) == better_of((old saved).score_in(index), own.score_in(index))
   }

@@ -1,9 +1,19 @@
-// How good a win is.
+// How fast a win is, and how good.
 
 pub data Score { time: Size, is_helped: Bool }
 
 // Returns none if there's been no win.
 pub fn of(time: Size?, is_helped: Bool) -> Score? { Score { time: try time, is_helped } }
+
+// Any time is faster than none.
+pub fn is_faster(time: Size?, other: Size?) -> Bool {
+  minutes = time else return false
+  other is not some(other_minutes) or minutes < other_minutes
+}
+
+spec fn faster_of(time: Size?, other: Size?) -> Size? {
+  if time is some(first) and other is some(second) { min(first, second) } else { time else other }
+}
 
 // The faster win is better, and of two as fast, the one without help. Any win is better than none.
 pub fn is_better(score: Score?, other: Score?) -> Bool {
@@ -15,6 +25,9 @@ pub fn is_better(score: Score?, other: Score?) -> Bool {
 }
 
 pub spec fn better_of(score: Score?, other: Score?) -> Score? {
+  // So whatever is claimed of the better score holds of the faster time too.
+  claim result?.time == faster_of(score?.time, other?.time)
+
   (some(first), some(second)) = (score, other) else return score else other
   if first.time < second.time { return first }
   if second.time < first.time { return second }

@@ -2,10 +2,10 @@
 //
 // It's read back by playing it again under the game's own rules. So whatever one says, it can't
 // give a position or a time that no play could reach.
-import ./game { Action, Game, is_faster }
+import ./game { Action, Game }
 import ./kitchen { Kitchen, Move }
 import ./play { Play }
-import ./score { Score, is_better }
+import ./score { Score, is_better, is_faster }
 import ./trail {
   Trail, as_actions, is_best_of, is_step, is_trail, is_unbeaten, is_win, restarted, score_of,
   step_has_one_outcome, tries_of,
@@ -22,7 +22,11 @@ pub data Transcript {
   is_win_helped: Bool = false,
 }
 
-pub fn Transcript.score(self) -> Score? { score.of(@time, @is_win_helped) }
+pub fn Transcript.score(self) -> Score? {
+  claim result?.time == @time
+
+  score.of(@time, @is_win_helped)
+}
 
 pub spec fn Transcript.is_of(self, played: Game) -> Bool {
   @actions == played.history()
