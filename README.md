@@ -62,7 +62,7 @@ The save is `tea-by-sandglass/progress`, under `$XDG_STATE_HOME` or else `~/.loc
 - Undo gives back the glasses, pots and clock from before each move and each restart, one at a time, all the way to the start of the round. A restart with no move to take back leaves no step (src/game.stet).
 
 **For the 13 rounds**
-- Every round can be solved, and has a key for every allowed move (src/solvable.stet, src/keys.stet).
+- Every round can be solved, and has a key for every allowed move (src/solvable.stet, src/move_keys.stet).
 - The best time that the header writes is that of the round on the table (src/app.stet, src/view.stet).
 - An allowed move is always made, until the round is won. Only a move, undo or restart changes a round, and it changes no other. So a round is found as it was left, with all its steps to undo.
 - Your time is that of a real win, so it's never under the best, and only a faster win changes it. Either star is for a time that nothing could beat, and a dot for any other. No command makes a mark worse.

@@ -1,6 +1,6 @@
 // The words that go with each glass and pot.
 import ./animation { Motion }
-import ./keys { glass_keys, pot_keys }
+import ./move_keys { glass_keys, pot_keys }
 import ./kitchen { Glass, Pot }
 import ./play { Play }
 import ./tone { Tone }
@@ -48,7 +48,7 @@ pub proof fn ready_pot_pours_perfectly(play: Play, elapsed: Duration, at: Size) 
   require at < seen.kitchen.pots.size and at < pot_keys.size
   require of_pot(at, seen.kitchen.pots[at], seen.motion).state == "ready!"
 
-  claim keys.move_for(play.kitchen, pot_keys[at]) == :pour(at)
+  claim move_keys.move_for(play.kitchen, pot_keys[at]) == :pour(at)
   claim play.kitchen.allows(:pour(at))
   claim play.kitchen.after(:pour(at)).pots[at].is_perfect()
 }

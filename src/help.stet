@@ -1,8 +1,9 @@
 // The rules and the keys, shown over the counter.
 import extra/term_ui as ui
 import extra/tui
-import ./keyboard
-import ./tone { Tone, run, wrapped_rows }
+import ./key_presses
+import ./tone { Tone, run }
+import ./measure
 
 const rules = "Pour every pot after exactly its time, as early on the clock as you can. Time stands still at the start and whenever a glass runs out. ▲ is the minutes of sand on top of a glass and ▼ the minutes below, and a flip swaps them."
 
@@ -31,8 +32,10 @@ fn rows_needed(columns: Size) -> Int {
   inside = min(columns, max_columns) - border_columns
   border_rows
     + gaps
-    + [rules, saving, closing].sum(text => wrapped_rows([run(text, :plain)], inside))
-    + key_list.sum(((_, action)) => wrapped_rows([run(action, :plain)], inside - key_columns))
+    + [rules, saving, closing].sum(text => measure.wrapped_rows([run(text, :plain)], inside))
+    + key_list.sum(
+      ((_, action)) => measure.wrapped_rows([run(action, :plain)], inside - key_columns)
+    )
 }
 
 fn contents() {
@@ -53,8 +56,8 @@ fn contents() {
 // The widget takes the arrows and the page keys by itself.
 fn scrolling_contents() {
   ui.scroll("text", () => ui.column(gap: 1, contents))
-  if keyboard.is_typed('n') { ui.scroll_by("text", 1) }
-  if keyboard.is_typed('p') { ui.scroll_by("text", -1) }
+  if key_presses.is_typed('n') { ui.scroll_by("text", 1) }
+  if key_presses.is_typed('p') { ui.scroll_by("text", -1) }
 }
 
 // Returns true when the player closes it.
@@ -74,7 +77,7 @@ pub fn dialog(columns: Size, rows: Size) -> Bool {
         is_closed = true
       }
 
-      if keyboard.is_typed('q') { ui.quit() }
+      if key_presses.is_typed('q') { ui.quit() }
     },
   )
 

@@ -4,7 +4,8 @@ import extra/tui { Run }
 import ./app { App }
 import ./marks
 import ./rounds { RoundIndex, rounds }
-import ./tone { run, width }
+import ./tone { run }
+import ./measure
 
 // The longest row has room to spare in this many columns.
 const max_columns = 48
@@ -37,7 +38,7 @@ fn show_row(app: App, index: RoundIndex, is_selected: Bool, columns: Size) {
   if app.own_time(index) is some(time) { end.push(run("  {time} min", :strong, is_selected)) }
   if app.is_under_way(index) { end.push(run("  under way", :active, is_selected)) }
 
-  title = fitted(" {rounds[index].title}", columns - width(start + end))
+  title = fitted(" {rounds[index].title}", columns - measure.width(start + end))
   ui.styled_text(start + [run(title, :plain, is_selected)] + end, wraps: false)
 }
 

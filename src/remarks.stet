@@ -1,6 +1,6 @@
 // What the game says under the counter.
 import ./app { App }
-import ./keys
+import ./move_keys
 import ./kitchen { Pot, Tea }
 import ./tone { Tone }
 
@@ -48,7 +48,7 @@ pub fn of(app: App) -> Remark {
     some(:refused(:wait)) => Remark { text: "No sand is running. Flip a glass first." }
     some(:refused(_)) => Remark { text: "That pot has been poured. Press u to undo." }
     some(:hint(moves)) => Remark {
-      text: "Hint: press {moves.map(move => keys.name_for(move)).join(", then ")}.",
+      text: "Hint: press {moves.map(move => move_keys.name_for(move)).join(", then ")}.",
       tone: :active,
     }
     some(:best_out_of_reach) => Remark {

@@ -3,7 +3,7 @@
 // The prover can't run a solution, so the build types each one and writes down where its moves
 // lead. The prover then checks those walkthroughs against the rules, and takes nothing in them on
 // trust.
-import ./keys
+import ./move_keys
 import ./kitchen { Kitchen, Move }
 import ./play { Play, can_go_on }
 import ./rounds { Round, RoundIndex, rounds }
@@ -15,7 +15,7 @@ data Stride { from: Position, move: Move, to: Position }
 fn walkthrough_of(round: Round) -> List<Stride> {
   var walkthrough = List<Stride>(), from = Position { kitchen: round.kitchen(), clock: 0 }
   for key in round.solution.chars {
-    move = keys.move_for(from.kitchen, key) else panic("{round.title} has no key {key}")
+    move = move_keys.move_for(from.kitchen, key) else panic("{round.title} has no key {key}")
     to = Position {
       kitchen: from.kitchen.after(move),
       clock: from.clock + from.kitchen.minutes_for(move),
@@ -80,5 +80,5 @@ pub proof fn every_round_can_be_solved(index: RoundIndex) {
 }
 
 pub proof fn every_round_has_its_keys(index: RoundIndex) {
-  claim keys.are_enough_for(rounds[index].kitchen())
+  claim move_keys.are_enough_for(rounds[index].kitchen())
 }

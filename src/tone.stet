@@ -14,7 +14,3 @@ pub table Tone | style: Style {
 pub fn run(text: Str, tone: Tone, is_selected: Bool = false) -> Run {
   Run { text, style: Style { ..tone.style, reverse: is_selected } }
 }
-
-pub fn width(runs: [Run]) -> Int { runs.sum(each_run => each_run.text.char_count()) }
-
-pub fn wrapped_rows(runs: [Run], columns: Int) -> Size { tui.wrap(runs, max(columns, 1)).size }

@@ -6,14 +6,15 @@ import ./app { App, Command, Mark }
 import ./autosave { Autosave }
 import ./captions { Caption }
 import ./help
-import ./keyboard
-import ./keys
+import ./key_presses
+import ./move_keys
 import ./marks
 import ./menu
 import ./remarks { Remark }
 import ./rounds { RoundIndex, round_after, round_before, rounds }
 import ./scene
-import ./tone { Tone, run, width, wrapped_rows }
+import ./tone { Tone, run }
+import ./measure
 
 pub data State {
   app: App = App.new(),
@@ -76,10 +77,10 @@ fn State.snapshot(self) -> Snapshot {
 
 // A key never has to wait for an animation. It cuts it short, and then does its job.
 fn handle_keys(edit state: State) {
-  if keyboard.is_typed('q') { ui.quit() }
+  if key_presses.is_typed('q') { ui.quit() }
   if state.selected is some(selected) { return handle_menu_keys(edit state, selected) }
-  if keyboard.is_typed('?') { state.is_help_open = true }
-  if keyboard.is_typed('m') {
+  if key_presses.is_typed('?') { state.is_help_open = true }
+  if key_presses.is_typed('m') {
     (state.selected, state.moved_at) = (state.app.round_index, none)
   }
 
@@ -87,9 +88,9 @@ fn handle_keys(edit state: State) {
 }
 
 fn handle_menu_keys(edit state: State, selected: RoundIndex) {
-  if ui.is_pressed(:up) or keyboard.is_typed('p') { state.selected = round_before(selected) }
-  if ui.is_pressed(:down) or keyboard.is_typed('n') { state.selected = round_after(selected) }
-  if ui.is_pressed(:escape) or keyboard.is_typed('m') { state.selected = none }
+  if ui.is_pressed(:up) or key_presses.is_typed('p') { state.selected = round_before(selected) }
+  if ui.is_pressed(:down) or key_presses.is_typed('n') { state.selected = round_after(selected) }
+  if ui.is_pressed(:escape) or key_presses.is_typed('m') { state.selected = none }
   if ui.is_pressed(:enter) {
     state.selected = none
     state.obey(:go_to(selected))
@@ -103,16 +104,20 @@ fn State.obey(edit self, command: Command) {
 
 fn pressed_command(app: App) -> Command? {
   kitchen = app.game.play.kitchen
-  for key in keys.move_keys {
-    if keys.move_for(kitchen, key) is some(move) and keyboard.is_typed(key) { return :make(move) }
+  for key in move_keys.all {
+    if move_keys.move_for(kitchen, key) is some(move) and key_presses.is_typed(key) {
+      return :make(move)
+    }
   }
 
-  if keyboard.is_typed('u') or keyboard.is_backspace() { return :undo }
-  if keyboard.is_typed('r') { return :restart }
-  if keyboard.is_typed('n') or (app.game.is_won() and ui.is_pressed(:enter)) { return :next_round }
+  if key_presses.is_typed('u') or key_presses.is_backspace() { return :undo }
+  if key_presses.is_typed('r') { return :restart }
+  if key_presses.is_typed('n') or (app.game.is_won() and ui.is_pressed(:enter)) {
+    return :next_round
+  }
 
-  if keyboard.is_typed('h') { return :hint }
-  if keyboard.is_typed('p') { return :previous_round }
+  if key_presses.is_typed('h') { return :hint }
+  if key_presses.is_typed('p') { return :previous_round }
   none
 }
 
@@ -123,9 +128,10 @@ fn lay_out(app: App, snapshot: Snapshot, remark: Remark, columns: Size, rows: Si
   if spare < 0 { return ask_for_rows(app, snapshot.clock, columns, rows) }
 
   words = [run(remark.text, remark.tone)]
-  word_rows = min(wrapped_rows(words, columns - 2 * remark_margin), min(max_remark_rows, spare))
+  word_rows =
+    min(measure.wrapped_rows(words, columns - 2 * remark_margin), min(max_remark_rows, spare))
   key_line = line_of_keys(shortcuts, columns)
-  key_rows = min(wrapped_rows(key_line, columns), spare - word_rows)
+  key_rows = min(measure.wrapped_rows(key_line, columns), spare - word_rows)
 
   // The remark keeps its full height if it can, so that the counter doesn't jump when it wraps.
   remark_rows = min(max_remark_rows, spare - key_rows)
@@ -144,7 +150,7 @@ fn lay_out(app: App, snapshot: Snapshot, remark: Remark, columns: Size, rows: Si
 fn lay_out_menu(app: App, selected: RoundIndex, columns: Size, rows: Size) {
   if rows <= header_rows { return menu.show(app, selected, columns, rows) }
   key_line = line_of_keys(menu_shortcuts, columns)
-  key_rows = min(wrapped_rows(key_line, columns), max(rows - header_rows - rounds.size, 0))
+  key_rows = min(measure.wrapped_rows(key_line, columns), max(rows - header_rows - rounds.size, 0))
 
   header(app, app.game.play.clock, columns)
   menu.show(app, selected, columns, rows - header_rows - key_rows)
@@ -156,13 +162,13 @@ fn line_of_keys(actions: [(Str, Str)], columns: Size) -> List<Run> {
   entries: List<List<Run>> =
     actions.map(((key, action)) => [run(key, :strong), run(" {action}", :quiet)])
   (roomy, close) = (entries.join([run("  ", :quiet)]), entries.join([run(" ", :quiet)]))
-  if width(close) <= columns < width(roomy) { close } else { roomy }
+  if measure.width(close) <= columns < measure.width(roomy) { close } else { roomy }
 }
 
 // The request takes the list's place, and the header's too if there isn't room for both.
 fn ask_for_rows(app: App, clock: Size, columns: Size, rows: Size) {
   request: List<Run> = [run("Make the window taller", :active)]
-  if rows >= header_rows + wrapped_rows(request, columns) { header(app, clock, columns) }
+  if rows >= header_rows + measure.wrapped_rows(request, columns) { header(app, clock, columns) }
   ui.styled_text(request)
 }
 
@@ -192,7 +198,10 @@ fn header(app: App, clock: Size, columns: Size) {
     []
   }
 
-  ui.styled_text(if width(times + yours) <= columns { times + yours } else { times }, wraps: false)
+  ui.styled_text(
+    if measure.width(times + yours) <= columns { times + yours } else { times },
+    wraps: false,
+  )
 }
 
 fn title_row(app: App, columns: Size) {

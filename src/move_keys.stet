@@ -1,11 +1,11 @@
-// The keys of the glasses and the pots, from left to right.
+// Which key makes which move. The glasses and the pots have theirs from left to right.
 import ./kitchen { Kitchen, Move }
 
 pub const glass_keys: List<Char> = ['1', '2', '3']
 pub const pot_keys: List<Char> = ['a', 'b', 'c', 'd']
 
 // All the keys that can make a move.
-pub const move_keys: List<Char> = glass_keys + pot_keys + [' ']
+pub const all: List<Char> = glass_keys + pot_keys + [' ']
 
 pub fn are_enough_for(kitchen: Kitchen) -> Bool {
   kitchen.glasses.size <= glass_keys.size and kitchen.pots.size <= pot_keys.size
@@ -25,7 +25,7 @@ pub fn move_for(kitchen: Kitchen, key: Char) -> Move? {
 // The best time may need any allowed move, so the player has to be able to make each one.
 pub proof fn every_move_has_a_key(kitchen: Kitchen, move: Move) {
   require are_enough_for(kitchen), kitchen.allows(move)
-  claim any key in move_keys { move_for(kitchen, key) == move }
+  claim any key in all { move_for(kitchen, key) == move }
 }
 
 pub fn name_for(move: Move) -> Text {
