@@ -1,7 +1,7 @@
 // The words that go with each glass and pot.
 import ./animation { Motion }
-import ./move_keys { glass_keys, pot_keys }
 import ./kitchen { Glass, Pot }
+import ./move_keys { glass_keys, pot_keys }
 import ./play { Play }
 import ./tone { Tone }
 

@@ -1,9 +1,10 @@
 // The rules and the keys, shown over the counter.
 import extra/term_ui as ui
 import extra/tui
+import ./controls
 import ./key_presses
+import ./measure { wrapped_rows }
 import ./tone { Tone, run }
-import ./measure
 
 const rules = "Pour every pot after exactly its time, as early on the clock as you can. Time stands still at the start and whenever a glass runs out. ▲ is the minutes of sand on top of a glass and ▼ the minutes below, and a flip swaps them."
 
@@ -32,10 +33,8 @@ fn rows_needed(columns: Size) -> Int {
   inside = min(columns, max_columns) - border_columns
   border_rows
     + gaps
-    + [rules, saving, closing].sum(text => measure.wrapped_rows([run(text, :plain)], inside))
-    + key_list.sum(
-      ((_, action)) => measure.wrapped_rows([run(action, :plain)], inside - key_columns)
-    )
+    + [rules, saving, closing].sum(text => wrapped_rows([run(text, :plain)], inside))
+    + key_list.sum(((_, action)) => wrapped_rows([run(action, :plain)], inside - key_columns))
 }
 
 fn contents() {
@@ -77,7 +76,7 @@ pub fn dialog(columns: Size, rows: Size) -> Bool {
         is_closed = true
       }
 
-      if key_presses.is_typed('q') { ui.quit() }
+      controls.quit_if_asked()
     },
   )
 

@@ -1,7 +1,7 @@
 // What the game says under the counter.
 import ./app { App }
-import ./move_keys
 import ./kitchen { Pot, Tea }
+import ./move_keys
 import ./tone { Tone }
 
 pub data Remark { text: Text, tone: Tone = :plain }

@@ -3,8 +3,8 @@
 // The prover can't run a solution, so the build types each one and writes down where its moves
 // lead. The prover then checks those walkthroughs against the rules, and takes nothing in them on
 // trust.
-import ./move_keys
 import ./kitchen { Kitchen, Move }
+import ./move_keys
 import ./play { Play, can_go_on }
 import ./rounds { Round, RoundIndex, rounds }
 import ./solver { solves }
