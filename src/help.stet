@@ -22,39 +22,57 @@ const key_list = [
   ("q", "save and quit"),
 ]
 
-const closing = "Press Esc to go back."
+type Block = paragraph(Text, Tone) | keys
+
+// The help is both drawn and measured from this list.
+const blocks: List<Block> = [
+  :paragraph(rules, :plain),
+  :keys,
+  :paragraph(saving, :plain),
+  :paragraph("Press Esc to go back.", :quiet),
+]
 
 const max_columns = 80
 const key_columns = 9
+const rows_between_blocks = 1
+
+fn Block.show(self) {
+  match self {
+    :paragraph(text, tone) => ui.text(text, style: tone.style)
+    :keys => ui.column(
+      () => for (keys, action) in key_list {
+        ui.row(() => {
+          ui.label(keys, style: Tone.strong.style, width: :fixed(key_columns))
+          ui.text(action, width: :fill)
+        })
+      }
+    )
+  }
+}
+
+// The rows that `show` takes in this many columns. help.tests fails if the two disagree.
+fn Block.rows(self, columns: Int) -> Int {
+  match self {
+    :paragraph(text, tone) => wrapped_rows([run(text, tone)], columns)
+    :keys =>
+      key_list.sum(((_, action)) => wrapped_rows([run(action, :plain)], columns - key_columns))
+  }
+}
 
 // The rows that the dialog needs to show everything, on a terminal that's this wide.
 fn rows_needed(columns: Size) -> Int {
-  (border_columns, border_rows, gaps) = (4, 2, 3)
+  (border_columns, border_rows) = (4, 2)
   inside = min(columns, max_columns) - border_columns
-  border_rows
-    + gaps
-    + [rules, saving, closing].sum(text => wrapped_rows([run(text, :plain)], inside))
-    + key_list.sum(((_, action)) => wrapped_rows([run(action, :plain)], inside - key_columns))
+  border_rows + rows_between_blocks * (blocks.size - 1) + blocks.sum(block => block.rows(inside))
 }
 
 fn contents() {
-  ui.text(rules)
-  ui.column(
-    () => for (keys, action) in key_list {
-      ui.row(() => {
-        ui.label(keys, style: Tone.strong.style, width: :fixed(key_columns))
-        ui.text(action, width: :fill)
-      })
-    }
-  )
-
-  ui.text(saving)
-  ui.text(closing, style: Tone.quiet.style)
+  for block in blocks { block.show() }
 }
 
 // The widget takes the arrows and the page keys by itself.
 fn scrolling_contents() {
-  ui.scroll("text", () => ui.column(gap: 1, contents))
+  ui.scroll("text", () => ui.column(gap: rows_between_blocks, contents))
   if key_presses.is_typed('n') { ui.scroll_by("text", 1) }
   if key_presses.is_typed('p') { ui.scroll_by("text", -1) }
 }
@@ -69,7 +87,7 @@ pub fn dialog(columns: Size, rows: Size) -> Bool {
     title,
     width: :at_most(max_columns),
     height: if fits { :fit } else { :fill },
-    gap: 1,
+    gap: rows_between_blocks,
     () => {
       if fits { contents() } else { scrolling_contents() }
       if [tui.Key.escape, :enter, :char(' '), :char('?')].any(key => ui.is_pressed(key)) {
